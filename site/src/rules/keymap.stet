@@ -1,0 +1,88 @@
+// A keymap says which sequence of strokes types each character, and is never ambiguous.
+import ./keys { Stroke, space_bar }
+
+pub data Binding { strokes: List<Stroke>, character: Char }
+
+// Whether `whole` begins with `start`, as it does if the two are the same.
+pub fn begins_with(whole: [Stroke], start: [Stroke]) -> Bool {
+  claim result == (start.size <= whole.size and whole[..start.size] == start)
+
+  start.size <= whole.size and every at in 0..start.size { whole[at] == start[at] }
+}
+
+fn clash(a: [Stroke], b: [Stroke]) -> Bool { begins_with(a, b) or begins_with(b, a) }
+
+pub type Keymap { pub readonly bindings: List<Binding> }
+  claim every binding in @bindings { not binding.strokes.is_empty() }
+  // No sequence is there twice, and no finished sequence is the start of a longer one.
+  claim every i, a in @bindings {
+    every j, b in @bindings { i == j or not begins_with(a.strokes, b.strokes) }
+  }
+
+pub fn Keymap.new() -> Keymap { Keymap { bindings: [] } }
+
+// Whether these strokes could be given to a new character.
+pub fn Keymap.is_free(self, strokes: [Stroke]) -> Bool {
+  not strokes.is_empty() and not @bindings.any(binding => clash(binding.strokes, strokes))
+}
+
+// Returns false, and changes nothing, if the binding would clash with another.
+pub fn Keymap.add(edit self, binding: Binding) -> Bool {
+  claim result == old @is_free(binding.strokes)
+  claim @bindings == if result { old @bindings + [binding] } else { old @bindings }
+
+  if not @is_free(binding.strokes) { return false }
+  @bindings.push(binding)
+  true
+}
+
+// Gives the binding at `index` other strokes, unless they would clash with another binding's.
+pub fn Keymap.rebind(edit self, index: Size, strokes: [Stroke]) {
+  require index < @bindings.size
+  claim @bindings.size == old @bindings.size
+  claim every i, was in old @bindings {
+    @bindings[i].character == was.character and (i == index or @bindings[i] == was)
+  }
+
+  is_taken = any i, other in @bindings { i != index and clash(other.strokes, strokes) }
+  if strokes.is_empty() or is_taken { return }
+  @bindings[index].strokes = strokes
+}
+
+// The character that these strokes type, if they're a finished sequence.
+pub fn Keymap.character_for(self, strokes: [Stroke]) -> Char? {
+  // No sequence gives two different characters.
+  claim every binding in @bindings {
+    if binding.strokes == strokes { result == binding.character }
+  }
+
+  // One that's only the start of a longer sequence gives none.
+  claim every binding in @bindings {
+    if begins_with(binding.strokes, strokes) and binding.strokes != strokes { result is none }
+  }
+
+  @bindings.first_where(binding => binding.strokes == strokes)?.character
+}
+
+// Whether some sequence begins with these strokes.
+pub fn Keymap.leads_anywhere(self, strokes: [Stroke]) -> Bool {
+  @bindings.any(binding => begins_with(binding.strokes, strokes))
+}
+
+// What a stroke stands for by itself. For a dead key, that's what it types before a space.
+pub fn Keymap.sign_of(self, stroke: Stroke) -> Char? {
+  if @character_for([stroke]) is some(character) { return character }
+  @character_for([stroke, space_bar])
+}
+
+pub fn Keymap.can_type(self, character: Char) -> Bool {
+  @bindings.any(binding => binding.character == character)
+}
+
+// The usual way to type a character, which is the first that was added.
+pub fn Keymap.way_to(self, character: Char) -> List<Stroke>? {
+  claim (result is none) == not @can_type(character)
+  claim if result is some(strokes) { @bindings.has(Binding { strokes, character }) }
+
+  @bindings.first_where(binding => binding.character == character)?.strokes
+}
