@@ -1,0 +1,39 @@
+import ./keys { space_bar }
+
+const quote = Stroke { key: :quote }
+const e = Stroke { key: :e }
+
+// The apostrophe has become a dead key, which makes é.
+fn small_layout() -> Layout {
+  var start = Keymap()
+  expect start.add(Binding { strokes: [e], character: 'e' })
+  expect start.add(Binding { strokes: [quote], character: '\'' })
+  expect start.add(Binding { strokes: [space_bar], character: ' ' })
+
+  var layout = Layout(start)
+  layout.move(quote, [quote, space_bar])
+  layout.add('é', [quote, e])
+  layout
+}
+
+test "the chart lists what's new and what has moved" {
+  chart = Chart(small_layout())
+  expect chart.added == [Binding { strokes: [quote, e], character: 'é' }]
+  expect chart.moved == [Move { character: '\'', before: [quote], after: [quote, space_bar] }]
+  expect chart.way_to('e') == [e]
+  expect chart.way_to('\'') == [quote, space_bar]
+  expect chart.way_to('è') is none
+}
+
+test "a change that would cover a character is refused" {
+  var layout = small_layout()
+  layout.add('è', [e])
+  layout.move(e, [space_bar])
+  expect layout == small_layout()
+}
+
+test "following the chart types the text, and lists each missing letter once" {
+  chart = Chart(small_layout())
+  expect chart.follow("'é 'e".char_list()) == Followed { typed: "'é 'e".char_list(), missing: [] }
+  expect chart.follow("èéñè".char_list()) == Followed { typed: ['é'], missing: ['è', 'ñ'] }
+}
