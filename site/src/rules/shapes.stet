@@ -1,0 +1,58 @@
+// Where the keys that type characters lie on a keyboard.
+import ./keys { Key }
+
+// ANSI is the American shape. ISO has a tall Enter and one more key, and Brazil's ABNT has two
+// more.
+pub type Shape = ansi | iso | abnt
+
+// Columns are counted in quarters of a key, since the rows are staggered by quarters.
+pub const key_width = 4
+
+pub data Place { key: Key, row: Int, column: Int }
+
+const digit_row: List<Key> = [
+  :backquote, :digit_1, :digit_2, :digit_3, :digit_4, :digit_5, :digit_6, :digit_7, :digit_8,
+  :digit_9, :digit_0, :minus, :equal,
+]
+
+const top_row: List<Key> = [:q, :w, :e, :r, :t, :y, :u, :i, :o, :p, :bracket_left, :bracket_right]
+const home_row: List<Key> = [:a, :s, :d, :f, :g, :h, :j, :k, :l, :semicolon, :quote]
+const bottom_row: List<Key> = [:z, :x, :c, :v, :b, :n, :m, :comma, :period, :slash]
+
+// In reading order. The space bar and Enter are left out, since they never change.
+pub fn Shape.places(self) -> List<Place> {
+  is_ansi = self == :ansi
+  var places = row_of(digit_row, 0, 0) + row_of(top_row, 1, 6)
+  if is_ansi { places.push(Place { key: :backslash, row: 1, column: 54 }) }
+  places.append(row_of(home_row, 2, 7))
+  if not is_ansi {
+    places.push(Place { key: :backslash, row: 2, column: 51 })
+    places.push(Place { key: :left_extra, row: 3, column: 5 })
+  }
+
+  places.append(row_of(bottom_row, 3, 9))
+  if self == :abnt { places.push(Place { key: :right_extra, row: 3, column: 49 }) }
+  places
+}
+
+fn row_of(keys: [Key], row: Int, first_column: Int) -> List<Place> {
+  List.filled_by(keys.size, i => Place { key: keys[i], row, column: first_column + i * key_width })
+}
+
+pub fn Shape.keys(self) -> List<Key> { @places().map(place => place.key) }
+
+pub fn Shape.has(self, key: Key) -> Bool { @keys().has(key) }
+
+// All of the keys, starting with `center` and working outward.
+pub fn Shape.keys_around(self, center: Key) -> List<Key> {
+  places = @places()
+  from = places.first_where(place => place.key == center) else return @keys()
+  places.sorted_by(place => squared_distance(from, place)).map(place => place.key)
+}
+
+fn squared_distance(a: Place, b: Place) -> Int {
+  (a.column - b.column).pow(2) + ((a.row - b.row) * key_width).pow(2)
+}
+
+expect Shape.all.map(shape => shape.keys().size) == [47, 48, 49]
+expect Shape.ansi.keys_around(:e)[..5] == [Key.e, :w, :r, :d, :digit_3]
