@@ -1,0 +1,89 @@
+// A letter to be added is a plain letter with an accent, which suggests where it should go.
+import unicode
+
+// `mark` is Unicode's combining mark, and `glyph` shows the accent by itself. `sign` is the
+// everyday character that looks most like it. A dead key takes over `dead_sign`, which differs
+// where the sign is too common to give up.
+pub table Accent | label: Str      | mark: Char? | glyph: Char | sign: Char | dead_sign: Char {
+  acute          | "acute"         | '\u{301}'   | '´'         | '\''       | '\''
+  grave          | "grave"         | '\u{300}'   | '`'         | '`'        | '`'
+  circumflex     | "circumflex"    | '\u{302}'   | '^'         | '^'        | '^'
+  diaeresis      | "diaeresis"     | '\u{308}'   | '¨'         | '"'        | '"'
+  tilde          | "tilde"         | '\u{303}'   | '~'         | '~'        | '~'
+  cedilla        | "cedilla"       | '\u{327}'   | '¸'         | ','        | '\''
+  comma          | "comma below"   | '\u{326}'   | ','         | ','        | ';'
+  ogonek         | "ogonek"        | '\u{328}'   | '˛'         | ';'        | ';'
+  caron          | "caron"         | '\u{30c}'   | 'ˇ'         | '<'        | '<'
+  breve          | "breve"         | '\u{306}'   | '˘'         | '('        | '['
+  macron         | "macron"        | '\u{304}'   | '¯'         | '-'        | '_'
+  ring           | "ring"          | '\u{30a}'   | '˚'         | '*'        | '*'
+  dot            | "dot"           | '\u{307}'   | '˙'         | '.'        | '>'
+  double_acute   | "double acute"  | '\u{30b}'   | '\u{02dd}'  | '='        | '='
+  other          | "other letters" | none        | '/'         | '/'        | '/'
+}
+
+// The two cases of a letter share a key. A sign such as ¿ counts as a letter with no capital.
+pub data Letter { small: Char, capital: Char?, base: Char, accent: Accent }
+
+// The letter that has this character as one of its cases.
+pub fn Letter.of(character: Char) -> Letter {
+  lower = if character == 'İ' { 'ı' } else { unicode.lower_char(character) }
+  small = if capital_of(lower) == character { lower } else { character }
+  parts = unicode.nfd("{small}").char_list()
+  accent = if small == 'ı' { Accent.dot } else { accent_with(parts[parts.size - 1]) }
+  Letter { small, capital: capital_of(small), base: plain_form(parts[0]), accent }
+}
+
+pub fn Letter.cases(self) -> List<Char> {
+  if @capital is some(capital) { [@small, capital] } else { [@small] }
+}
+
+fn accent_with(mark: Char) -> Accent {
+  Accent.all.first_where(accent => accent.mark == mark) else :other
+}
+
+// Turkish ı and İ aren't really each other's cases, but they're the two that other keyboards lack.
+fn capital_of(small: Char) -> Char? {
+  capital = if small == 'ı' { 'İ' } else { unicode.upper_char(small) }
+  if capital == small { none } else { capital }
+}
+
+// Unicode doesn't take these apart, so here's the plain character that each is most like.
+table plain_form(character: Char) -> Char {
+  'æ'                      => 'a'
+  'ð' or 'đ'               => 'd'
+  '€' or 'ə'               => 'e'
+  'ħ'                      => 'h'
+  'ı'                      => 'i'
+  'ł' or '£'               => 'l'
+  'ŋ'                      => 'n'
+  'ø' or 'œ' or 'º' or '°' => 'o'
+  'ß'                      => 's'
+  'þ'                      => 't'
+  '¿'                      => '?'
+  '¡'                      => '!'
+  '«'                      => '<'
+  '»'                      => '>'
+  '‘' or '’'               => '\''
+  '“' or '”' or '„'        => '"'
+  '–' or '—'               => '-'
+  '·' or '…'               => '.'
+  else                     => character
+}
+
+// Whether a character could be printed on a key. Every keyboard has a space bar already.
+pub fn is_addable(character: Char) -> Bool {
+  unicode.is_letter(character) or unicode.is_punctuation_or_symbol(character)
+}
+
+// The different letters in a text, in the order that they first appear.
+pub fn letters_in(text: Str) -> List<Letter> {
+  var letters = List<Letter>()
+  for character in unicode.nfc(text).chars {
+    if not is_addable(character) { continue }
+    letter = Letter.of(character)
+    if not letters.has(letter) { letters.push(letter) }
+  }
+
+  letters
+}
