@@ -1,0 +1,36 @@
+// Adds a language's letters to a keyboard, by one of the methods.
+import ../rules/chart { Chart }
+import ../rules/keymap { Keymap }
+import ../rules/layout { Layout }
+import ../rules/letters { Letter }
+import ../rules/shapes { Shape }
+import ./draft { Draft, Placement }
+import ./one_stroke
+
+pub table Method | label: Str          | summary: Str {
+  held           | "Held modifier"     | "Hold AltGr, the right Alt key, and press a letter."
+  own_keys       | "Keys of their own" | "The letters take over the keys that you use least."
+}
+
+// What the student has, and what they want.
+pub data Brief { start: Keymap, shape: Shape, letters: List<Letter> }
+
+pub data Design { chart: Chart, placements: List<Placement> }
+
+pub fn design(brief: Brief, method: Method, pins: [Placement]) -> Design {
+  // Whatever the method and the pins, every original character stays typeable.
+  claim result.chart.layout.start == brief.start
+  claim every original in brief.start.bindings {
+    result.chart.layout.keymap.can_type(original.character)
+  }
+
+  needed =
+    brief.letters.filter(letter => not letter.cases().all(case => brief.start.can_type(case)))
+  var draft = Draft { layout: Layout(brief.start), shape: brief.shape, pins }
+  match method {
+    :held => one_stroke.place_behind_alt_gr(edit draft, needed)
+    :own_keys => one_stroke.place_on_own_keys(edit draft, needed)
+  }
+
+  Design { chart: Chart(draft.layout), placements: draft.placements }
+}

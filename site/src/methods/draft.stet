@@ -1,0 +1,64 @@
+// A layout that a method is working on. A method only proposes changes, and Layout refuses any that
+// would break a rule, so nothing in this folder has to be trusted.
+import unicode
+import ../rules/keymap { Binding, Keymap }
+import ../rules/keys { Key, Stroke }
+import ../rules/layout { Layout }
+import ../rules/letters { Accent, Letter }
+import ../rules/shapes { Shape }
+
+// Something that a method gives a key to, and that the student may move.
+pub type Subject = letter(Char) | accent(Accent) | compose_key
+
+pub data Placement { subject: Subject, stroke: Stroke }
+
+// `pins` are the student's own placements, and `placements` are where things have ended up.
+pub data Draft {
+  layout: Layout,
+  shape: Shape,
+  pins: List<Placement>,
+  placements: List<Placement> = [],
+}
+
+pub fn Draft.pinned(self, subject: Subject) -> Stroke? {
+  @pins.first_where(pin => pin.subject == subject and @shape.has(pin.stroke.key))?.stroke
+}
+
+// The stroke that begins a character on the starting keyboard.
+pub fn Draft.stroke_of(self, character: Char) -> Stroke? {
+  @layout.start.way_to(character).map(strokes => strokes[0])
+}
+
+// Where a letter's base is. One from another alphabet starts from the middle of the keyboard.
+pub fn Draft.home_of(self, letter: Letter) -> Stroke {
+  @stroke_of(letter.base) else Stroke { key: :g }
+}
+
+// What a letter would add at this stroke, after `prefix`. Its capital goes there too, with Shift.
+pub fn Draft.bindings_for(self, letter: Letter, prefix: [Stroke], last: Stroke) -> List<Binding> {
+  var bindings: List<Binding> = [Binding { strokes: prefix + [last], character: letter.small }]
+  if letter.capital is some(character) {
+    bindings.push(Binding { strokes: prefix + [last.shifted()], character })
+  }
+
+  bindings.filter(binding => not @layout.keymap.can_type(binding.character))
+}
+
+pub fn Draft.has_room_for(self, bindings: [Binding]) -> Bool {
+  bindings.all(binding => @layout.keymap.is_free(binding.strokes))
+}
+
+pub fn Draft.add_all(edit self, bindings: [Binding]) {
+  for binding in bindings { @layout.add(binding.character, binding.strokes) }
+}
+
+// The signs that people type most come last.
+const signs_by_use = "`~^\\|\{}[]<>#=+*_$£&%@;/0123456789():!?-\"',."
+
+// How much a stroke would be missed. Letters and dead keys matter more than any sign.
+pub fn Draft.importance(self, stroke: Stroke) -> Int {
+  if @layout.start.is_free([stroke]) { return 0 }
+  character = @layout.start.character_for([stroke]) else return signs_by_use.size
+  if unicode.is_letter(character) { return signs_by_use.size }
+  signs_by_use.char_list().find(character) else 0
+}
