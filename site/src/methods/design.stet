@@ -6,9 +6,12 @@ import ../rules/letters { Letter }
 import ../rules/shapes { Shape }
 import ./draft { Draft, Placement }
 import ./one_stroke
+import ./sequences
 
 pub table Method | label: Str          | summary: Str {
   held           | "Held modifier"     | "Hold AltGr, the right Alt key, and press a letter."
+  dead_keys      | "Dead keys"         | "An accent's key waits, and marks the next letter."
+  compose        | "Compose key"       | "Press one special key, then an accent, then a letter."
   own_keys       | "Keys of their own" | "The letters take over the keys that you use least."
 }
 
@@ -29,6 +32,8 @@ pub fn design(brief: Brief, method: Method, pins: [Placement]) -> Design {
   var draft = Draft { layout: Layout(brief.start), shape: brief.shape, pins }
   match method {
     :held => one_stroke.place_behind_alt_gr(edit draft, needed)
+    :dead_keys => sequences.place_after_dead_keys(edit draft, needed)
+    :compose => sequences.place_after_compose_key(edit draft, needed)
     :own_keys => one_stroke.place_on_own_keys(edit draft, needed)
   }
 

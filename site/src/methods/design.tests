@@ -3,6 +3,7 @@ import ../catalog/languages { Language }
 import ../rules/keys { Key, Stroke }
 import ../rules/letters { letters_in }
 import ../rules/starting { describe, starting_keymap }
+import ./draft { Subject }
 
 fn chart_for(keyboard: Keyboard, letters: Str, method: Method, pins: [Placement] = []) -> Chart {
   start = starting_keymap(keyboard)
@@ -61,6 +62,53 @@ test "a dead key that's evicted takes its letters with it" {
 test "a pin on the space bar, or on a key that the keyboard lacks, is ignored" {
   pin = letter_on('ß', each(Key.space, Key.enter, Key.left_extra))
   expect additions(chart_for(:us, "ß", :held, pins: [pin])) == ["ß: AltGr + S"]
+}
+
+test "a dead key takes over the sign that looks like its accent" {
+  key_chart = chart_for(:us, "éçñ¿", :dead_keys)
+  expect additions(key_chart) == [
+    "é: ' then E", "É: ' then Shift + E", "ç: ' then C", "Ç: ' then Shift + C",
+    "ñ: Shift + ` then N", "Ñ: Shift + ` then Shift + N", "¿: / then Shift + /",
+  ]
+  expect moves(key_chart) == ["': ' then Space", "/: / then Space", "~: Shift + ` then Space"]
+}
+
+test "a dead key that the keyboard has is used, and disturbs nothing" {
+  key_chart = chart_for(:german, "ń", :dead_keys)
+  expect additions(key_chart) == ["ń: ´ then N", "Ń: ´ then Shift + N"]
+  expect moves(key_chart) == []
+}
+
+test "two letters that want one sequence are kept apart" {
+  expect additions(chart_for(:us, "ćç", :dead_keys)).filter(line => not line.contains("Shift + "))
+    == ["ć: ' then C", "ç: ' then X"]
+}
+
+test "a dead key can be pinned behind AltGr, where it disturbs nothing" {
+  pin = Placement { subject: :accent(:acute), stroke: Stroke { key: :quote, alt_gr: true } }
+  key_chart = chart_for(:us, "é", :dead_keys, pins: [pin])
+  expect additions(key_chart) == ["é: AltGr + ' then E", "É: AltGr + ' then Shift + E"]
+  expect moves(key_chart) == []
+}
+
+test "the compose key disturbs one sign, and can be its own accent" {
+  key_chart = chart_for(:us, "çè", :compose)
+  expect additions(key_chart) == [
+    "ç: ` then , then C", "Ç: ` then , then Shift + C",
+    "è: ` then ` then E", "È: ` then ` then Shift + E",
+  ]
+  expect moves(key_chart) == ["`: ` then Space"]
+}
+
+test "wherever things are pinned, all of French can be typed" (
+  keyboard: Keyboard,
+  method: Method,
+  strokes: [Stroke; 4],
+) {
+  subjects: List<Subject> = [:letter('ç'), :accent(:acute), :accent(:grave), :compose_key]
+  pins = List.filled_by(4, i => Placement { subject: subjects[i], stroke: strokes[i] })
+  text = Language.french.sample().char_list()
+  expect chart_for(keyboard, Language.french.letters, method, pins).follow(text).typed == text
 }
 
 test "every method fits every language on every keyboard" {

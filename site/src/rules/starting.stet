@@ -51,11 +51,12 @@ fn printed_characters(keyboard: Keyboard) -> List<Binding> {
 }
 
 fn add_dead_key(edit keymap: Keymap, dead: Binding) {
-  insist(edit keymap, dead.strokes + [space_bar], dead.character)
+  dead_key = dead.strokes[0]
+  insist(edit keymap, [dead_key, space_bar], dead.character)
   for letter in marked_by(dead.character).chars {
     plain = keymap.way_to(unicode.nfd("{letter}").char_list()[0])
       else panic("every keyboard has the letters A to Z")
-    insist(edit keymap, dead.strokes + plain, letter)
+    insist(edit keymap, [dead_key, plain[0]], letter)
   }
 }
 
