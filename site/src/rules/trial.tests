@@ -1,0 +1,63 @@
+import ../catalog/keyboards { Keyboard }
+import ../methods/design { Brief, Method }
+import ./letters { letters_in }
+import ./starting { starting_keymap }
+
+fn chart_for(keyboard: Keyboard, method: Method) -> Chart {
+  start = starting_keymap(keyboard)
+  design.design(Brief { start, shape: keyboard.shape, letters: letters_in("éü") }, method, []).chart
+}
+
+fn accidents(method: Method, text: Str) -> List<Text> {
+  try_text(chart_for(:us, method), text.char_list())
+    .accidents()
+    .map(word => "{word.meant()}>{word.by_habit}")
+}
+
+fn extra(keyboard: Keyboard, method: Method, text: Str) -> Int {
+  try_text(chart_for(keyboard, method), text.char_list()).extra_presses()
+}
+
+test "an apostrophe swallows a vowel that it can mark, and no other letter" {
+  expect accidents(:dead_keys, "c'est l'air, it's l'été") == ["c'est >cést "]
+}
+
+test "a dead key swallows a space, which joins two words" {
+  expect accidents(:dead_keys, "un po' di sole") == ["po' di >po'di "]
+}
+
+test "a quotation mark at the end of a line or of the text is no accident" {
+  expect accidents(:dead_keys, "\"no\"\n\"no\" \n\"no\"") == []
+}
+
+test "a key that was taken over types its new letter" {
+  expect accidents(:own_keys, "a\\b ~") == ["a\\b >aüb ", "~>É"]
+}
+
+test "a missing letter is no accident, and keeps an apostrophe from the vowel after it" {
+  expect accidents(:dead_keys, "l'ñe") == []
+}
+
+test "extra presses count modifiers, dead keys and the spaces after them" {
+  text = "É'é ü ñ"
+  expect extra(:us, :held, text) == 3
+  expect extra(:us, :dead_keys, text) == 5
+  expect extra(:us, :compose, text) == 7
+  expect extra(:us, :own_keys, text) == 0
+  expect extra(:german, :dead_keys, text) == 0
+}
+
+test "no text is lost, and only a word with a disturbed character goes wrong" (
+  keyboard: Keyboard,
+  method: Method,
+  picks: List<u8>,
+) {
+  alphabet = "aeuEé'\"`^\\ \nüñ".char_list()
+  text = picks.map(pick => alphabet[Int(pick) % alphabet.size])
+  key_chart = chart_for(keyboard, method)
+  tried = try_text(key_chart, text)
+  expect tried.words.map(word => word.meant()).join("") == text_of(text)
+  for word in tried.accidents() {
+    expect key_chart.moved.any(move => word.meant().char_list().has(move.character))
+  }
+}
