@@ -6,9 +6,9 @@ import ./keys { Key }
 pub type Shape = ansi | iso | abnt
 
 // Columns are counted in quarters of a key, since the rows are staggered by quarters.
-pub const key_width = 4
+const key_width = 4
 
-pub data Place { key: Key, row: Int, column: Int }
+pub data Place { key: Key, row: Int, column: Int, width: Int = key_width }
 
 const digit_row: List<Key> = [
   :backquote, :digit_1, :digit_2, :digit_3, :digit_4, :digit_5, :digit_6, :digit_7, :digit_8,
@@ -23,7 +23,10 @@ const bottom_row: List<Key> = [:z, :x, :c, :v, :b, :n, :m, :comma, :period, :sla
 pub fn Shape.places(self) -> List<Place> {
   is_ansi = self == :ansi
   var places = row_of(digit_row, 0, 0) + row_of(top_row, 1, 6)
-  if is_ansi { places.push(Place { key: :backslash, row: 1, column: 54 }) }
+  if is_ansi {
+    places.push(Place { key: :backslash, row: 1, column: 54, width: 6 })
+  }
+
   places.append(row_of(home_row, 2, 7))
   if not is_ansi {
     places.push(Place { key: :backslash, row: 2, column: 51 })

@@ -1,0 +1,28 @@
+import test_tabs { BrowserTab, css, open_tab }
+
+with test_tabs
+
+// What's printed on a key: with Shift, with AltGr and Shift, alone, and with AltGr.
+fn corners(tab: BrowserTab, key: Str) -> List<Text> {
+  ["shift", "alt-gr-shift", "plain", "alt-gr"].map(
+    corner => tab.texts(css("main [data-key={key}] .{corner}-corner")).join("")
+  )
+}
+
+test "the keyboard shows its dead keys, and the letters that each key finishes" {
+  tab = open_tab("/")
+  expect corners(tab, "e") == ["E", "", "éèêë", ""]
+  expect corners(tab, "quote") == ["\"", "", "'", ""]
+  expect tab.texts(css("main .key .dead")) == ["`", "^", "\"", "'", "/"]
+  expect tab.count(css("main .key.waits")) == 4
+}
+
+test "the keyboard redraws for another keyboard and another language" {
+  tab = open_tab("/")
+  expect tab.count(css("main [data-key=left_extra]")) == 0
+  tab.type("Your keyboard", "German (QWERTZ)")
+  tab.type("Letters you need", "Polish")
+  expect corners(tab, "left_extra") == [">", "", "<", "|"]
+  expect corners(tab, "y") == ["Z", "", "źż", ""]
+  expect corners(tab, "e") == ["E", "", "ę", "€"]
+}

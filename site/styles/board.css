@@ -1,0 +1,78 @@
+/* The keyboard is sized in hundredths of its container's width, so that it scales as one picture. */
+.board {
+  --cap: var(--key-face);
+
+  display: grid;
+  grid-template-columns: repeat(60, minmax(0, 1fr));
+  grid-template-rows: repeat(4, max(5.9cqw, 2.4rem)) max(4.4cqw, 2rem);
+  padding: 1.1cqw;
+  border-radius: 1.8cqw;
+  background: var(--deck);
+  box-shadow: 0 0.8rem 1.6rem -0.9rem #0009;
+  font-family: var(--font-keys);
+  user-select: none;
+}
+
+.key {
+  position: relative;
+  min-width: 0;
+  margin: 0.25cqw 0.25cqw 0.55cqw;
+  border-radius: 0.75cqw;
+  background: var(--cap);
+  box-shadow: 0 0.3cqw 0 #0005, 0 0.3cqw 0 var(--cap);
+  color: var(--foreground);
+  font-size: max(1.75cqw, 0.62rem);
+  line-height: 1;
+  transition: background-color 0.2s, translate 0.06s;
+}
+
+.key.gains, .swatch.gains { --cap: var(--new-tint) }
+.key.waits, .swatch.waits { --cap: var(--wait-tint) }
+.key.disturbed, .swatch.disturbed { --cap: var(--harm-tint) }
+
+.key.control {
+  --cap: var(--control-face);
+
+  display: grid;
+  place-items: center;
+  overflow: hidden;
+  font-size: max(1.3cqw, 0.5rem);
+}
+
+.key.unused { opacity: 0.45 }
+
+.corner { position: absolute; display: flex; align-items: baseline; gap: 0.15em; white-space: nowrap }
+.shift-corner { top: 0.65cqw; left: 0.75cqw }
+.plain-corner { bottom: 0.6cqw; left: 0.75cqw }
+.alt-gr-shift-corner { top: 0.65cqw; right: 0.65cqw }
+.alt-gr-corner { bottom: 0.6cqw; right: 0.65cqw }
+.alt-gr-corner .familiar, .alt-gr-shift-corner .familiar { color: var(--muted-foreground); font-size: 0.85em }
+
+.legend.added, .endings { color: var(--new-ink); font-weight: 700 }
+.legend.added:not(.dead) { font-size: 1.2em }
+.legend.moved { color: var(--harm-ink); font-weight: 700 }
+.endings { font-size: 0.85em; letter-spacing: -0.02em }
+
+/* A dead key has a dotted frame, so that it can be told apart without its color. */
+.legend.dead {
+  min-width: 1em;
+  border-radius: 0.2em;
+  outline: 1.5px dotted currentColor;
+  text-align: center;
+}
+
+.legend.dead.added { color: var(--wait-ink) }
+
+.color-key {
+  display: flex;
+  flex-wrap: wrap;
+  gap: 0.2rem 1.1rem;
+  margin: 0;
+  padding: 0;
+  list-style: none;
+  color: var(--muted-foreground);
+  font-size: 0.8rem;
+}
+
+.color-key li { display: flex; align-items: center; gap: 0.4rem; margin-block: 0 }
+.swatch { width: 0.85rem; height: 0.75rem; border-radius: 3px; background: var(--cap); box-shadow: 0 0 0 1px #0004 }
