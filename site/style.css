@@ -1,5 +1,6 @@
 @import "stet/look";
 @import "./styles/frame.css";
+@import "./styles/choices.css";
 @import "./styles/board.css";
 
 @palette { color: #0f6f62; gray: warm }

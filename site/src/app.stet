@@ -1,5 +1,6 @@
 // Adds a new language's letters to a student's own keyboard, and shows what that disturbs.
 import ./views/board { Board, ColorKey }
+import ./views/method_picker { MethodPicker }
 import ./views/pickers { KeyboardPicker, LetterPicker }
 
 view Page() {
@@ -14,6 +15,7 @@ view Page() {
     <aside class="steps" aria-label="Your choices">
       <KeyboardPicker/>
       <LetterPicker/>
+      <MethodPicker/>
     </aside>
     <main class="workbench">
       <Board/>

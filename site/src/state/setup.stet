@@ -2,6 +2,7 @@
 import ../catalog/keyboards { Keyboard }
 import ../catalog/languages { Language }
 import ../methods/design { Brief, Method }
+import ../methods/outcome { Outcome }
 import ../rules/starting { starting_keymap }
 import ./choices { Choices }
 
@@ -11,8 +12,15 @@ pub live keyboard = @chosen.keyboard
 pub live method = @chosen.method
 pub live start = starting_keymap(@keyboard)
 pub live brief = Brief { start: @start, shape: @keyboard.shape, letters: @chosen.wanted_letters() }
-pub live current = design.design(@brief, @method, [])
+pub live sample = @chosen.language.sample().char_list()
+
+// Every method is worked out, so that they can be compared.
+live designs = Method.all.map(option => design.design(@brief, option, []))
+pub live outcomes = Method.all.map(option => Outcome(option, @designs[Int(option)], @sample))
+pub live current = @designs[Int(@method)]
 
 pub fn choose_keyboard(choice: Keyboard) { @chosen.keyboard = choice }
 
 pub fn choose_language(choice: Language) { @chosen.language = choice }
+
+pub fn choose_method(choice: Method) { @chosen.method = choice }

@@ -1,0 +1,44 @@
+import test_tabs { css, open_tab }
+
+with test_tabs
+
+test "each method shows an example, and the characters that it would disturb" {
+  tab = open_tab("/")
+  tab.type("Letters you need", "German")
+  expect tab.texts(css(".method .example"))
+    == ["AltGr + A → ä", "Shift + ' then A → ä", "` then Shift + ' then A → ä", "` → ä"]
+  expect tab.texts(css(".method .disturbs"))
+    == ["Disturbs nothing", "Disturbs / \"", "Disturbs `", "Disturbs ` [ ] \\ ~ \{ |"]
+}
+
+// The German sample has nine umlauts, two ß and four quotation marks, one of them before an A.
+test "each method counts its extra presses and accidents" {
+  tab = open_tab("/")
+  tab.type("Letters you need", "German")
+  expect tab.texts(css(".method .figures")) == [
+    "11 extra presses · 0 accidents",
+    "24 extra presses · 1 accident",
+    "31 extra presses · 0 accidents",
+    "0 extra presses · 0 accidents",
+  ]
+}
+
+test "choosing a method redraws the keyboard" {
+  tab = open_tab("/")
+  tab.type("Your keyboard", "German (QWERTZ)")
+  tab.type("Letters you need", "Polish")
+  tab.click("Held modifier")
+  expect tab.is_checked("Held modifier") and not tab.is_checked("Dead keys")
+  expect tab.texts(css("main [data-key=e] .alt-gr-corner")) == ["ę"]
+  expect tab.texts(css("main [data-key=w] .moved")) == ["€"]
+  expect tab.count(css("main .key.disturbed")) == 1
+  expect tab.count(css("main .key.waits")) == 0
+}
+
+test "a keyboard that has every letter already is left alone" {
+  tab = open_tab("/")
+  tab.type("Your keyboard", "Swedish and Finnish")
+  tab.type("Letters you need", "Swedish")
+  expect tab.count(css(".method .example")) == 0
+  expect tab.count(css(".method .disturbs", text: "Disturbs nothing")) == 4
+}
