@@ -2,6 +2,7 @@
 @import "./styles/frame.css";
 @import "./styles/choices.css";
 @import "./styles/board.css";
+@import "./styles/sample.css";
 
 @palette { color: #0f6f62; gray: warm }
 

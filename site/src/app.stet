@@ -1,7 +1,10 @@
 // Adds a new language's letters to a student's own keyboard, and shows what that disturbs.
+import widgets/toasts
+import widgets/tooltips
 import ./views/board { Board, ColorKey }
 import ./views/method_picker { MethodPicker }
 import ./views/pickers { KeyboardPicker, LetterPicker }
+import ./views/sample { Sample }
 
 view Page() {
   <div class="app">
@@ -20,6 +23,9 @@ view Page() {
     <main class="workbench">
       <Board/>
       <ColorKey/>
+      <div class="panel"><Sample/></div>
     </main>
+    <tooltips.Tooltips/>
+    <toasts.ToastList/>
   </div>
 }

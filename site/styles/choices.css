@@ -5,9 +5,8 @@
   display: grid;
   grid-template-columns: auto 1fr;
   gap: 0.2rem 0.55rem;
-  align-items: center;
-  align-content: start;
-  padding: 0.5rem 0.7rem;
+  align-items: start;
+  padding: 0.4rem 0.7rem;
   border: 1px solid var(--border);
   border-radius: var(--radius);
   background: var(--sheet);
@@ -16,8 +15,10 @@
 
 .method:hover { border-color: var(--primary) }
 .method:has(:checked) { border-color: var(--primary); box-shadow: 0 0 0 1px var(--primary) }
-.method input { margin: 0 }
-.about { grid-column: 2; display: grid; gap: 0.2rem; font-size: 0.8rem; font-weight: 400; line-height: 1.45 }
+.method input { margin: 0.15rem 0 0 }
+.method-title { display: flex; flex-wrap: wrap; align-items: baseline; justify-content: space-between; gap: 0.1rem 0.5rem }
+.method-title strong { font-size: 0.9rem }
+.about { grid-area: 1 / 2; display: grid; gap: 0.1rem; font-size: 0.8rem; font-weight: 400; line-height: 1.45 }
 .example b { color: var(--new-ink); font-size: 1.05rem; line-height: 1 }
 .figures, .disturbs { color: var(--muted-foreground) }
 .harm { color: var(--harm-ink); font-weight: 600 }

@@ -76,6 +76,12 @@ pub fn is_addable(character: Char) -> Bool {
   unicode.is_letter(character) or unicode.is_punctuation_or_symbol(character)
 }
 
+// A character that would be invisible is named by its number.
+pub fn character_name(character: Char) -> Text {
+  is_visible = is_addable(character) or unicode.is_digit(character)
+  if is_visible { "{character}" } else { "U+{u32(character).hex(4).upper_ascii()}" }
+}
+
 // The different letters in a text, in the order that they first appear.
 pub fn letters_in(text: Str) -> List<Letter> {
   var letters = List<Letter>()

@@ -1,4 +1,5 @@
 // The student's choices, and the keyboard that follows from them.
+import widgets/toasts
 import ../catalog/keyboards { Keyboard }
 import ../catalog/languages { Language }
 import ../methods/design { Brief, Method }
@@ -12,15 +13,29 @@ pub live keyboard = @chosen.keyboard
 pub live method = @chosen.method
 pub live start = starting_keymap(@keyboard)
 pub live brief = Brief { start: @start, shape: @keyboard.shape, letters: @chosen.wanted_letters() }
-pub live sample = @chosen.language.sample().char_list()
+pub live sample = @chosen.sample()
 
 // Every method is worked out, so that they can be compared.
 live designs = Method.all.map(option => design.design(@brief, option, []))
 pub live outcomes = Method.all.map(option => Outcome(option, @designs[Int(option)], @sample))
 pub live current = @designs[Int(@method)]
+pub live tried = @outcomes[Int(@method)].tried
+
+live followed = @current.chart.follow(@sample)
+pub live missing = @followed.missing
 
 pub fn choose_keyboard(choice: Keyboard) { @chosen.keyboard = choice }
 
 pub fn choose_language(choice: Language) { @chosen.language = choice }
 
 pub fn choose_method(choice: Method) { @chosen.method = choice }
+
+pub fn write_sample(text: Str) { @chosen.own_sample = text }
+
+pub action restore_sample() {
+  restart if running
+
+  own = @chosen.own_sample else return
+  @chosen.own_sample = none
+  if await toasts.show_with_button("Your text was replaced.", "Undo") { write_sample(own) }
+}

@@ -9,7 +9,7 @@ pub view MethodPicker() {
     <div class="methods" role="radiogroup" aria-labelledby="method-title">
       for option in setup.outcomes key option.method { <MethodCard option={option}/> }
     </div>
-    <p class="footnote">"Presses and accidents are counted in the sample text."</p>
+    <p class="footnote">"{setup.method.summary} The figures are for the sample text."</p>
   </section>
 }
 
@@ -23,16 +23,17 @@ view MethodCard(option: Outcome) {
       checked={setup.method == option.method}
       on.change={setup.choose_method(option.method)}
     />
-    <strong>{option.method.label}</strong>
     <span class="about" id="about-{option.method.name}">
-      if setup.method == option.method { <span class="muted">{option.method.summary}</span> }
-      if option.example() is some(example) {
-        <span class="example">
-          <Strokes sequence={example.strokes}/>
-          " → "
-          <b>"{example.character}"</b>
-        </span>
-      }
+      <span class="method-title">
+        <strong>{option.method.label}</strong>
+        if option.example() is some(example) {
+          <span class="example">
+            <Strokes sequence={example.strokes}/>
+            " → "
+            <b>"{example.character}"</b>
+          </span>
+        }
+      </span>
       <Disturbed characters={option.disturbed()}/>
       <Figures option={option}/>
     </span>

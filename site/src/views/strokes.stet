@@ -18,7 +18,7 @@ pub view Strokes(sequence: [Stroke]) {
   </span>
 }
 
-const most_shown = 12
+const most_shown = 8
 
 pub view Disturbed(characters: [Char]) {
   <span class="disturbs">

@@ -1,0 +1,60 @@
+import test_tabs { BrowserTab, css, open_tab }
+
+with test_tabs
+
+fn open_with_text(text: Str) -> BrowserTab {
+  tab = open_tab("/")
+  tab.click("Edit the text")
+  tab.type("Your own text", "")
+  tab.paste("Your own text", text)
+  tab
+}
+
+test "the French sample shows an apostrophe swallowing a vowel" {
+  tab = open_tab("/")
+  expect tab.texts(css(".accidents li")) == ["C'est → Cést", "\"Ici → Ïci"]
+}
+
+test "each costly character is marked with its extra presses, and they add up" {
+  tab = open_with_text("Où? C'est Noël")
+  expect tab.texts(css(".specimen")) == ["Où? C'est Noël"]
+  expect tab.texts(css(".costly")) == ["ù", "'", "ë"]
+  expect tab.attribute(css(".costly", text: "ë"), "data-extra") == "+2"
+  expect tab.attribute(css(".costly", text: "ë"), "data-tip") == "Shift + ' then E"
+  expect tab.texts(css(".totals")) == ["4 extra presses for 14 characters"]
+  expect tab.texts(css(".word.accident")) == ["C'est"]
+
+  tab.click("Held modifier")
+  expect tab.texts(css(".totals")) == ["2 extra presses for 14 characters"]
+  expect tab.is_visible("No accidents")
+}
+
+test "letters that can't be typed are listed, once each" {
+  tab = open_with_text("Señor Ñu, señora\u{a0}é")
+  expect tab.texts(css(".missing-letters b")) == ["ñ Ñ U+00A0"]
+  expect tab.count(css(".specimen .missing")) == 4
+  tab.type("Your keyboard", "Spanish")
+  expect tab.texts(css(".missing-letters b")) == ["U+00A0"]
+}
+
+test "an accent that was pasted as a separate mark is read as part of its letter" {
+  tab = open_with_text("e\u{301}")
+  expect tab.texts(css(".totals")) == ["1 extra press for 1 character"]
+}
+
+test "the student's text outlasts a change of language, until they ask for the sample" {
+  tab = open_with_text("Hola")
+  tab.type("Letters you need", "Māori")
+  expect tab.texts(css(".specimen")) == ["Hola"]
+  tab.click("Use the Māori sample")
+  expect tab.value("Your own text").starts_with("Tēnā koutou!")
+  tab.click("Undo")
+  expect tab.value("Your own text") == "Hola"
+}
+
+test "an empty sample says so" {
+  tab = open_with_text("x")
+  tab.type("Your own text", "")
+  expect tab.has_text(css("main"), "The sample is empty.")
+  expect tab.texts(css(".totals")) == ["0 extra presses for 0 characters"]
+}
