@@ -21,9 +21,9 @@
 .about { grid-area: 1 / 2; display: grid; gap: 0.1rem; font-size: 0.8rem; font-weight: 400; line-height: 1.45 }
 .example b { color: var(--new-ink); font-size: 1.05rem; line-height: 1 }
 .figures, .disturbs { color: var(--muted-foreground) }
-.harm { color: var(--harm-ink); font-weight: 600 }
 .all-clear { color: var(--new-ink) }
 .footnote { margin: 0; color: var(--muted-foreground); font-size: 0.8rem }
+.harm { color: var(--harm-ink); font-weight: 600 }
 
 .stroke { white-space: nowrap }
 .joiner { color: var(--muted-foreground); font-size: 0.85em }
@@ -39,3 +39,20 @@
 
 .strokes kbd { border: 1px solid var(--input); border-bottom-width: 2px; background: var(--key-face); color: var(--foreground) }
 .sign { min-width: 1.25em; padding: 0 0.15em; background: var(--harm-tint); color: var(--harm-ink); font-weight: 700 }
+
+.letters { display: flex; flex-wrap: wrap; gap: 0.25rem }
+
+.letter {
+  display: grid;
+  place-items: center;
+  width: 1.85rem;
+  height: 1.85rem;
+  border: 1px dashed var(--input);
+  border-radius: 0.4rem;
+  color: var(--muted-foreground);
+  font: 1rem/1 var(--font-keys);
+}
+
+.letter[aria-pressed="true"] { border: 1px solid var(--new-ink); background: var(--new-tint); color: var(--new-ink); font-weight: 700 }
+.letter[aria-pressed="false"] { text-decoration: line-through }
+.letter.known { border: 1px solid var(--border); background: var(--sheet); color: var(--foreground) }

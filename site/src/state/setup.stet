@@ -4,6 +4,7 @@ import ../catalog/keyboards { Keyboard }
 import ../catalog/languages { Language }
 import ../methods/design { Brief, Method }
 import ../methods/outcome { Outcome }
+import ../rules/letters { Letter }
 import ../rules/starting { starting_keymap }
 import ./choices { Choices }
 
@@ -24,11 +25,26 @@ pub live tried = @outcomes[Int(@method)].tried
 live followed = @current.chart.follow(@sample)
 pub live missing = @followed.missing
 
+// The letters that were asked for, but that this method had no key left for.
+pub live unplaced = @current.chart.follow(@brief.letters.flat_map(letter => letter.cases())).missing
+
+pub live can_add_missing = {
+  var asked = copy @chosen
+  asked.ask_for(@missing)
+  asked != @chosen
+}
+
 pub fn choose_keyboard(choice: Keyboard) { @chosen.keyboard = choice }
 
 pub fn choose_language(choice: Language) { @chosen.language = choice }
 
 pub fn choose_method(choice: Method) { @chosen.method = choice }
+
+pub fn toggle_letter(letter: Letter) { @chosen.toggle(letter) }
+
+pub fn write_other_letters(text: Str) { @chosen.other_letters = text }
+
+pub fn add_missing_letters() { @chosen.ask_for(copy @missing) }
 
 pub fn write_sample(text: Str) { @chosen.own_sample = text }
 

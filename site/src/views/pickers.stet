@@ -1,6 +1,8 @@
 // The first two steps: the keyboard that the student has, and the letters that they need.
 import ../catalog/keyboards { Keyboard }
 import ../catalog/languages { Language }
+import ../rules/letters { Letter, letters_in }
+import ../state/choices { max_other_letters }
 import ../state/setup
 
 pub view KeyboardPicker() {
@@ -22,5 +24,40 @@ pub view LetterPicker() {
         <option value={choice.name}>{choice.label}</option>
       }
     </select>
+    <div class="letters" role="group" aria-label="{setup.chosen.language.label} letters">
+      for letter in letters_in(setup.chosen.language.letters) key letter.small {
+        <LetterToggle letter={letter}/>
+      }
+    </div>
+    <input
+      aria-label="Other letters"
+      placeholder="Paste any others, such as € or ø"
+      autocomplete="off"
+      spellcheck="false"
+      maxlength={max_other_letters}
+      value={setup.chosen.other_letters}
+      on.input={setup.write_other_letters(value)}
+    />
+    if not setup.unplaced.is_empty() {
+      <p class="footnote harm unplaced" role="status">
+        "This method has no room for {setup.unplaced.map(character => "{character}").join(" ")}"
+      </p>
+    }
   </section>
+}
+
+view LetterToggle(letter: Letter) {
+  if letter.cases().all(case => setup.start.can_type(case)) {
+    <span class="letter known" data-tip="Your keyboard has this already">"{letter.small}"</span>
+  } else {
+    is_wanted = setup.brief.letters.has(letter)
+    <button
+      class="plain letter"
+      aria-pressed={is_wanted}
+      data-tip={if is_wanted { "Leave out" } else { "Bring back" }}
+      on.click={setup.toggle_letter(letter)}
+    >
+      "{letter.small}"
+    </button>
+  }
 }

@@ -104,5 +104,8 @@ pub view MissingLetters() {
       "This keyboard can't type: "
       <b>{setup.missing.map(character => character_name(character)).join(" ")}</b>
     </p>
+    if setup.can_add_missing {
+      <button class="small" on.click={setup.add_missing_letters()}>"Add them"</button>
+    }
   </div>
 }

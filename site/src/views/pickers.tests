@@ -1,0 +1,58 @@
+import test_tabs { css, open_tab }
+
+with test_tabs
+
+test "leaving out a letter frees its dead key, and the sample then lacks it" {
+  tab = open_tab("/")
+  tab.click("ë")
+  tab.click("ï")
+  expect tab.attribute("ë", "aria-pressed") == "false"
+  expect tab.texts(css("[data-method=dead_keys] .disturbs")) == ["Disturbs ` ' / ^"]
+  expect tab.texts(css(".missing-letters b")) == ["ë ï"]
+  tab.click("ë")
+  expect tab.texts(css(".missing-letters b")) == ["ï"]
+}
+
+test "the letters that a keyboard has in both cases aren't offered" {
+  tab = open_tab("/")
+  tab.type("Your keyboard", "German (QWERTZ)")
+  tab.type("Letters you need", "Spanish")
+  expect tab.texts(css(".letter.known")) == ["á", "é", "í", "ó", "ú", "ü"]
+  expect tab.texts(css("button.letter")) == ["ñ", "¿", "¡"]
+}
+
+test "other letters can be pasted in, in either case" {
+  tab = open_tab("/")
+  tab.paste("Other letters", "Ñ, ß")
+  expect tab.texts(css("main [data-key=n] .endings")) == ["ñ"]
+  expect tab.texts(css("main [data-key=s] .endings")) == ["ß"]
+}
+
+test "a letter that was also pasted in can still be left out" {
+  tab = open_tab("/")
+  tab.paste("Other letters", "Ëñ")
+  tab.click("ë")
+  expect tab.value("Other letters") == "ñ"
+  expect tab.texts(css(".missing-letters b")) == ["ë"]
+}
+
+test "missing letters are added at one click, but an invisible one can't be" {
+  tab = open_tab("/")
+  tab.click("ë")
+  tab.click("Edit the text")
+  tab.paste("Your own text", " Ñ’\u{a0}")
+  tab.click("Add them")
+  expect tab.attribute("ë", "aria-pressed") == "true"
+  expect tab.value("Other letters") == "ñ’"
+  expect tab.texts(css(".missing-letters b")) == ["U+00A0"]
+  expect not tab.is_visible("Add them")
+}
+
+// A US keyboard has 47 keys, and this asks for 48 letters.
+test "a letter that a method has no room for is named" {
+  tab = open_tab("/")
+  tab.paste("Other letters", "абвгдеёжзийклмнопрстуфхцчшщъыьэюя")
+  expect tab.count(css(".unplaced")) == 0
+  tab.click("Held modifier")
+  expect tab.texts(css(".unplaced")) == ["This method has no room for я Я"]
+}
