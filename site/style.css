@@ -3,6 +3,7 @@
 @import "./styles/choices.css";
 @import "./styles/board.css";
 @import "./styles/sample.css";
+@import "./styles/practice.css";
 
 @palette { color: #0f6f62; gray: warm }
 

@@ -1,9 +1,12 @@
 // Adds a new language's letters to a student's own keyboard, and shows what that disturbs.
+import widgets/tabs
 import widgets/toasts
 import widgets/tooltips
+import ./state/panels { Panel }
 import ./views/board { Board, ColorKey }
 import ./views/method_picker { MethodPicker }
 import ./views/pickers { KeyboardPicker, LetterPicker }
+import ./views/practice_box { Practice }
 import ./views/sample { Sample }
 
 view Page() {
@@ -23,9 +26,27 @@ view Page() {
     <main class="workbench">
       <Board/>
       <ColorKey/>
-      <div class="panel"><Sample/></div>
+      <Panels/>
     </main>
     <tooltips.Tooltips/>
     <toasts.ToastList/>
   </div>
+}
+
+view Panels() {
+  <tabs.Tabs
+    id="panels"
+    aria-label="Try the keyboard"
+    items={Panel.all}
+    selected={panels.open}
+    on.select={panels.show(value)}
+  >
+    view label(panel) { {panel.label} }
+  </tabs.Tabs>
+  <tabs.Panel id="panels" class="panel">
+    match panels.open {
+      :sample => <Sample/>
+      :practice => <Practice/>
+    }
+  </tabs.Panel>
 }

@@ -18,7 +18,6 @@ table marked_by(sign: Char) -> Str {
 pub fn starting_keymap(keyboard: Keyboard) -> Keymap {
   var keymap = Keymap(), dead_keys = List<Binding>()
   insist(edit keymap, [space_bar], ' ')
-  insist(edit keymap, [space_bar.shifted()], ' ')
   insist(edit keymap, [Stroke { key: :enter }], '\n')
 
   for printed in printed_characters(keyboard) {

@@ -23,6 +23,9 @@ pub live current = @designs[Int(@method)]
 pub live tried = @outcomes[Int(@method)].tried
 
 live followed = @current.chart.follow(@sample)
+
+// What comes of following the chart: the sample, less the letters that are missing.
+pub live goal = @followed.typed
 pub live missing = @followed.missing
 
 // The letters that were asked for, but that this method had no key left for.

@@ -1,0 +1,10 @@
+// Which panel is open under the keyboard.
+
+pub table Panel | label: Str {
+  sample        | "Sample text"
+  practice      | "Practice"
+}
+
+pub var open = Panel.sample
+
+pub fn show(panel: Panel) { @open = panel }
