@@ -17,6 +17,7 @@
   --deck: #2c3836;
   --key-face: #fffdf8;
   --control-face: #d9d4c8;
+  --glow: #3cc8ff;
 
   /* Green is for what's new, amber for what waits or costs a press, and red for what's disturbed. */
   --new-ink: #075e4d;

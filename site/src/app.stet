@@ -3,7 +3,8 @@ import widgets/tabs
 import widgets/toasts
 import widgets/tooltips
 import ./state/panels { Panel }
-import ./views/board { Board, ColorKey }
+import ./views/board { ColorKey }
+import ./views/live_board { LiveBoard }
 import ./views/method_picker { MethodPicker }
 import ./views/pickers { KeyboardPicker, LetterPicker }
 import ./views/practice_box { Practice }
@@ -24,7 +25,7 @@ view Page() {
       <MethodPicker/>
     </aside>
     <main class="workbench">
-      <Board/>
+      <LiveBoard/>
       <ColorKey/>
       <Panels/>
     </main>

@@ -76,3 +76,12 @@
 
 .color-key li { display: flex; align-items: center; gap: 0.4rem; margin-block: 0 }
 .swatch { width: 0.85rem; height: 0.75rem; border-radius: 3px; background: var(--cap); box-shadow: 0 0 0 1px #0004 }
+
+/* The keyboard that can be played. */
+.live .key { width: auto; height: auto; min-height: 0; padding: 0; touch-action: manipulation }
+.live .key:enabled:hover { filter: brightness(0.94) }
+.live .key:enabled:active, .key.down { translate: 0 0.3cqw; box-shadow: none }
+.key.idle { --cap: var(--key-face); opacity: 0.35; font-size: max(1.3cqw, 0.5rem) }
+.key.due { outline: 0.4cqw solid var(--glow); outline-offset: 0.05cqw; z-index: 1 }
+.key.control[aria-pressed="true"] { --cap: var(--glow); color: #0b2530 }
+.next { position: absolute; inset: 0; display: grid; place-items: center; font-size: 1.35em }

@@ -13,6 +13,20 @@
 }
 
 .practice-box:focus { outline: 2px solid var(--primary); outline-offset: -1px }
+.practice-frame { position: relative }
+.practice-box:focus + .nudge { display: none }
+
+.nudge {
+  position: absolute;
+  inset: auto 0.75rem -0.7rem auto;
+  padding: 0.1rem 0.65rem;
+  border-radius: 1rem;
+  background: var(--primary);
+  color: var(--primary-foreground);
+  font-size: 0.8rem;
+  pointer-events: none;
+}
+
 .to-come { color: var(--muted-foreground) }
 .typed { color: var(--new-ink) }
 .mistyped { border-radius: 0.2em; background: var(--harm-tint); color: var(--harm-ink); text-decoration: underline }

@@ -23,7 +23,10 @@ pub view Practice() {
     }
     <button class="small" disabled={is_empty} on.click={start_over()}>"Start over"</button>
   </header>
-  <Box/>
+  <div class="practice-frame">
+    <Box/>
+    <span class="nudge" aria-hidden="true">"Click here and type, or use the keys above"</span>
+  </div>
   <p class="coach" role="status">
     if practice.hint is some(hint) {
       <Advice hint={hint}/>
@@ -67,9 +70,9 @@ view Box() {
 view Advice(hint: Hint) {
   match hint {
     :press(binding, _) => {
-      "For "
+      "To type "
       <b>{spoken_name(binding.character)}</b>
-      ", press "
+      " press "
       <Strokes sequence={binding.strokes}/>
     }
     :backspace => <span class="harm">"That isn't in the sample. Press Backspace."</span>

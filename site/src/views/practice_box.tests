@@ -41,9 +41,9 @@ test "keys go by their place, whatever layout the computer is set to" {
 
 test "the coach names each sequence, and notices an accident" {
   tab = open_practice("Dead keys", "Copy the sample")
-  expect tab.texts(css(".coach")) == ["For C, press Shift + C"]
+  expect tab.texts(css(".coach")) == ["To type C press Shift + C"]
   tab.press("shift+c")
-  expect tab.texts(css(".coach")) == ["For ', press ' then Space"]
+  expect tab.texts(css(".coach")) == ["To type ' press ' then Space"]
   press_all(tab, "' e")
   expect tab.texts(css(".mistyped")) == ["é"]
   expect tab.texts(css(".coach")) == ["That isn't in the sample. Press Backspace."]

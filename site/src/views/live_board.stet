@@ -1,0 +1,116 @@
+// The keyboard that can be played. It follows the modifiers and any key that's waiting, and lights
+// the next key to press.
+import ../methods/legends { keycap_for, legend_for }
+import ../rules/keys { Key, Stroke }
+import ../rules/shapes { Place }
+import ../rules/starting { key_name }
+import ../state/modifiers
+import ../state/panels
+import ../state/practice
+import ../state/setup
+import ./board { Control, ControlKey, Corners, Printed, control_keys }
+
+live is_practicing = panels.open == :practice
+live waiting: List<Stroke> = if @is_practicing { practice.typed.waiting } else { [] }
+
+// While a modifier is down or a key waits, each key shows just what it would do next.
+live shows_next = modifiers.shift or modifiers.alt_gr or not @waiting.is_empty()
+
+live due: Stroke? = if @is_practicing and practice.hint is some(:press(_, stroke)) {
+  stroke
+} else {
+  none
+}
+
+// The keys are out of the Tab order, since the real ones do the same job. A click on one leaves
+// the focus where it was, so that the modifiers aren't let go.
+pub view LiveBoard() {
+  <div class="board live" role="group" aria-label="Keyboard" on.mousedown={event.prevent_default()}>
+    for place in setup.keyboard.shape.places() key place.key { <CharacterKey place={place}/> }
+    for i, spot in control_keys(setup.keyboard.shape) key i { <ControlButton spot={spot}/> }
+  </div>
+}
+
+view CharacterKey(place: Place) {
+  live cap = keycap_for(setup.current, place.key)
+  live next = legend_for(setup.current, @waiting, modifiers.stroke_on(place.key))
+
+  <button
+    class="plain key {@cap.change.name}"
+    class.due={@due?.key == place.key}
+    class.down={modifiers.down == place.key}
+    class.idle={@shows_next and @next is none}
+    tabindex="-1"
+    aria-label="{key_name(setup.start, place.key)} key"
+    data-key={place.key.name}
+    style.grid-row="{place.row + 1}"
+    style.grid-column="{place.column + 1} / span {place.width}"
+    on.click={tap(place.key)}
+  >
+    if @shows_next {
+      <span class="next">
+        if @next is none { {key_name(setup.start, place.key)} } else { <Printed legend={@next}/> }
+      </span>
+    } else {
+      <Corners cap={@cap}/>
+    }
+  </button>
+}
+
+view ControlButton(spot: ControlKey) {
+  <button
+    class="plain key control {spot.control.name}"
+    class.due={is_due(spot.control)}
+    tabindex="-1"
+    disabled={spot.control == :unused}
+    aria-pressed={is_latched(spot.control)}
+    style.grid-row="{spot.row + 1} / span {spot.height}"
+    style.grid-column="{spot.column + 1} / span {spot.width}"
+    on.click={tap_control(spot.control)}
+  >
+    {spot.label}
+  </button>
+}
+
+fn is_latched(control: Control) -> Bool? {
+  match control {
+    :shift => modifiers.shift
+    :alt_gr => modifiers.alt_gr
+    else => none
+  }
+}
+
+fn is_due(control: Control) -> Bool {
+  stroke = @due else return control == :backspace and @is_practicing and practice.hint == :backspace
+  match control {
+    :shift => stroke.shift
+    :alt_gr => stroke.alt_gr
+    :space => stroke.key == :space
+    :enter => stroke.key == :enter
+    :backspace | :unused => false
+  }
+}
+
+fn tap(key: Key) {
+  open_practice()
+  practice.press(modifiers.take_stroke(key))
+}
+
+fn tap_control(control: Control) {
+  match control {
+    :shift => modifiers.latch_shift()
+    :alt_gr => modifiers.latch_alt_gr()
+    :space => tap(:space)
+    :enter => tap(:enter)
+    :backspace => {
+      open_practice()
+      practice.backspace()
+    }
+    :unused => {}
+  }
+}
+
+fn open_practice() {
+  panels.show(:practice)
+  Window.focus("practice-box")
+}

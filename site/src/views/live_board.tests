@@ -1,0 +1,58 @@
+import test_tabs { css, open_tab }
+
+with test_tabs
+
+const left_shift = ".key.shift:not(.shift + .shift)"
+
+test "the drawn keys type in the practice box, and a modifier lasts for one stroke" {
+  tab = open_tab("/")
+  tab.click(css(left_shift))
+  tab.click("C key")
+  tab.click("' key")
+  tab.click("Space")
+  tab.click("E key")
+  tab.click("X key")
+  tab.click("Backspace")
+  expect tab.texts(css(".typed")) == ["C'e"]
+  expect tab.is_focused("Practice box")
+}
+
+test "while a dead key waits, the keys show what they would make" {
+  tab = open_tab("/")
+  tab.click("` key")
+  expect tab.texts(css(".live .next .added")) == ["è", "ù", "à"]
+  tab.click(css(left_shift))
+  expect tab.texts(css(".live .next .added")) == ["È", "Ù", "À"]
+}
+
+test "after the compose key, the keys show the accents and then the letters" {
+  tab = open_tab("/")
+  tab.click("Compose key")
+  tab.click("` key")
+  expect tab.texts(css(".live .next .dead")) == ["`", "'", ",", "/"]
+  tab.click(", key")
+  expect tab.texts(css(".live .next .legend")) == ["ç"]
+}
+
+test "the next key is lit, with its modifiers, and Backspace after a mistake" {
+  tab = open_tab("/")
+  expect tab.count(css(".due")) == 0
+  tab.click("Practice")
+  expect tab.texts(css(".due")) == ["C ç", "Shift", "Shift"]
+  tab.press_in("Practice box", "shift+c")
+  tab.press("'")
+  expect tab.texts(css(".due")) == ["Space"]
+  tab.press("e")
+  expect tab.texts(css(".due")) == ["Backspace"]
+}
+
+test "a modifier that's down when the focus leaves doesn't stick" {
+  tab = open_tab("/")
+  tab.click("Practice")
+  tab.focus("Practice box")
+  tab.key_down("alt")
+  expect tab.attribute("AltGr", "aria-pressed") == "true"
+  tab.focus("Other letters")
+  tab.key_up("alt")
+  expect tab.attribute("AltGr", "aria-pressed") == "false"
+}
