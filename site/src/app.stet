@@ -6,6 +6,7 @@ import ./state/panels { Panel }
 import ./views/board { ColorKey }
 import ./views/live_board { LiveBoard }
 import ./views/method_picker { MethodPicker }
+import ./views/mover { Mover }
 import ./views/pickers { KeyboardPicker, LetterPicker }
 import ./views/practice_box { Practice }
 import ./views/sample { Sample }
@@ -27,6 +28,7 @@ view Page() {
     <main class="workbench">
       <LiveBoard/>
       <ColorKey/>
+      <Mover/>
       <Panels/>
     </main>
     <tooltips.Tooltips/>

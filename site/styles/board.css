@@ -39,7 +39,7 @@
   font-size: max(1.3cqw, 0.5rem);
 }
 
-.key.unused { opacity: 0.45 }
+.key.unused, .key.control:disabled { opacity: 0.45 }
 
 .corner { position: absolute; display: flex; align-items: baseline; gap: 0.15em; white-space: nowrap }
 .shift-corner { top: 0.65cqw; left: 0.75cqw }
@@ -81,7 +81,16 @@
 .live .key { width: auto; height: auto; min-height: 0; padding: 0; touch-action: manipulation }
 .live .key:enabled:hover { filter: brightness(0.94) }
 .live .key:enabled:active, .key.down { translate: 0 0.3cqw; box-shadow: none }
-.key.idle { --cap: var(--key-face); opacity: 0.35; font-size: max(1.3cqw, 0.5rem) }
+.key.idle { --cap: var(--key-face); opacity: 0.4 }
+.vacant { font-size: 0.7em; opacity: 0.6 }
 .key.due { outline: 0.4cqw solid var(--glow); outline-offset: 0.05cqw; z-index: 1 }
 .key.control[aria-pressed="true"] { --cap: var(--glow); color: #0b2530 }
 .next { position: absolute; inset: 0; display: grid; place-items: center; font-size: 1.35em }
+
+/* The strip that moves things to other keys. */
+.mover { display: flex; flex-wrap: wrap; align-items: center; gap: 0.3rem; min-height: 2.3rem; outline: 0; font-size: 0.875rem }
+.mover > span { margin-inline-end: 0.3rem }
+.mover p { margin: 0 }
+.mover.active { flex-wrap: nowrap; padding: 0.2rem 0.3rem 0.2rem 0.75rem; border-radius: var(--radius); background: var(--sheet); box-shadow: 0 0 0 1px var(--border) }
+.mover:has(.prompt:focus) { box-shadow: 0 0 0 2px var(--glow) }
+.prompt { flex: 1; outline: 0 }

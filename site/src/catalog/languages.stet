@@ -41,7 +41,7 @@ pub fn Language.sample(self) -> Str {
     :french => """
       C'est l'été à Besançon, et Zoë n'a qu'une idée : un gâteau.
       « Où est la crème brûlée ? » demande sa sœur, l'air naïf.
-      "Ici ! À côté de la fenêtre, s'il te plaît."
+      "Ici ! À côté de la fenêtre, s'il te plaît. Il est déjà 16 h 30."
       """
     :german => """
       Jürgen übt täglich, denn die Prüfung ist größer als gedacht.

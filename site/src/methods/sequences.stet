@@ -29,8 +29,10 @@ pub fn place_after_compose_key(edit draft: Draft, letters: [Letter]) {
 
 // A dead key that the student knows already is the best one to use.
 fn usual_dead_key(draft: Draft, accent: Accent) -> Stroke {
-  // The cedilla shares the acute's key, as it does on the US International layout.
-  if accent == :cedilla { return usual_dead_key(draft, :acute) }
+  // The cedilla shares the acute's key, as it does on the US International layout, and follows it.
+  if accent == :cedilla {
+    return draft.pinned(:accent(:acute)) else usual_dead_key(draft, :acute)
+  }
 
   for binding in draft.layout.start.bindings {
     if binding.character == accent.glyph and binding.strokes.size > 1 { return binding.strokes[0] }

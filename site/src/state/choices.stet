@@ -3,6 +3,7 @@ import unicode
 import ../catalog/keyboards { Keyboard }
 import ../catalog/languages { Language }
 import ../methods/design { Method }
+import ../methods/draft { Placement }
 import ../rules/letters { Letter, is_addable, letters_in }
 import ../rules/typing { text_of }
 
@@ -11,6 +12,9 @@ pub const max_sample_size = 2_000
 
 // That's more than most methods have keys for.
 pub const max_other_letters = 60
+
+// A key that suits one keyboard or method may not suit another, so each has its own pins.
+pub data Pin { keyboard: Keyboard, method: Method, placement: Placement }
 
 // `left_out` are letters of the language that the student can do without, and `other_letters` are
 // any more that they've asked for. `own_sample` takes the place of the language's sample text.
@@ -21,6 +25,7 @@ pub data Choices {
   left_out: List<Char> = [],
   other_letters: Text = "",
   own_sample: Text? = none,
+  pins: List<Pin> = [],
 }
 
 pub fn Choices.wanted_letters(self) -> List<Letter> {
@@ -57,4 +62,30 @@ pub fn Choices.sample_text(self) -> Text { @own_sample else @language.sample() }
 // An accent that's written as a separate mark is joined to its letter, as a keyboard would type it.
 pub fn Choices.sample(self) -> List<Char> {
   unicode.nfc(@sample_text().first_chars(max_sample_size)).char_list()
+}
+
+// The student's own placements for a method, on the keyboard that they've chosen.
+pub fn Choices.placements(self, method: Method) -> List<Placement> {
+  @pins.filter(pin => pin.keyboard == @keyboard and pin.method == method).map(pin => pin.placement)
+}
+
+// Dead keys can share a stroke, but a letter needs a key to itself, and the newest pin gets it.
+pub fn Choices.pin(edit self, placement: Placement) {
+  is_letter = placement.subject is :letter(_)
+  others = @placements(@method).filter(other => {
+    other.subject != placement.subject
+      and not (is_letter and other.stroke.key == placement.stroke.key)
+  })
+
+  @set_placements(@keyboard, @method, others + [placement])
+}
+
+pub fn Choices.set_placements(
+  edit self,
+  keyboard: Keyboard,
+  method: Method,
+  placements: [Placement],
+) {
+  @pins.retain(pin => pin.keyboard != keyboard or pin.method != method)
+  for placement in placements { @pins.push(Pin { keyboard, method, placement }) }
 }

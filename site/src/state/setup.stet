@@ -3,6 +3,7 @@ import widgets/toasts
 import ../catalog/keyboards { Keyboard }
 import ../catalog/languages { Language }
 import ../methods/design { Brief, Method }
+import ../methods/draft { Placement }
 import ../methods/outcome { Outcome }
 import ../rules/letters { Letter }
 import ../rules/starting { starting_keymap }
@@ -17,7 +18,8 @@ pub live brief = Brief { start: @start, shape: @keyboard.shape, letters: @chosen
 pub live sample = @chosen.sample()
 
 // Every method is worked out, so that they can be compared.
-live designs = Method.all.map(option => design.design(@brief, option, []))
+live pins = Method.all.map(option => @chosen.placements(option))
+live designs = Method.all.map(option => design.design(@brief, option, @pins[Int(option)]))
 pub live outcomes = Method.all.map(option => Outcome(option, @designs[Int(option)], @sample))
 pub live current = @designs[Int(@method)]
 pub live tried = @outcomes[Int(@method)].tried
@@ -57,4 +59,16 @@ pub action restore_sample() {
   own = @chosen.own_sample else return
   @chosen.own_sample = none
   if await toasts.show_with_button("Your text was replaced.", "Undo") { write_sample(own) }
+}
+
+pub fn pin(placement: Placement) { @chosen.pin(placement) }
+
+pub action unpin_all() {
+  overlap if running
+
+  (board, way, placements) = (copy @keyboard, copy @method, @chosen.placements(@method))
+  @chosen.set_placements(board, way, [])
+  if await toasts.show_with_button("The keys were put back.", "Undo") {
+    @chosen.set_placements(board, way, placements)
+  }
 }

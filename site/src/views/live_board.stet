@@ -5,12 +5,14 @@ import ../rules/keys { Key, Stroke }
 import ../rules/shapes { Place }
 import ../rules/starting { key_name }
 import ../state/modifiers
+import ../state/moving
 import ../state/panels
 import ../state/practice
 import ../state/setup
 import ./board { Control, ControlKey, Corners, Printed, control_keys }
 
-live is_practicing = panels.open == :practice
+live is_moving = moving.subject is not none
+live is_practicing = panels.open == :practice and not @is_moving
 live waiting: List<Stroke> = if @is_practicing { practice.typed.waiting } else { [] }
 
 // While a modifier is down or a key waits, each key shows just what it would do next.
@@ -37,19 +39,25 @@ view CharacterKey(place: Place) {
 
   <button
     class="plain key {@cap.change.name}"
-    class.due={@due?.key == place.key}
+    class.due={@due?.key == place.key or moving.present_key == place.key}
     class.down={modifiers.down == place.key}
-    class.idle={@shows_next and @next is none}
+    class.idle={@shows_next and @next is none and not @is_moving}
     tabindex="-1"
     aria-label="{key_name(setup.start, place.key)} key"
     data-key={place.key.name}
     style.grid-row="{place.row + 1}"
     style.grid-column="{place.column + 1} / span {place.width}"
     on.click={tap(place.key)}
+    on.pointerenter={moving.point_at(place.key)}
+    on.pointerleave={moving.point_at(none)}
   >
     if @shows_next {
       <span class="next">
-        if @next is none { {key_name(setup.start, place.key)} } else { <Printed legend={@next}/> }
+        if @next is none {
+          <span class="vacant">{key_name(setup.start, place.key)}</span>
+        } else {
+          <Printed legend={@next}/>
+        }
       </span>
     } else {
       <Corners cap={@cap}/>
@@ -62,7 +70,7 @@ view ControlButton(spot: ControlKey) {
     class="plain key control {spot.control.name}"
     class.due={is_due(spot.control)}
     tabindex="-1"
-    disabled={spot.control == :unused}
+    disabled={spot.control == :unused or (@is_moving and is_latched(spot.control) is none)}
     aria-pressed={is_latched(spot.control)}
     style.grid-row="{spot.row + 1} / span {spot.height}"
     style.grid-column="{spot.column + 1} / span {spot.width}"
@@ -92,8 +100,13 @@ fn is_due(control: Control) -> Bool {
 }
 
 fn tap(key: Key) {
-  open_practice()
-  practice.press(modifiers.take_stroke(key))
+  stroke = modifiers.take_stroke(key)
+  if @is_moving {
+    moving.finish_at(stroke)
+  } else {
+    open_practice()
+    practice.press(stroke)
+  }
 }
 
 fn tap_control(control: Control) {

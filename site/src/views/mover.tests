@@ -1,0 +1,88 @@
+import test_tabs { BrowserTab, css, open_tab }
+
+with test_tabs
+
+fn example(tab: BrowserTab, method: Str) -> Text {
+  tab.texts(css("[data-method={method}] .example")).join("")
+}
+
+test "pointing at a key previews its cost, and a click moves the dead key there" {
+  tab = open_tab("/")
+  tab.type("Letters you need", "Māori")
+  tab.click("Move the macron")
+  expect tab.attribute(css(".due"), "data-key") == "minus"
+
+  // The sample has nine macrons, no semicolon and one g, which is before an ā.
+  tab.hover("; key")
+  expect tab.texts(css(".preview")) == ["Disturbs ; · 9 extra presses · 0 accidents"]
+  tab.hover("G key")
+  expect tab.texts(css(".preview")) == ["Disturbs g · 10 extra presses · 0 accidents"]
+  expect example(tab, "dead_keys") == "Shift + - then A → ā"
+
+  tab.click("; key")
+  expect example(tab, "dead_keys") == "; then A → ā"
+  expect tab.count(css(".prompt")) == 0
+}
+
+test "a dead key that's moved behind AltGr stops swallowing vowels" {
+  tab = open_tab("/")
+  tab.click("Move the acute")
+  tab.click("AltGr")
+  tab.click("' key")
+  expect example(tab, "dead_keys") == "AltGr + ' then E → é"
+  expect tab.texts(css(".live [data-key=quote] .alt-gr-corner")) == ["´"]
+  expect tab.texts(css("[data-method=dead_keys] .disturbs")) == ["Disturbs ` / ^ \""]
+  expect tab.texts(css(".accidents li")) == ["\"Ici → Ïci"]
+  expect tab.attribute("AltGr", "aria-pressed") == "false"
+}
+
+test "a real key can choose, but Space can't, and Escape gives up" {
+  tab = open_tab("/")
+  tab.click("Compose key")
+  tab.click("Move the compose key")
+  tab.press("space")
+  tab.press("escape")
+  expect example(tab, "compose") == "` then ' then E → é"
+  tab.click("Move the compose key")
+  tab.press("shift+]")
+  expect example(tab, "compose") == "Shift + ] then ' then E → é"
+  expect tab.attribute(css(".key.shift + .shift"), "aria-pressed") == "false"
+}
+
+test "the letter that was moved last has the key" {
+  tab = open_tab("/")
+  tab.click("Held modifier")
+  for letter in ["é", "ç"] {
+    tab.click("Move {letter}")
+    tab.click("; key")
+  }
+
+  expect tab.texts(css(".live [data-key=semicolon] .alt-gr-corner")) == ["ç"]
+  expect example(tab, "held") == "AltGr + E → é"
+}
+
+test "a move belongs to one keyboard and one method, and can be put back" {
+  tab = open_tab("/")
+  tab.click("Held modifier")
+  tab.click("Move é")
+  tab.click("Q key")
+  expect example(tab, "own_keys") == "` → é"
+  tab.type("Your keyboard", "US (Dvorak)")
+  expect example(tab, "held") == "AltGr + E → é"
+  tab.type("Your keyboard", "US (QWERTY)")
+  expect example(tab, "held") == "AltGr + Q → é"
+  tab.click("Put them back")
+  expect example(tab, "held") == "AltGr + E → é"
+  tab.click("Undo")
+  expect example(tab, "held") == "AltGr + Q → é"
+}
+
+test "a move that's interrupted by another method is given up" {
+  tab = open_tab("/")
+  tab.click("Move the grave")
+  expect tab.count(css(".prompt")) == 1
+  tab.click("Held modifier")
+  expect tab.count(css(".prompt")) == 0
+  tab.click("Q key")
+  expect tab.texts(css(".mistyped")) == ["q"]
+}
