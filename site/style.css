@@ -4,6 +4,7 @@
 @import "./styles/board.css";
 @import "./styles/sample.css";
 @import "./styles/practice.css";
+@import "./styles/chart.css";
 
 @palette { color: #0f6f62; gray: warm }
 
@@ -42,4 +43,8 @@
     --harm-ink: #ffb3b1;
     --harm-tint: #5a2326;
   }
+}
+
+@media print {
+  :root { --desk: white; --sheet: white; --deck: white; --key-face: white; --control-face: #f1f0ed }
 }

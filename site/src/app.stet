@@ -1,9 +1,11 @@
 // Adds a new language's letters to a student's own keyboard, and shows what that disturbs.
+import icons { Icon }
 import widgets/tabs
 import widgets/toasts
 import widgets/tooltips
 import ./state/panels { Panel }
 import ./views/board { ColorKey }
+import ./views/key_chart { KeyChart }
 import ./views/live_board { LiveBoard }
 import ./views/method_picker { MethodPicker }
 import ./views/mover { Mover }
@@ -19,6 +21,9 @@ view Page() {
         <h1>"Accent Keyboard Chooser"</h1>
         <p>"Add a new language's letters to the keys that you know, and see what it disturbs."</p>
       </hgroup>
+      <button class="primary" on.click={Window.print()}>
+        <Icon name={icons.printer}/>"Print the chart"
+      </button>
     </header>
     <aside class="steps" aria-label="Your choices">
       <KeyboardPicker/>
@@ -31,6 +36,7 @@ view Page() {
       <Mover/>
       <Panels/>
     </main>
+    <div class="print-only"><KeyChart/></div>
     <tooltips.Tooltips/>
     <toasts.ToastList/>
   </div>
@@ -50,6 +56,7 @@ view Panels() {
     match panels.open {
       :sample => <Sample/>
       :practice => <Practice/>
+      :chart => <KeyChart/>
     }
   </tabs.Panel>
 }

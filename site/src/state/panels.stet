@@ -3,6 +3,7 @@
 pub table Panel | label: Str {
   sample        | "Sample text"
   practice      | "Practice"
+  chart         | "Key chart"
 }
 
 pub var open = Panel.sample

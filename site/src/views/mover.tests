@@ -46,7 +46,7 @@ test "a real key can choose, but Space can't, and Escape gives up" {
   tab.click("Move the compose key")
   tab.press("shift+]")
   expect example(tab, "compose") == "Shift + ] then ' then E → é"
-  expect tab.attribute(css(".key.shift + .shift"), "aria-pressed") == "false"
+  expect tab.attribute(css(".live .shift + .shift"), "aria-pressed") == "false"
 }
 
 test "the letter that was moved last has the key" {
