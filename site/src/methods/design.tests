@@ -49,6 +49,11 @@ test "letters with keys of their own take the rarest, whose signs go behind AltG
   expect moves(key_chart) == ["`: AltGr + `", "\\: AltGr + \\", "~: AltGr + Shift + `"]
 }
 
+test "a sign that has no room on its own key doesn't push its neighbor along" {
+  pins = [letter_on('¿', :digit_3), letter_on('¡', :digit_4)]
+  expect moves(chart_for(:german, "¿¡", :own_keys, pins)) == ["3: AltGr + W", "4: AltGr + 4"]
+}
+
 test "a pinned letter goes where it's told, and the letter that was there makes way" {
   key_chart = chart_for(:us, "ß¿", :held, pins: [letter_on('¿', :s)])
   expect additions(key_chart) == ["ß: AltGr + A", "¿: AltGr + S"]

@@ -64,18 +64,23 @@ fn move_in(edit draft: Draft, letters: [Letter]) {
     bindings.append(draft.bindings_for(letter, [], seat_of(draft, letter) else continue))
   }
 
+  // What was there goes behind AltGr. All that can stay on their own keys do, before any other
+  // looks for room nearby.
   reserved = bindings.map(binding => binding.strokes[0])
-  for stroke in reserved { evict(edit draft, stroke, reserved) }
+  for stroke in reserved { evict(edit draft, stroke, [Stroke { ..stroke, alt_gr: true }], reserved) }
+  for stroke in reserved {
+    nearby = with_alt_gr(draft.shape.keys_around(stroke.key))
+    evict(edit draft, stroke, nearby + nearby.map(near => near.shifted()), reserved)
+  }
+
   draft.add_all(bindings)
 }
 
-// What was on a stroke goes behind AltGr, on the same key if there's room, or else nearby.
-fn evict(edit draft: Draft, stroke: Stroke, reserved: [Stroke]) {
-  if draft.layout.keymap.is_free([stroke]) { return }
-  nearby = with_alt_gr(draft.shape.keys_around(stroke.key))
-  refuges = [Stroke { ..stroke, alt_gr: true }] + nearby + nearby.map(near => near.shifted())
-  refuge = refuges.first_where(
-    near => not reserved.has(near) and draft.layout.keymap.is_free([near])
-  ) else return
-  draft.layout.move(stroke, [refuge])
+// Moves whatever is on a stroke to the first of the refuges that's free.
+fn evict(edit draft: Draft, stroke: Stroke, refuges: [Stroke], reserved: [Stroke]) {
+  for refuge in refuges {
+    if draft.layout.keymap.is_free([stroke]) { return }
+    is_vacant = not reserved.has(refuge) and draft.layout.keymap.is_free([refuge])
+    if is_vacant { draft.layout.move(stroke, [refuge]) }
+  }
 }
