@@ -3,6 +3,7 @@ import icons { Icon }
 import widgets/tabs
 import widgets/toasts
 import widgets/tooltips
+import ./state/links
 import ./state/panels { Panel }
 import ./views/board { ColorKey }
 import ./views/key_chart { KeyChart }
@@ -21,6 +22,7 @@ view Page() {
         <h1>"Accent Keyboard Chooser"</h1>
         <p>"Add a new language's letters to the keys that you know, and see what it disturbs."</p>
       </hgroup>
+      <button on.click={links.copy_link()}><Icon name={icons.link}/>"Copy a link"</button>
       <button class="primary" on.click={Window.print()}>
         <Icon name={icons.printer}/>"Print the chart"
       </button>

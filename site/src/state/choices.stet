@@ -1,4 +1,6 @@
 // Everything that the student has chosen.
+import codec
+import json { Json }
 import unicode
 import ../catalog/keyboards { Keyboard }
 import ../catalog/languages { Language }
@@ -26,6 +28,20 @@ pub data Choices {
   other_letters: Text = "",
   own_sample: Text? = none,
   pins: List<Pin> = [],
+}
+
+pub Choices is Json
+
+// The choices as they're written in a link.
+pub fn Choices.code(self) -> Text { codec.base64_url(json.encode(self)) }
+
+pub fn Choices.from_code(code: Str) -> Choices? {
+  bytes = try codec.from_base64_exact(code, codec.base64_url_safe)
+  json.try_decode<Choices>(try bytes.utf8())
+}
+
+test "any choices can be read back from their link" (chosen: Choices) {
+  expect Choices.from_code(chosen.code()) == chosen
 }
 
 pub fn Choices.wanted_letters(self) -> List<Letter> {

@@ -1,4 +1,5 @@
 // The student's choices, and the keyboard that follows from them.
+import storage
 import widgets/toasts
 import ../catalog/keyboards { Keyboard }
 import ../catalog/languages { Language }
@@ -9,8 +10,9 @@ import ../rules/letters { Letter }
 import ../rules/starting { starting_keymap }
 import ./choices { Choices }
 
-pub var chosen = Choices {}
+live saved = storage.slot("accent-keyboard", Choices {})
 
+pub live chosen = @saved.value
 pub live keyboard = @chosen.keyboard
 pub live method = @chosen.method
 pub live start = starting_keymap(@keyboard)
@@ -39,36 +41,41 @@ pub live can_add_missing = {
   asked != @chosen
 }
 
-pub fn choose_keyboard(choice: Keyboard) { @chosen.keyboard = choice }
+pub fn choose_keyboard(choice: Keyboard) { @saved.change(it => it.keyboard = choice) }
 
-pub fn choose_language(choice: Language) { @chosen.language = choice }
+pub fn choose_language(choice: Language) { @saved.change(it => it.language = choice) }
 
-pub fn choose_method(choice: Method) { @chosen.method = choice }
+pub fn choose_method(choice: Method) { @saved.change(it => it.method = choice) }
 
-pub fn toggle_letter(letter: Letter) { @chosen.toggle(letter) }
+pub fn toggle_letter(letter: Letter) { @saved.change(it => it.toggle(letter)) }
 
-pub fn write_other_letters(text: Str) { @chosen.other_letters = text }
+pub fn write_other_letters(text: Str) { @saved.change(it => it.other_letters = text) }
 
-pub fn add_missing_letters() { @chosen.ask_for(copy @missing) }
+pub fn add_missing_letters() {
+  characters = copy @missing
+  @saved.change(it => it.ask_for(characters))
+}
 
-pub fn write_sample(text: Str) { @chosen.own_sample = text }
+pub fn write_sample(text: Str) { @saved.change(it => it.own_sample = text) }
 
 pub action restore_sample() {
-  restart if running
+  overlap if running
 
-  own = @chosen.own_sample else return
-  @chosen.own_sample = none
+  own = @saved.change(it => it.own_sample.take()) else return
   if await toasts.show_with_button("Your text was replaced.", "Undo") { write_sample(own) }
 }
 
-pub fn pin(placement: Placement) { @chosen.pin(placement) }
+pub fn pin(placement: Placement) { @saved.change(it => it.pin(placement)) }
 
 pub action unpin_all() {
   overlap if running
 
-  (board, way, placements) = (copy @keyboard, copy @method, @chosen.placements(@method))
-  @chosen.set_placements(board, way, [])
+  before = copy @chosen
+  @saved.change(it => it.set_placements(before.keyboard, before.method, []))
   if await toasts.show_with_button("The keys were put back.", "Undo") {
-    @chosen.set_placements(board, way, placements)
+    placements = before.placements(before.method)
+    @saved.change(it => it.set_placements(before.keyboard, before.method, placements))
   }
 }
+
+pub fn replace_all(others: Choices) { @saved.set(others) }

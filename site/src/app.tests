@@ -1,0 +1,90 @@
+import test_tabs { BrowserTab, css, open_blank_tab, open_tab }
+
+with test_tabs
+
+// Changes every kind of choice from its default.
+fn customize(tab: BrowserTab) {
+  tab.type("Your keyboard", "Italian")
+  tab.type("Letters you need", "German")
+  tab.click("ö")
+  tab.paste("Other letters", "ñ")
+  tab.click("Held modifier")
+  tab.click("Move ä")
+  tab.click("Q key")
+  tab.click("Edit the text")
+  tab.type("Your own text", "Bär & öl #1")
+}
+
+fn is_customized(tab: BrowserTab) -> Bool {
+  tab.value("Your keyboard") == "italian"
+    and tab.texts(css(".method:has(:checked) .example")) == ["AltGr + Q → ä"]
+    and tab.value("Other letters") == "ñ"
+    and tab.texts(css(".specimen")) == ["Bär & öl #1"]
+    and tab.texts(css(".missing-letters b")) == ["ö"]
+}
+
+fn copied_address(tab: BrowserTab) -> Text {
+  tab.click("Copy a link")
+  link = tab.copied() else panic("no link was copied")
+  "/#{link.cut('#').1 else ""}"
+}
+
+test "the choices outlast a reload" {
+  tab = open_tab("/")
+  expect not is_customized(tab)
+  customize(tab)
+  tab.reload()
+  expect is_customized(tab)
+}
+
+test "two tabs that take turns keep each other's changes" {
+  (first, second) = (open_tab("/"), open_tab("/"))
+  first.click("Move the acute")
+  second.type("Letters you need", "German")
+  first.click("Compose key")
+  second.click("ß")
+  for tab in [first, second] {
+    expect tab.is_checked("Compose key") and tab.count(css(".prompt")) == 0
+    expect tab.texts(css(".missing-letters b")) == ["ß"]
+  }
+}
+
+test "the page works when nothing can be saved, or what's saved can't be read" {
+  tab = open_blank_tab()
+  tab.store(:local, "accent-keyboard", "\{\"keyboard\": \"piano\"}")
+  tab.set_storage_full(true)
+  tab.visit("/")
+  expect tab.value("Your keyboard") == "us"
+  customize(tab)
+  expect is_customized(tab)
+}
+
+test "a link brings the choices to another browser, once" {
+  tutor = open_tab("/")
+  customize(tutor)
+  student = open_tab(copied_address(tutor), browser: "student")
+  expect is_customized(student)
+  expect student.address() == "/"
+  student.click("Compose key")
+  student.reload()
+  expect student.is_checked("Compose key")
+}
+
+test "a link that replaces a student's own choices can be undone" {
+  address = copied_address(open_tab("/"))
+  student = open_tab("/", browser: "student")
+  customize(student)
+  student.visit(address)
+  expect student.value("Your keyboard") == "us"
+  student.click("Undo")
+  expect is_customized(student)
+}
+
+test "a link that was cut short changes nothing" {
+  tab = open_tab("/")
+  address = copied_address(tab)
+  customize(tab)
+  tab.visit(address[..40])
+  expect tab.is_visible("That link is damaged, so nothing was changed.")
+  expect is_customized(tab)
+}

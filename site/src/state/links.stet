@@ -1,0 +1,44 @@
+// A link that carries all of the choices, so that a tutor can send a lesson or a student a layout.
+// They're in its fragment, which the browser doesn't send to the host.
+import browser
+import router
+import widgets/toasts
+import ./choices { Choices }
+import ./setup
+
+live fragment = router.fragment()
+
+task follow_link {
+  restart on @fragment
+
+  if @fragment.strip_prefix("choices=") is some(code) { adopt(Choices.from_code(code)) }
+}
+
+action adopt(shared: Choices?) {
+  overlap if running
+
+  // Otherwise a reload would bring the link's choices back, over any that were made since.
+  router.replace(Href.on_this_site(page_path()) else "/")
+
+  incoming = shared else {
+    toasts.show("That link is damaged, so nothing was changed.", kind: :error, duration: 10s)
+    return
+  }
+
+  own = copy setup.chosen
+  setup.replace_all(incoming)
+  if own == incoming or own == Choices {} { return }
+  if await toasts.show_with_button("The link replaced your choices.", "Undo") { setup.replace_all(own) }
+}
+
+fn page_path() -> Text { router.url.cut('#').0 }
+
+pub action copy_link() {
+  skip if running
+
+  if await Clipboard.write("{window.origin}{page_path()}#choices={setup.chosen.code()}") {
+    toasts.show("Copied a link to these choices and this sample.", kind: :success)
+  } else {
+    toasts.show("This browser wouldn't copy the link.", kind: :error)
+  }
+}
