@@ -37,6 +37,9 @@ view Page() {
       <ColorKey/>
       <Mover/>
       <Panels/>
+      <p class="footnote">
+        "The new keys work in the practice box. Nothing is installed, and nothing leaves your browser."
+      </p>
     </main>
     <div class="print-only"><KeyChart/></div>
     <tooltips.Tooltips/>

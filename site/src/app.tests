@@ -88,3 +88,20 @@ test "a link that was cut short changes nothing" {
   expect tab.is_visible("That link is damaged, so nothing was changed.")
   expect is_customized(tab)
 }
+
+test "every panel fits a phone" {
+  tab = open_tab("/")
+  tab.resize(360, 740)
+  tab.click("Compose key")
+  for panel in ["Sample text", "Practice", "Key chart"] {
+    tab.click(panel)
+    expect not tab.overflows_horizontally(css("html"))
+  }
+
+  expect not tab.overflows_horizontally(css(".panel .letter-table"))
+}
+
+test "random use never breaks the page" {
+  set_time_limit(120s)
+  open_tab("/").run_random_steps(80)
+}

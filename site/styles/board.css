@@ -4,7 +4,7 @@
 
   display: grid;
   grid-template-columns: repeat(60, minmax(0, 1fr));
-  grid-template-rows: repeat(4, max(5.9cqw, 2.4rem)) max(4.4cqw, 2rem);
+  grid-template-rows: repeat(4, max(5.9cqw, 2.6rem)) max(4.4cqw, 2rem);
   padding: 1.1cqw;
   border-radius: 1.8cqw;
   background: var(--deck);
@@ -51,17 +51,21 @@
 .legend.added, .endings { color: var(--new-ink); font-weight: 700 }
 .legend.added:not(.dead) { font-size: 1.2em }
 .legend.moved { color: var(--harm-ink); font-weight: 700 }
-.endings { font-size: 0.85em; letter-spacing: -0.02em }
+.plain-corner { max-width: 90% }
+.endings { min-width: 0; font-size: 0.85em; letter-spacing: -0.02em; white-space: normal; overflow-wrap: anywhere }
 
-/* A dead key has a dotted frame, so that it can be told apart without its color. */
+/* A dead key's sign is on a tile, so that it can be told apart without its color. */
 .legend.dead {
-  min-width: 1em;
-  border-radius: 0.2em;
-  outline: 1.5px dotted currentColor;
+  min-width: 1.15em;
+  margin-block: -0.12em;
+  height: 1.2em;
+  line-height: 1.35;
+  border-radius: 0.25em;
+  background: #8883;
   text-align: center;
 }
 
-.legend.dead.added { color: var(--wait-ink) }
+.legend.dead.added { background: var(--wait-ink); color: var(--sheet) }
 
 .color-key {
   display: flex;
@@ -91,6 +95,8 @@
 .mover { display: flex; flex-wrap: wrap; align-items: center; gap: 0.3rem; min-height: 2.3rem; outline: 0; font-size: 0.875rem }
 .mover > span { margin-inline-end: 0.3rem }
 .mover p { margin: 0 }
+.mover button:not(.ghost) { background: var(--sheet); box-shadow: 0 0 0 1px var(--border) }
+.mover button:not(.ghost):hover { box-shadow: 0 0 0 1px var(--primary) }
 .mover.active { flex-wrap: nowrap; padding: 0.2rem 0.3rem 0.2rem 0.75rem; border-radius: var(--radius); background: var(--sheet); box-shadow: 0 0 0 1px var(--border) }
 .mover:has(.prompt:focus) { box-shadow: 0 0 0 2px var(--glow) }
 .prompt { flex: 1; outline: 0 }

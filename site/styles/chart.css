@@ -8,7 +8,7 @@
 .chart-tables section { flex: 1 1 auto; min-width: 0 }
 .chart table { font-size: 0.8rem }
 .chart tr, .chart th { --row-background: var(--sheet); background: var(--sheet) }
-.chart td, .chart th { height: auto; padding: 0.2rem 0.5rem }
+.chart td, .chart th { height: auto; padding: 0.2rem 0.5rem; white-space: normal }
 .glyph { display: inline-block; width: 1.4em; font: 700 1.1rem/1.2 var(--font-keys) }
 .letter-table .glyph { color: var(--new-ink) }
 .move-table .glyph { color: var(--harm-ink) }

@@ -1,5 +1,5 @@
 /* The choices down the side, and the small keys and signs that they show. */
-.methods { display: grid; grid-template-columns: repeat(auto-fit, minmax(16rem, 1fr)); gap: 0.4rem }
+.methods { display: grid; grid-template-columns: repeat(auto-fit, minmax(min(19rem, 100%), 1fr)); gap: 0.4rem }
 
 .method {
   display: grid;

@@ -51,4 +51,6 @@ html, body { background: var(--desk) }
 
 @media (max-width: 62rem) {
   .app { grid-template-columns: minmax(0, 1fr); padding: 1rem 0.75rem 2rem }
+  .steps { grid-template-columns: repeat(auto-fit, minmax(min(18rem, 100%), 1fr)) }
+  .step:last-child { grid-column: 1 / -1 }
 }

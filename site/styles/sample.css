@@ -49,3 +49,7 @@
 }
 
 .missing-letters b { color: var(--harm-ink); font-size: 1.15rem; word-spacing: 0.3em }
+
+@media (max-width: 32rem) {
+  .panel { padding-inline: 0.7rem }
+}

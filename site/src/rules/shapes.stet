@@ -27,6 +27,8 @@ pub fn Shape.places(self) -> List<Place> {
     places.push(Place { key: :backslash, row: 1, column: 54, width: 6 })
   }
 
+  // Without the backslash, the last key of that row widens to meet the tall Enter.
+  if not is_ansi { places[places.size - 1].width += 1 }
   places.append(row_of(home_row, 2, 7))
   if not is_ansi {
     places.push(Place { key: :backslash, row: 2, column: 51 })

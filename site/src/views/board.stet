@@ -91,6 +91,6 @@ pub view ColorKey() {
     <li><span class="swatch gains"></span>"Has a new letter"</li>
     <li><span class="swatch waits"></span>"Waits for the next key"</li>
     <li><span class="swatch disturbed"></span>"Lost a character, which has moved"</li>
-    <li class="end">"Top: with Shift. Right: with AltGr."</li>
+    <li class="end">"Top: Shift. Right: AltGr. On a tile: a dead key."</li>
   </ul>
 }
