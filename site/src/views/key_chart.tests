@@ -94,7 +94,7 @@ test "whichever panel is open, the chart is all that's printed, with every row" 
   tab.click(each("Sample text", "Key chart"))
   tab.set_printing(true)
   expect tab.texts(css("h1, h2")) == ["Czech letters on your keyboard"]
-  expect tab.texts(css(".board")).size == 1
+  expect tab.texts(css("[data-key=backquote]")) == ["~ á `"]
   expect cells(tab, "letter").size == 15 * 2
   expect cells(tab, "move").size == 30 * 2
   expect tab.texts(css("button")) == []

@@ -56,3 +56,13 @@ test "a modifier that's down when the focus leaves doesn't stick" {
   tab.key_up("alt")
   expect tab.attribute("AltGr", "aria-pressed") == "false"
 }
+
+test "the keys that have changed are colored, and AltGr is lit when it's due" {
+  tab = open_tab("/")
+  tab.type("Letters you need", "German")
+  tab.click("Held modifier")
+  expect tab.texts(css(".live .gains")) == ["U ü", "O ö", "A ä", "S ß"]
+  tab.click("Practice")
+  tab.press_in("Practice box", "shift+j")
+  expect tab.texts(css(".due")) == ["U ü", "AltGr"]
+}
