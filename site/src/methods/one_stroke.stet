@@ -67,7 +67,10 @@ fn move_in(edit draft: Draft, letters: [Letter]) {
   // What was there goes behind AltGr. All that can stay on their own keys do, before any other
   // looks for room nearby.
   reserved = bindings.map(binding => binding.strokes[0])
-  for stroke in reserved { evict(edit draft, stroke, [Stroke { ..stroke, alt_gr: true }], reserved) }
+  for stroke in reserved {
+    evict(edit draft, stroke, [Stroke { ..stroke, alt_gr: true }], reserved)
+  }
+
   for stroke in reserved {
     nearby = with_alt_gr(draft.shape.keys_around(stroke.key))
     evict(edit draft, stroke, nearby + nearby.map(near => near.shifted()), reserved)

@@ -28,7 +28,9 @@ action adopt(shared: Choices?) {
   own = copy setup.chosen
   setup.replace_all(incoming)
   if own == incoming or own == Choices {} { return }
-  if await toasts.show_with_button("The link replaced your choices.", "Undo") { setup.replace_all(own) }
+  if await toasts.show_with_button("The link replaced your choices.", "Undo") {
+    setup.replace_all(own)
+  }
 }
 
 fn page_path() -> Text { router.url.cut('#').0 }

@@ -1,16 +1,13 @@
 // Shift and AltGr, as they're held on the real keyboard or latched on the drawn one.
 import ../rules/keys { Key, Stroke }
+import ./held { Held }
 
-var is_shift_held = false
-var is_alt_held = false
+var real = Held {}
 var is_shift_latched = false
 var is_alt_gr_latched = false
 
-// Some systems don't report AltGr as Alt, so that key is followed by its code.
-var is_right_alt_held = false
-
-pub live shift = @is_shift_held or @is_shift_latched
-pub live alt_gr = @is_alt_held or @is_right_alt_held or @is_alt_gr_latched
+pub live shift = @real.shift or @is_shift_latched
+pub live alt_gr = @real.alt_gr() or @is_alt_gr_latched
 
 // The drawn key that's shown as pressed.
 pub var down: Key? = none
@@ -38,10 +35,10 @@ pub fn take_stroke(key: Key) -> Stroke {
 
 // The stroke that a real key makes. It's none for a modifier, or for a shortcut of the browser's.
 pub fn key_down(event: KeyEvent) -> Stroke? {
-  follow(event, is_down: true)
+  @real = @real.after(event)
+  keep_from_menu(event)
+  if @real.is_shortcut() { return none }
 
-  // Windows reports AltGr as Ctrl and Alt together.
-  if event.meta or (event.ctrl and not @is_alt_held and not @is_right_alt_held) { return none }
   key = try Key.with_code(event.code)
   event.prevent_default()
   @down = key
@@ -49,23 +46,19 @@ pub fn key_down(event: KeyEvent) -> Stroke? {
 }
 
 pub fn key_up(event: KeyEvent) {
-  follow(event, is_down: false)
+  @real = @real.after(event, is_down: false)
+  keep_from_menu(event)
   @down = none
 }
 
-fn follow(event: KeyEvent, is_down: Bool = false) {
-  (@is_shift_held, @is_alt_held) = (event.shift, event.alt)
-  if event.code == "AltRight" {
-    @is_right_alt_held = is_down
-
-    // Otherwise a tap on Alt would open the browser's menu.
-    event.prevent_default()
-  }
+// Where the right Alt key is a plain Alt, a tap on it would open the browser's menu.
+fn keep_from_menu(event: KeyEvent) {
+  if event.code == "AltRight" { event.prevent_default() }
 }
 
 // A key that comes up after the focus has left is never heard, so everything is let go then.
 pub fn release_all() {
-  (@is_shift_held, @is_alt_held, @is_right_alt_held) = (false, false, false)
+  @real = Held {}
   (@is_shift_latched, @is_alt_gr_latched) = (false, false)
   @down = none
 }
