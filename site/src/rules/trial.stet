@@ -14,7 +14,7 @@ pub data Word { costs: List<Cost>, by_habit: Text }
 
 pub fn Word.meant(self) -> Text { text_of(@costs.map(cost => cost.character)) }
 
-// A space that's lost at the end of a line is no accident, since nobody would see it.
+// Losing a space that comes before more white space is no accident, since nobody would see it.
 pub fn Word.is_accident(self) -> Bool { @meant().trim_end() != @by_habit.trim_end() }
 
 pub data Trial { words: List<Word> }

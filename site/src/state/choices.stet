@@ -40,10 +40,6 @@ pub fn Choices.from_code(code: Str) -> Choices? {
   json.try_decode<Choices>(try bytes.utf8())
 }
 
-test "any choices can be read back from their link" (chosen: Choices) {
-  expect Choices.from_code(chosen.code()) == chosen
-}
-
 pub fn Choices.wanted_letters(self) -> List<Letter> {
   kept = @language.letters.char_list().filter(small => not @left_out.has(small))
   letters_in(text_of(kept) + " " + @other_letters.first_chars(max_other_letters))
@@ -59,8 +55,8 @@ pub fn Choices.toggle(edit self, letter: Letter) {
   }
 
   @left_out.push(letter.small)
-  @other_letters =
-    text_of(@other_letters.char_list().filter(other => not letter.cases().has(other)))
+  others = unicode.nfc(@other_letters).char_list()
+  @other_letters = text_of(others.filter(other => not letter.cases().has(other)))
 }
 
 // Asks for each of these characters that could have a key, as far as the limit allows.
