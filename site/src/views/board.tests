@@ -26,3 +26,9 @@ test "the keyboard redraws for another keyboard and another language" {
   expect corners(tab, "y") == ["Z", "", "źż", ""]
   expect corners(tab, "e") == ["E", "", "ę", "€"]
 }
+
+test "a key that's taken over shows its letter, and its old signs behind AltGr" {
+  tab = open_tab("/")
+  tab.click("Keys of their own")
+  expect corners(tab, "backquote") == ["", "~", "é", "`"]
+}

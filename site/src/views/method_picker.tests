@@ -42,3 +42,11 @@ test "a keyboard that has every letter already is left alone" {
   expect tab.count(css(".method .example")) == 0
   expect tab.count(css(".method .disturbs", text: "Disturbs nothing")) == 4
 }
+
+// Czech has 15 letters, and each takes both of a key's characters.
+test "a long list of disturbed characters is cut short, with a count of the rest" {
+  tab = open_tab("/")
+  tab.type("Letters you need", "Czech")
+  expect tab.texts(css("[data-method=own_keys] .disturbs"))
+    == ["Disturbs ` 2 3 4 5 6 7 8 and 22 more"]
+}
