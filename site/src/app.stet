@@ -5,6 +5,7 @@ import widgets/toasts
 import widgets/tooltips
 import ./state/links
 import ./state/panels { Panel }
+import ./state/printing { BrowserPrinter, Printer }
 import ./views/board { ColorKey }
 import ./views/key_chart { KeyChart }
 import ./views/live_board { LiveBoard }
@@ -13,6 +14,8 @@ import ./views/mover { Mover }
 import ./views/pickers { KeyboardPicker, LetterPicker }
 import ./views/practice_box { Practice }
 import ./views/sample { Sample }
+
+with Printer = BrowserPrinter {}
 
 view Page() {
   <div class="app">
@@ -23,7 +26,7 @@ view Page() {
         <p>"Add a new language's letters to the keys that you know, and see what it disturbs."</p>
       </hgroup>
       <button on.click={links.copy_link()}><Icon name={icons.link}/>"Copy a link"</button>
-      <button class="primary" on.click={Window.print()}>
+      <button class="primary" on.click={Printer.print_page()}>
         <Icon name={icons.printer}/>"Print the chart"
       </button>
     </header>

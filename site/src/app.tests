@@ -89,6 +89,20 @@ test "a link that was cut short changes nothing" {
   expect is_customized(tab)
 }
 
+type FakePrinter {}
+
+FakePrinter is Printer {
+  fn print_page(self) {}
+}
+
+test "Print the chart opens the print dialog once, from any panel" with Printer = FakePrinter {} {
+  tab = open_tab("/")
+  tab.click(each("Sample text", "Practice", "Key chart"))
+  expect Printer.print_page.calls.size == 0
+  tab.click("Print the chart")
+  expect Printer.print_page.calls.size == 1
+}
+
 test "every panel fits a phone" {
   tab = open_tab("/")
   tab.resize(360, 740)
