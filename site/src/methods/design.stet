@@ -1,9 +1,11 @@
 // Adds a language's letters to a keyboard, by one of the methods.
+import ../catalog/keyboards { Keyboard }
 import ../rules/chart { Chart }
 import ../rules/keymap { Keymap }
 import ../rules/layout { Layout }
 import ../rules/letters { Letter }
 import ../rules/shapes { Shape }
+import ../rules/starting { starting_keymap }
 import ./draft { Draft, Placement }
 import ./one_stroke
 import ./sequences
@@ -16,7 +18,18 @@ pub table Method | label: Str          | summary: Str {
 }
 
 // What the student has, and what they want.
-pub data Brief { start: Keymap, shape: Shape, letters: List<Letter> }
+pub type Brief {
+  pub readonly start: Keymap,
+  pub readonly shape: Shape,
+  pub readonly letters: List<Letter>,
+}
+  claim @start.fits(@shape)
+
+pub fn Brief.new(keyboard: Keyboard, letters: [Letter]) -> Brief {
+  claim result.shape == keyboard.shape and result.letters == letters
+
+  Brief { start: starting_keymap(keyboard), shape: keyboard.shape, letters }
+}
 
 pub data Design { chart: Chart, placements: List<Placement> }
 
@@ -27,9 +40,12 @@ pub fn design(brief: Brief, method: Method, pins: [Placement]) -> Design {
     result.chart.layout.keymap.can_type(original.character)
   }
 
+  // And every sequence can be pressed on the student's keyboard.
+  claim result.chart.layout.shape == brief.shape and result.chart.layout.keymap.fits(brief.shape)
+
   needed =
     brief.letters.filter(letter => not letter.cases().all(case => brief.start.can_type(case)))
-  var draft = Draft { layout: Layout(brief.start), shape: brief.shape, pins }
+  var draft = Draft { layout: Layout(brief.shape, brief.start), pins }
   match method {
     :held => one_stroke.place_behind_alt_gr(edit draft, needed)
     :dead_keys => sequences.place_after_dead_keys(edit draft, needed)

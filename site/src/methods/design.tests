@@ -1,13 +1,11 @@
-import ../catalog/keyboards { Keyboard }
 import ../catalog/languages { Language }
 import ../rules/keys { Key, Stroke }
 import ../rules/letters { letters_in }
-import ../rules/starting { describe, starting_keymap }
+import ../rules/starting { describe }
 import ./draft { Subject }
 
 fn chart_for(keyboard: Keyboard, letters: Str, method: Method, pins: [Placement] = []) -> Chart {
-  start = starting_keymap(keyboard)
-  design(Brief { start, shape: keyboard.shape, letters: letters_in(letters) }, method, pins).chart
+  design(Brief(keyboard, letters_in(letters)), method, pins).chart
 }
 
 fn additions(key_chart: Chart) -> List<Text> {

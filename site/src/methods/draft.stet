@@ -5,7 +5,6 @@ import ../rules/keymap { Binding, Keymap }
 import ../rules/keys { Key, Stroke }
 import ../rules/layout { Layout }
 import ../rules/letters { Accent, Letter }
-import ../rules/shapes { Shape }
 
 // Something that a method gives a key to, and that the student may move.
 pub type Subject = letter(Char) | accent(Accent) | compose_key
@@ -13,15 +12,10 @@ pub type Subject = letter(Char) | accent(Accent) | compose_key
 pub data Placement { subject: Subject, stroke: Stroke }
 
 // `pins` are the student's own placements, and `placements` are where things have ended up.
-pub data Draft {
-  layout: Layout,
-  shape: Shape,
-  pins: List<Placement>,
-  placements: List<Placement> = [],
-}
+pub data Draft { layout: Layout, pins: List<Placement>, placements: List<Placement> = [] }
 
 pub fn Draft.pinned(self, subject: Subject) -> Stroke? {
-  @pins.first_where(pin => pin.subject == subject and @shape.has(pin.stroke.key))?.stroke
+  @pins.first_where(pin => pin.subject == subject and @layout.shape.has(pin.stroke.key))?.stroke
 }
 
 // The stroke that begins a character on the starting keyboard.

@@ -14,7 +14,7 @@ pub fn place_behind_alt_gr(edit draft: Draft, letters: [Letter]) {
   }
 
   for letter in letters {
-    nearby = with_alt_gr(draft.shape.keys_around(draft.home_of(letter).key))
+    nearby = with_alt_gr(draft.layout.shape.keys_around(draft.home_of(letter).key))
     empty = nearby.filter(stroke => draft.has_room_for(draft.bindings_for(letter, [], stroke)))
     seat(edit draft, letter, empty)
   }
@@ -25,7 +25,7 @@ pub fn place_behind_alt_gr(edit draft: Draft, letters: [Letter]) {
 // The letters take over the keys that will be missed least.
 pub fn place_on_own_keys(edit draft: Draft, letters: [Letter]) {
   seat_pinned(edit draft, letters, alt_gr: false)
-  spare = draft.shape.keys()
+  spare = draft.layout.shape.keys()
     .map(key => Stroke { key })
     .sorted_by(stroke => max(draft.importance(stroke), draft.importance(stroke.shifted())))
   for letter in letters { seat(edit draft, letter, spare) }
@@ -72,7 +72,7 @@ fn move_in(edit draft: Draft, letters: [Letter]) {
   }
 
   for stroke in reserved {
-    nearby = with_alt_gr(draft.shape.keys_around(stroke.key))
+    nearby = with_alt_gr(draft.layout.shape.keys_around(stroke.key))
     evict(edit draft, stroke, nearby + nearby.map(near => near.shifted()), reserved)
   }
 

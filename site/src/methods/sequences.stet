@@ -42,7 +42,7 @@ fn usual_dead_key(draft: Draft, accent: Accent) -> Stroke {
 }
 
 fn least_used(draft: Draft) -> Stroke {
-  draft.shape.keys().map(key => Stroke { key }).min_by(stroke => draft.importance(stroke))
+  draft.layout.shape.keys().map(key => Stroke { key }).min_by(stroke => draft.importance(stroke))
     else panic("a keyboard has keys")
 }
 
@@ -64,7 +64,7 @@ fn make_wait(edit draft: Draft, subject: Subject, usual: Stroke) -> Stroke {
 fn finish(edit draft: Draft, routes: [Route]) {
   for route in routes { end_with(edit draft, route, [draft.home_of(route.letter)]) }
   for route in routes {
-    nearby = draft.shape.keys_around(draft.home_of(route.letter).key)
+    nearby = draft.layout.shape.keys_around(draft.home_of(route.letter).key)
     end_with(edit draft, route, nearby.map(key => Stroke { key }))
   }
 }

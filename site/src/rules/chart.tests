@@ -10,7 +10,7 @@ fn small_layout() -> Layout {
   expect start.add(Binding { strokes: [quote], character: '\'' })
   expect start.add(Binding { strokes: [space_bar], character: ' ' })
 
-  var layout = Layout(start)
+  var layout = Layout(:ansi, start)
   layout.move(quote, [quote, space_bar])
   layout.add('é', [quote, e])
   layout
@@ -29,6 +29,15 @@ test "a change that would cover a character is refused" {
   var layout = small_layout()
   layout.add('è', [e])
   layout.move(e, [space_bar])
+  expect layout == small_layout()
+}
+
+test "a stroke that the student couldn't make is refused" {
+  stroke =
+    each(Stroke { key: :left_extra }, space_bar.shifted(), Stroke { key: :enter, alt_gr: true })
+  var layout = small_layout()
+  layout.add('è', [quote, stroke])
+  layout.move(e, [stroke])
   expect layout == small_layout()
 }
 

@@ -2,15 +2,9 @@ import ../catalog/keyboards { Keyboard }
 import ../catalog/languages { Language }
 import ../methods/design { Brief, Method }
 import ./letters { letters_in }
-import ./starting { starting_keymap }
 
 fn french_chart(keyboard: Keyboard, method: Method) -> Chart {
-  letters = letters_in(Language.french.letters)
-  design.design(
-    Brief { start: starting_keymap(keyboard), shape: keyboard.shape, letters },
-    method,
-    [],
-  ).chart
+  design.design(Brief(keyboard, letters_in(Language.french.letters)), method, []).chart
 }
 
 test "after any fumbling, the hints lead to the goal" (

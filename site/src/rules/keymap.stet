@@ -1,5 +1,6 @@
 // A keymap says which sequence of strokes types each character, and is never ambiguous.
 import ./keys { Stroke, space_bar }
+import ./shapes { Shape }
 
 pub data Binding { strokes: List<Stroke>, character: Char }
 
@@ -20,6 +21,11 @@ pub type Keymap { pub readonly bindings: List<Binding> }
   }
 
 pub fn Keymap.new() -> Keymap { Keymap { bindings: [] } }
+
+// Whether every sequence can be pressed on a keyboard of this shape.
+pub fn Keymap.fits(self, shape: Shape) -> Bool {
+  @bindings.all(binding => shape.can_make_all(binding.strokes))
+}
 
 // Whether these strokes could be given to a new character.
 pub fn Keymap.is_free(self, strokes: [Stroke]) -> Bool {
@@ -43,6 +49,12 @@ pub fn Keymap.rebind(edit self, index: Size, strokes: [Stroke]) {
   claim every i, was in old @bindings {
     @bindings[i].character == was.character and (i == index or @bindings[i] == was)
   }
+
+  spec has_room = not strokes.is_empty() and every i, other in old @bindings {
+    i == index or not (begins_with(other.strokes, strokes) or begins_with(strokes, other.strokes))
+  }
+
+  claim if has_room { @bindings[index].strokes == strokes } else { self == old self }
 
   is_taken = any i, other in @bindings { i != index and clash(other.strokes, strokes) }
   if strokes.is_empty() or is_taken { return }

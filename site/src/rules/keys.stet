@@ -64,6 +64,13 @@ pub data Stroke { key: Key, shift: Bool = false, alt_gr: Bool = false }
 pub Stroke is Json
 
 pub const space_bar = Stroke { key: :space }
+pub const enter_key = Stroke { key: :enter }
+
+// What the practice box takes a press of this key for. Space and Enter take no modifiers, since one
+// is often still down from the stroke before.
+pub fn Key.pressed_with(self, shift: Bool, alt_gr: Bool) -> Stroke {
+  if self is :space | :enter { Stroke { key: self } } else { Stroke { key: self, shift, alt_gr } }
+}
 
 pub fn Stroke.shifted(self) -> Stroke { Stroke { ..self, shift: true } }
 

@@ -2,31 +2,44 @@
 // method of adding letters can lose a character, however it's written.
 import ./keymap { Binding, Keymap }
 import ./keys { Stroke }
+import ./shapes { Shape }
 
-pub type Layout { pub readonly start: Keymap, pub readonly keymap: Keymap }
+pub type Layout {
+  pub readonly shape: Shape,
+  pub readonly start: Keymap,
+  pub readonly keymap: Keymap,
+}
   // Every original character stays typeable.
   claim every original in @start.bindings { @keymap.can_type(original.character) }
   // The original bindings keep their places in the list, so it's easy to see which have moved.
   claim @start.bindings.size <= @keymap.bindings.size
   claim every i, original in @start.bindings { @keymap.bindings[i].character == original.character }
+  // Every stroke, old or new, can be made on the student's keyboard.
+  claim @start.fits(@shape) and @keymap.fits(@shape)
   // No change can forget what the keyboard was.
-  claim every method { @start == old @start }
+  claim every method { @start == old @start and @shape == old @shape }
 
-pub fn Layout.new(start: Keymap) -> Layout {
-  claim result.start == start and result.keymap == start
+pub fn Layout.new(shape: Shape, start: Keymap) -> Layout {
+  proved require start.fits(shape)
+  claim result.shape == shape and result.start == start and result.keymap == start
 
-  Layout { start, keymap: start }
+  Layout { shape, start, keymap: start }
 }
 
-// Adds a character, unless it can be typed already or its strokes aren't free.
+// Adds a character, unless it can be typed already or its strokes aren't free or can't be made.
 pub fn Layout.add(edit self, character: Char, strokes: [Stroke]) {
-  claim if old @keymap.is_free(strokes) { @keymap.can_type(character) }
+  claim if old @keymap.is_free(strokes) and @shape.can_make_all(strokes) {
+    @keymap.can_type(character)
+  }
 
+  if not @shape.can_make_all(strokes) { return }
   if not @keymap.can_type(character) { _ = @keymap.add(Binding { strokes, character }) }
 }
 
-// Each sequence that began with `from` begins with `to` instead, unless that would clash.
+// Each sequence that began with `from` begins with `to` instead, unless that would clash or
+// can't be made.
 pub fn Layout.move(edit self, from: Stroke, to: [Stroke]) {
+  if not @shape.can_make_all(to) { return }
   for index in 0..@keymap.bindings.size {
     strokes = @keymap.bindings[index].strokes
     if strokes[0] == from { @keymap.rebind(index, to + strokes[1..]) }

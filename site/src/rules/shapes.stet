@@ -1,5 +1,5 @@
 // Where the keys that type characters lie on a keyboard.
-import ./keys { Key }
+import ./keys { Key, Stroke, enter_key, space_bar }
 
 // ANSI is the American shape. ISO has a tall Enter and one more key, and Brazil's ABNT has two
 // more.
@@ -19,9 +19,15 @@ const top_row: List<Key> = [:q, :w, :e, :r, :t, :y, :u, :i, :o, :p, :bracket_lef
 const home_row: List<Key> = [:a, :s, :d, :f, :g, :h, :j, :k, :l, :semicolon, :quote]
 const bottom_row: List<Key> = [:z, :x, :c, :v, :b, :n, :m, :comma, :period, :slash]
 
+// These are worked out at build time, since each new binding is checked against them.
+const places_by_shape = Shape.all.map(lay_out)
+const keys_by_shape = places_by_shape.map(places => places.map(place => place.key))
+
 // In reading order. The space bar and Enter are left out, since they never change.
-pub fn Shape.places(self) -> List<Place> {
-  is_ansi = self == :ansi
+pub fn Shape.places(self) -> [Place] { places_by_shape[Int(self)] }
+
+fn lay_out(shape: Shape) -> List<Place> {
+  is_ansi = shape == :ansi
   var places = row_of(digit_row, 0, 0) + row_of(top_row, 1, 6)
   if is_ansi {
     places.push(Place { key: :backslash, row: 1, column: 54, width: 6 })
@@ -36,7 +42,7 @@ pub fn Shape.places(self) -> List<Place> {
   }
 
   places.append(row_of(bottom_row, 3, 9))
-  if self == :abnt { places.push(Place { key: :right_extra, row: 3, column: 49 }) }
+  if shape == :abnt { places.push(Place { key: :right_extra, row: 3, column: 49 }) }
   places
 }
 
@@ -44,9 +50,27 @@ fn row_of(keys: [Key], row: Int, first_column: Int) -> List<Place> {
   List.filled_by(keys.size, i => Place { key: keys[i], row, column: first_column + i * key_width })
 }
 
-pub fn Shape.keys(self) -> List<Key> { @places().map(place => place.key) }
+pub fn Shape.keys(self) -> [Key] { keys_by_shape[Int(self)] }
 
 pub fn Shape.has(self, key: Key) -> Bool { @keys().has(key) }
+
+// Whether a student could make this stroke on such a keyboard.
+pub fn Shape.can_make(self, stroke: Stroke) -> Bool {
+  // Its key is drawn, and the practice box doesn't drop its modifiers.
+  claim if result {
+    stroke.key is :space | :enter or @places().any(place => place.key == stroke.key)
+  }
+
+  claim if result {
+    stroke.key.pressed_with(stroke.shift, stroke.alt_gr) == stroke
+  }
+
+  stroke == space_bar or stroke == enter_key or @has(stroke.key)
+}
+
+pub fn Shape.can_make_all(self, strokes: [Stroke]) -> Bool {
+  strokes.all(stroke => @can_make(stroke))
+}
 
 // All of the keys, starting with `center` and working outward.
 pub fn Shape.keys_around(self, center: Key) -> List<Key> {

@@ -2,7 +2,8 @@
 import unicode
 import ../catalog/keyboards { Keyboard }
 import ./keymap { Binding, Keymap }
-import ./keys { Key, Stroke, space_bar }
+import ./keys { Key, Stroke, enter_key, space_bar }
+import ./shapes { Shape }
 
 // The letters that each dead key of a Windows keyboard marks.
 table marked_by(sign: Char) -> Str {
@@ -16,11 +17,16 @@ table marked_by(sign: Char) -> Str {
 
 // Simpler ways are added first, so a character's usual way is the simplest that it has.
 pub fn starting_keymap(keyboard: Keyboard) -> Keymap {
+  claim result.fits(keyboard.shape)
+
   var keymap = Keymap(), dead_keys = List<Binding>()
   insist(edit keymap, [space_bar], ' ')
-  insist(edit keymap, [Stroke { key: :enter }], '\n')
+  insist(edit keymap, [enter_key], '\n')
 
   for printed in printed_characters(keyboard) {
+    invariant keymap.fits(keyboard.shape)
+    invariant every dead in dead_keys { keyboard.shape.can_make_all(dead.strokes) }
+
     // AZERTY has ^ twice, and only the first is dead.
     is_repeat = dead_keys.any(dead => dead.character == printed.character)
     if keyboard.dead_signs.char_list().has(printed.character) and not is_repeat {
@@ -30,12 +36,19 @@ pub fn starting_keymap(keyboard: Keyboard) -> Keymap {
     }
   }
 
-  for dead in dead_keys { add_dead_key(edit keymap, dead) }
+  for dead in dead_keys {
+    invariant keymap.fits(keyboard.shape)
+
+    add_dead_key(edit keymap, dead)
+  }
+
   keymap
 }
 
 // What's printed on the keys, a layer at a time.
 fn printed_characters(keyboard: Keyboard) -> List<Binding> {
+  claim every binding in result { keyboard.shape.can_make_all(binding.strokes) }
+
   legends = keyboard.legends().words().list().map(word => word.char_list())
   var printed = List<Binding>()
   for layer in 0..4 {
@@ -50,6 +63,10 @@ fn printed_characters(keyboard: Keyboard) -> List<Binding> {
 }
 
 fn add_dead_key(edit keymap: Keymap, dead: Binding) {
+  claim every shape: Shape {
+    if old keymap.fits(shape) and shape.can_make_all(dead.strokes) { keymap.fits(shape) }
+  }
+
   dead_key = dead.strokes[0]
   insist(edit keymap, [dead_key, space_bar], dead.character)
   for letter in marked_by(dead.character).chars {

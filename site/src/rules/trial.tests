@@ -1,11 +1,9 @@
 import ../catalog/keyboards { Keyboard }
 import ../methods/design { Brief, Method }
 import ./letters { letters_in }
-import ./starting { starting_keymap }
 
 fn chart_for(keyboard: Keyboard, method: Method) -> Chart {
-  start = starting_keymap(keyboard)
-  design.design(Brief { start, shape: keyboard.shape, letters: letters_in("éü") }, method, []).chart
+  design.design(Brief(keyboard, letters_in("éü")), method, []).chart
 }
 
 fn accidents(method: Method, text: Str) -> List<Text> {

@@ -16,15 +16,8 @@ pub fn latch_shift() { @is_shift_latched = not @is_shift_latched }
 
 pub fn latch_alt_gr() { @is_alt_gr_latched = not @is_alt_gr_latched }
 
-// The stroke that this key would make now. Space and Enter take no modifiers, since one is often
-// still down from the stroke before.
-pub fn stroke_on(key: Key) -> Stroke {
-  if key is :space | :enter {
-    Stroke { key }
-  } else {
-    Stroke { key, shift: @shift, alt_gr: @alt_gr }
-  }
-}
+// The stroke that this key would make now.
+pub fn stroke_on(key: Key) -> Stroke { key.pressed_with(@shift, @alt_gr) }
 
 // A latch lasts for one stroke.
 pub fn take_stroke(key: Key) -> Stroke {

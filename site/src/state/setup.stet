@@ -7,7 +7,6 @@ import ../methods/design { Brief, Method }
 import ../methods/draft { Placement }
 import ../methods/outcome { Outcome }
 import ../rules/letters { Letter }
-import ../rules/starting { starting_keymap }
 import ./choices { Choices }
 
 live saved = storage.slot("accent-keyboard", Choices {})
@@ -15,8 +14,9 @@ live saved = storage.slot("accent-keyboard", Choices {})
 pub live chosen = @saved.value
 pub live keyboard = @chosen.keyboard
 pub live method = @chosen.method
-pub live start = starting_keymap(@keyboard)
-pub live brief = Brief { start: @start, shape: @keyboard.shape, letters: @chosen.wanted_letters() }
+live letters = @chosen.wanted_letters()
+pub live brief = Brief(@keyboard, @letters)
+pub live start = @brief.start
 pub live sample = @chosen.sample()
 
 // Every method is worked out, so that they can be compared.
