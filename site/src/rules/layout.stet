@@ -32,6 +32,16 @@ pub fn Layout.add(edit self, character: Char, strokes: [Stroke]) {
     @keymap.can_type(character)
   }
 
+  spec is_taken_up = old @keymap.is_free(strokes)
+    and old @shape.can_make_all(strokes)
+    and not old @keymap.can_type(character)
+  claim @keymap.bindings
+    == if is_taken_up {
+      old @keymap.bindings + [Binding { strokes, character }]
+    } else {
+      old @keymap.bindings
+    }
+
   if not @shape.can_make_all(strokes) { return }
   if not @keymap.can_type(character) { _ = @keymap.add(Binding { strokes, character }) }
 }
@@ -39,9 +49,34 @@ pub fn Layout.add(edit self, character: Char, strokes: [Stroke]) {
 // Each sequence that began with `from` begins with `to` instead, unless that would clash or
 // can't be made.
 pub fn Layout.move(edit self, from: Stroke, to: [Stroke]) {
+  // No character comes or goes, and no other sequence is touched.
+  claim @keymap.bindings.size == old @keymap.bindings.size
+  claim every i, was in old @keymap.bindings {
+    @keymap.bindings[i] == was
+      or (was.strokes[0] == from and is_redirected(was, to, @keymap.bindings[i]))
+  }
+
+  // If there's room, they all move, so a dead key takes its letters with it.
+  claim if @shape.can_make_all(to) and old @keymap.is_free(to) {
+    every i, was in old @keymap.bindings {
+      if was.strokes[0] == from { is_redirected(was, to, @keymap.bindings[i]) }
+    }
+  }
+
+  // A character can always step behind its own key, to make that a dead key.
+  claim if @shape.can_make_all(to) and to.first() == from {
+    every i, was in old @keymap.bindings {
+      if was.strokes == [from] { @keymap.bindings[i].strokes == to }
+    }
+  }
+
   if not @shape.can_make_all(to) { return }
   for index in 0..@keymap.bindings.size {
     strokes = @keymap.bindings[index].strokes
     if strokes[0] == from { @keymap.rebind(index, to + strokes[1..]) }
   }
+}
+
+spec fn is_redirected(was: Binding, to: [Stroke], now: Binding) -> Bool {
+  now.character == was.character and was.strokes.size > 0 and now.strokes == to + was.strokes[1..]
 }
