@@ -53,5 +53,5 @@ pub fn design(brief: Brief, method: Method, pins: [Placement]) -> Design {
     :own_keys => one_stroke.place_on_own_keys(edit draft, needed)
   }
 
-  Design { chart: Chart(draft.layout), placements: draft.placements }
+  Design { chart: Chart(draft.layout, brief.letters), placements: draft.placements }
 }

@@ -2,6 +2,7 @@
 import ./keymap { Binding, Keymap }
 import ./keys { Stroke }
 import ./layout { Layout }
+import ./letters { Letter }
 import ./typing { Typing }
 
 // An original character whose old strokes no longer type it.
@@ -38,28 +39,91 @@ pub fn moved(layout: Layout) -> List<Move> {
   moves
 }
 
+// A cell of the Letters table. `way` is none if the character has no key.
+pub data Cell { character: Char, way: List<Stroke>? }
+
+pub data LetterRow { small: Cell, capital: Cell? }
+
+fn cell_for(keymap: Keymap, character: Char) -> Cell {
+  Cell { character, way: keymap.way_to(character) }
+}
+
+fn LetterRow.cell_of(self, character: Char) -> read Cell? {
+  if @small.character == character { return @small }
+  if @capital is some(cell) and cell.character == character { return cell }
+  none
+}
+
+fn has_cell(rows: [LetterRow], character: Char) -> Bool {
+  rows.any(row => row.cell_of(character) is not none)
+}
+
+spec fn is_true(cell: Cell, keymap: Keymap) -> Bool {
+  match cell.way {
+    some(strokes) => keymap.bindings.has(Binding { strokes, character: cell.character })
+    none => not keymap.can_type(cell.character)
+  }
+}
+
+// The Letters table has the letters that were asked for, and then anything else that was added.
+fn letter_rows(layout: Layout, asked: [Letter]) -> List<LetterRow> {
+  var rows = asked.map(letter => LetterRow {
+    small: cell_for(layout.keymap, letter.small),
+    capital: letter.capital.map(capital => cell_for(layout.keymap, capital)),
+  })
+
+  for binding in added(layout) {
+    if not has_cell(rows, binding.character) {
+      rows.push(LetterRow { small: cell_for(layout.keymap, binding.character), capital: none })
+    }
+  }
+
+  rows
+}
+
+// `letters` and `moved` are the two tables that are printed, row for row.
 pub type Chart {
   pub readonly layout: Layout,
+  pub readonly letters: List<LetterRow>,
   pub readonly added: List<Binding>,
   pub readonly moved: List<Move>,
 }
   claim @added == added(@layout) and @moved == moved(@layout)
+  // Each added character has a cell, and every cell is true.
+  claim every binding in @added { has_cell(@letters, binding.character) }
+  claim every row in @letters {
+    is_true(row.small, @layout.keymap)
+      and (row.capital is none or row.capital is some(cell) and is_true(cell, @layout.keymap))
+  }
 
-pub fn Chart.new(layout: Layout) -> Chart {
+pub fn Chart.new(layout: Layout, asked: [Letter]) -> Chart {
   claim result.layout == layout
 
-  Chart { layout, added: added(layout), moved: moved(layout) }
+  // Each letter that was asked for has a row, even if it has no key.
+  claim result.letters.size >= asked.size
+  claim every i, letter in asked {
+    result.letters[i].small.character == letter.small
+      and result.letters[i].capital?.character == letter.capital
+  }
+
+  Chart { layout, letters: letter_rows(layout, asked), added: added(layout), moved: moved(layout) }
 }
 
-// What a student presses for a character, knowing only their old keyboard and the chart.
+// What a student presses for a character, knowing only their old keyboard and the two tables.
 pub fn Chart.way_to(self, character: Char) -> List<Stroke>? {
   claim (result is none) == not @layout.keymap.can_type(character)
   claim if result is some(strokes) { @layout.keymap.bindings.has(Binding { strokes, character }) }
 
-  habit = @layout.start.way_to(character)
-    else return @added.first_where(binding => binding.character == character)?.strokes
-
+  habit = @layout.start.way_to(character) else return @look_up(character)
   if @moved.first_where(move => move.before == habit) is some(move) { move.after } else { habit }
+}
+
+fn Chart.look_up(self, character: Char) -> List<Stroke>? {
+  for row in @letters {
+    if row.cell_of(character) is some(cell) { return cell.way }
+  }
+
+  none
 }
 
 pub data Followed { typed: List<Char>, missing: List<Char> }

@@ -17,12 +17,25 @@ fn small_layout() -> Layout {
 }
 
 test "the chart lists what's new and what has moved" {
-  chart = Chart(small_layout())
+  chart = Chart(small_layout(), [])
   expect chart.added == [Binding { strokes: [quote, e], character: 'é' }]
   expect chart.moved == [Move { character: '\'', before: [quote], after: [quote, space_bar] }]
   expect chart.way_to('e') == [e]
   expect chart.way_to('\'') == [quote, space_bar]
   expect chart.way_to('è') is none
+}
+
+test "the Letters table has what was asked for, and anything else that was added" {
+  expect Chart(small_layout(), [Letter.of('ß')]).letters == [
+    LetterRow { small: Cell { character: 'ß', way: none }, capital: none },
+    LetterRow { small: Cell { character: 'é', way: [quote, e] }, capital: none },
+  ]
+  expect Chart(small_layout(), [Letter.of('É')]).letters == [
+    LetterRow {
+      small: Cell { character: 'é', way: [quote, e] },
+      capital: Cell { character: 'É', way: none },
+    },
+  ]
 }
 
 test "a change that would cover a character is refused" {
@@ -42,7 +55,7 @@ test "a stroke that the student couldn't make is refused" {
 }
 
 test "following the chart types the text, and lists each missing letter once" {
-  chart = Chart(small_layout())
+  chart = Chart(small_layout(), [])
   expect chart.follow("'é 'e".char_list()) == Followed { typed: "'é 'e".char_list(), missing: [] }
   expect chart.follow("èéñè".char_list()) == Followed { typed: ['é'], missing: ['è', 'ñ'] }
 }

@@ -1,6 +1,7 @@
 // The key chart, which is also what the page prints.
 import fields
 import extra/data_table
+import ../rules/chart { Cell }
 import ../rules/letters { character_name }
 import ../rules/typing { text_of }
 import ../state/setup
@@ -28,14 +29,15 @@ pub view KeyChart() {
 // A table that isn't paged draws only the rows in view, but paper needs them all.
 const one_page = data_table.Query { page_size: 500 }
 
-data LetterRow { small: Char, capital: Char? }
-LetterRow is fields.Fields
+// A row of one of the chart's tables, by its position.
+data Row { index: Int }
+Row is fields.Fields
 
 view LetterTable() {
-  live rows =
-    setup.brief.letters.map(letter => LetterRow { small: letter.small, capital: letter.capital })
+  live letters = setup.current.chart.letters
+  live rows = List.filled_by(@letters.size, index => Row { index })
   live columns = [plain_column("small", "Small"), plain_column("capital", "Capital")]
-  live table = data_table.table(@rows, row => "{row.small}", @columns, query: one_page)
+  live table = data_table.table(@rows, row => "{row.index}", @columns, query: one_page)
 
   <data_table.Table
     table={@table}
@@ -45,29 +47,29 @@ view LetterTable() {
     class="letter-table"
   >
     view cell(row, field) {
-      character = if field == "small" { some(row.small) } else { row.capital }
-      if character is some(shown) { <Way character={shown}/> }
+      letter = @letters.get(row.index) else return
+      if field == "small" {
+        <Way cell={letter.small}/>
+      } else if letter.capital is some(capital) {
+        <Way cell={capital}/>
+      }
     }
   </data_table.Table>
 }
 
-view Way(character: Char) {
-  <b class="glyph">"{character}"</b>
+view Way(cell: Cell) {
+  <b class="glyph">"{cell.character}"</b>
   " "
-  if setup.current.chart.way_to(character) is some(way) {
+  if cell.way is some(way) {
     <Strokes sequence={way}/>
   } else {
     <span class="harm">"has no key"</span>
   }
 }
 
-// A row of the chart's moves, by its position.
-data MoveRow { index: Int }
-MoveRow is fields.Fields
-
 view MoveTable() {
   live moves = setup.current.chart.moved
-  live rows = List.filled_by(@moves.size, index => MoveRow { index })
+  live rows = List.filled_by(@moves.size, index => Row { index })
   live columns = [plain_column("before", "Used to be"), plain_column("after", "Is now")]
   live table = data_table.table(@rows, row => "{row.index}", @columns, query: one_page)
 
