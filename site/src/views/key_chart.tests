@@ -1,5 +1,10 @@
 import test_tabs { BrowserTab, css, open_tab }
+import unicode
+import ../catalog/keyboards { Keyboard, x11_legend }
 import ../catalog/languages { Language }
+import ../methods/design { Method }
+import ../rules/keys { Key, Stroke }
+import ../rules/starting { starting_keymap }
 
 with test_tabs
 
@@ -61,13 +66,8 @@ fn by_habit(character: Char) -> Text {
   }
 }
 
-test "a student who reads the chart off the page types the sample exactly" {
-  set_time_limit(120s)
-  tab = open_chart(
-    "US (QWERTY)",
-    "French",
-    each("Held modifier", "Dead keys", "Compose key", "Keys of their own"),
-  )
+// Each character that's in either table, with the sequence that's printed for it.
+fn read_ways(tab: BrowserTab) -> Map<Text, Text> {
   var ways = Map<Text, Text>()
   for cell in cells(tab, "letter") {
     if cell.cut(' ') is (letter, some(way)) { ways[letter] = way }
@@ -77,6 +77,17 @@ test "a student who reads the chart off the page types the sample exactly" {
     if row.size == 2 { ways[row[0].cut(' ').0] = row[1] }
   }
 
+  ways
+}
+
+test "a student who reads the chart off the page types the sample exactly" {
+  set_time_limit(120s)
+  tab = open_chart(
+    "US (QWERTY)",
+    "French",
+    each("Held modifier", "Dead keys", "Compose key", "Keys of their own"),
+  )
+  ways = read_ways(tab)
   tab.click("Practice")
   tab.focus("Practice box")
   for character in Language.french.sample().chars {
@@ -85,6 +96,74 @@ test "a student who reads the chart off the page types the sample exactly" {
 
   expect tab.texts(css(".coach")) == ["Well done! That's the sample, exactly."]
   expect tab.texts(css(".typed")) == [Language.french.sample().replace("\n", " ")]
+}
+
+// Finds each key by what's printed on it, which is taken from Linux's layouts and not the page's.
+fn keys_by_name(keyboard: Keyboard) -> Map<Text, Key> {
+  var keys = Map<Text, Key>()
+  keys["Space"] = :space
+  for key in keyboard.shape.keys() {
+    shifted = x11_legend(keyboard, Stroke { key, shift: true })
+    is_letter = unicode.is_upper(shifted.char_list()[0])
+    name = if is_letter { shifted } else { x11_legend(keyboard, Stroke { key }).replace("◌", "") }
+    keys[name] = key
+  }
+
+  keys
+}
+
+fn read_stroke(keys: Map<Text, Key>, written: Str) -> Stroke {
+  name = written.replace("AltGr + ", "").replace("Shift + ", "")
+  key = keys.get(name) else panic("no key has {name} on it")
+  Stroke { key, shift: written.contains("Shift + "), alt_gr: written.contains("AltGr + ") }
+}
+
+// A test's own keyboard is a US one, so the two keys that it lacks are clicked.
+fn make_stroke(tab: BrowserTab, stroke: Stroke) {
+  if stroke.key is :left_extra | :right_extra {
+    if stroke.shift { tab.click(css(".live .shift + .shift")) }
+    if stroke.alt_gr { tab.click(css(".live .alt_gr")) }
+    tab.click(css(".live [data-key={stroke.key.name}]"))
+    return
+  }
+
+  held = (if stroke.alt_gr { "alt+" } else { "" }) + (if stroke.shift { "shift+" } else { "" })
+  tab.press(
+    held + if stroke.key == :space { "space" } else { x11_legend(:us, Stroke { key: stroke.key }) }
+  )
+}
+
+test "on any keyboard, with pasted letters and a moved key, the chart's tables type what they say" {
+  set_time_limit(5m)
+  keyboard = each(Keyboard.all)
+  tab = open_chart(keyboard.label, "Swedish", each(Method.all).label)
+  tab.paste("Other letters", "Ő¿ж")
+
+  // This key has a dead key on five of the keyboards.
+  tab.click(css(".mover button:first-of-type"))
+  tab.click(css(".live [data-key=bracket_left]"))
+  expect tab.is_visible("Put them back")
+
+  (ways, keys, start) = (read_ways(tab), keys_by_name(keyboard), starting_keymap(keyboard))
+  on_moved_key = start.bindings.filter(binding => binding.strokes[0].key == :bracket_left)
+  text = Set.of(
+    "åÅäÄöÖéÉőŐ¿жЖ'a\"o<".char_list()
+      + on_moved_key.map(binding => binding.character)
+      + ways.keys().join("").char_list()
+  ).keys()
+
+  tab.click("Practice")
+  tab.click("Type freely")
+  for character in text {
+    strokes = match ways.get("{character}") {
+      some(way) => way.split_text(" then ").list().map(written => read_stroke(keys, written))
+      none => start.way_to(character) else panic("the chart leaves out {character}")
+    }
+
+    for stroke in strokes { make_stroke(tab, stroke) }
+  }
+
+  expect tab.texts(css(".typed")) == [text_of(text)]
 }
 
 test "whichever panel is open, the chart is all that's printed, with every row" {
