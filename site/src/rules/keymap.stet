@@ -68,6 +68,9 @@ pub fn Keymap.character_for(self, strokes: [Stroke]) -> Char? {
     if binding.strokes == strokes { result == binding.character }
   }
 
+  // It gives only what it was bound to.
+  claim if result is some(character) { @bindings.has(Binding { strokes, character }) }
+
   // One that's only the start of a longer sequence gives none.
   claim every binding in @bindings {
     if begins_with(binding.strokes, strokes) and binding.strokes != strokes { result is none }
@@ -83,6 +86,12 @@ pub fn Keymap.leads_anywhere(self, strokes: [Stroke]) -> Bool {
 
 // What a stroke stands for by itself. For a dead key, that's what it types before a space.
 pub fn Keymap.sign_of(self, stroke: Stroke) -> Char? {
+  claim every character: Char {
+    (result == character)
+      == (@bindings.has(Binding { strokes: [stroke], character })
+        or @bindings.has(Binding { strokes: [stroke, space_bar], character }))
+  }
+
   if @character_for([stroke]) is some(character) { return character }
   @character_for([stroke, space_bar])
 }

@@ -1,15 +1,54 @@
 // What appears as strokes are pressed on a keymap.
 import ./keymap { Keymap, begins_with }
-import ./keys { Stroke }
+import ./keys { Stroke, space_bar }
 
 // `waiting` has the strokes of a sequence that has been begun, such as a dead key.
 pub data Typing { characters: List<Char> = [], waiting: List<Stroke> = [] }
 
 pub fn Typing.text(self) -> Text { text_of(@characters) }
 
+// The rules of typing, for claims to go by.
+pub spec data Typed { characters: [Char], waiting: [Stroke] }
+
+pub spec fn Typing.typed(self) -> Typed { Typed { characters: @characters, waiting: @waiting } }
+
+pub spec fn given_up(keymap: Keymap, so_far: Typed) -> Typed {
+  Typed {
+    characters: so_far.characters + so_far.waiting.filter_map(stroke => keymap.sign_of(stroke)),
+    waiting: [],
+  }
+}
+
+pub spec fn after_stroke(keymap: Keymap, so_far: Typed, stroke: Stroke) -> Typed {
+  decreases so_far.waiting.size
+
+  sequence = so_far.waiting + [stroke]
+  begun = keymap.bindings.first_where(binding => {
+    sequence.size <= binding.strokes.size and binding.strokes[..sequence.size] == sequence
+  })
+
+  if begun is some(binding) {
+    if binding.strokes != sequence { return Typed { ..so_far, waiting: sequence } }
+    return Typed { characters: so_far.characters + [binding.character], waiting: [] }
+  }
+
+  if so_far.waiting.is_empty() {
+    so_far
+  } else {
+    after_stroke(keymap, given_up(keymap, so_far), stroke)
+  }
+}
+
+pub spec fn after_strokes(keymap: Keymap, so_far: Typed, strokes: [Stroke]) -> Typed {
+  last = strokes.last() else return so_far
+  after_stroke(keymap, after_strokes(keymap, so_far, strokes[..strokes.size - 1]), last)
+}
+
 // A stroke that can't go on from what's waiting releases that as plain signs, and then counts by
 // itself. So, as on Windows, a dead apostrophe and then T gives 't.
 pub fn Typing.press(edit self, keymap: Keymap, stroke: Stroke) {
+  claim @typed() == after_stroke(keymap, old @typed(), stroke)
+
   // The last stroke of a sequence types its character, and any earlier one only waits.
   claim every binding in keymap.bindings {
     if binding.strokes == old @waiting + [stroke] {
@@ -31,6 +70,7 @@ pub fn Typing.press(edit self, keymap: Keymap, stroke: Stroke) {
 }
 
 pub fn Typing.press_all(edit self, keymap: Keymap, strokes: [Stroke]) {
+  claim @typed() == after_strokes(keymap, old @typed(), strokes)
   claim every binding in keymap.bindings {
     if old @waiting.is_empty() and binding.strokes == strokes {
       @characters == old @characters + [binding.character] and @waiting.is_empty()
@@ -39,6 +79,7 @@ pub fn Typing.press_all(edit self, keymap: Keymap, strokes: [Stroke]) {
 
   spec before = self
   for done, stroke in strokes {
+    invariant @typed() == after_strokes(keymap, before.typed(), strokes[..done])
     invariant every binding in keymap.bindings {
       if before.waiting.is_empty() and binding.strokes == strokes {
         if done < strokes.size {
@@ -55,6 +96,15 @@ pub fn Typing.press_all(edit self, keymap: Keymap, strokes: [Stroke]) {
 
 // Gives up on the sequence that's waiting, and types what its keys stand for by themselves.
 pub fn Typing.release(edit self, keymap: Keymap) {
+  claim @typed() == given_up(keymap, old @typed())
+
+  // A dead key's sign isn't lost: it comes out just as if Space had followed it.
+  claim every binding in keymap.bindings {
+    if old @waiting.size == 1 and binding.strokes == old @waiting + [space_bar] {
+      @characters == old @characters + [binding.character]
+    }
+  }
+
   @characters.append(@waiting.filter_map(stroke => keymap.sign_of(stroke)))
   @waiting = []
 }
