@@ -14,7 +14,24 @@ pub fn Outcome.example(self) -> Binding? { @made.chart.added.first() }
 
 // The original characters whose old strokes no longer type them.
 pub fn Outcome.disturbed(self) -> List<Char> {
+  claim every character: Char {
+    result.has(character) == @made.chart.layout.disturbs(character)
+  }
+
+  // The page counts them, so none is there twice.
+  claim every later in 0..result.size {
+    every earlier in 0..later { result[earlier] != result[later] }
+  }
+
   var characters = Set<Char>()
-  for move in @made.chart.moved { characters.add(move.character) }
+  for done, move in @made.chart.moved {
+    invariant every character: Char {
+      characters.has(character)
+        == @made.chart.moved[..done].any(listed => listed.character == character)
+    }
+
+    characters.add(move.character)
+  }
+
   characters.keys()
 }

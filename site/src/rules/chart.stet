@@ -26,12 +26,16 @@ pub fn moved(layout: Layout) -> List<Move> {
     layout.start.bindings.has(Binding { strokes: move.before, character: move.character })
       and layout.keymap.bindings.has(Binding { strokes: move.after, character: move.character })
       and move.before != move.after
+      and not layout.keymap.bindings.has(Binding {
+        strokes: move.before,
+        character: move.character,
+      })
   }
 
   var moves = List<Move>()
   for index, original in layout.start.bindings {
     after = layout.keymap.bindings[index].strokes
-    if after != original.strokes {
+    if after != original.strokes and not layout.keymap.bindings.has(original) {
       moves.push(Move { character: original.character, before: original.strokes, after })
     }
   }

@@ -38,6 +38,17 @@ test "the Letters table has what was asked for, and anything else that was added
   ]
 }
 
+test "old strokes that still type their character aren't listed as a change" {
+  var start = Keymap()
+  expect start.add(Binding { strokes: [e], character: '/' })
+  expect start.add(Binding { strokes: [quote], character: '/' })
+
+  var layout = Layout(:ansi, start)
+  layout.move(e, [e.shifted()])
+  layout.move(quote, [e])
+  expect moved(layout) == [Move { character: '/', before: [quote], after: [e] }]
+}
+
 test "a change that would cover a character is refused" {
   var layout = small_layout()
   layout.add('è', [e])

@@ -26,6 +26,13 @@ pub fn Layout.new(shape: Shape, start: Keymap) -> Layout {
   Layout { shape, start, keymap: start }
 }
 
+// Whether some sequence that used to type this character no longer does.
+pub spec fn Layout.disturbs(self, character: Char) -> Bool {
+  any original in @start.bindings {
+    original.character == character and not @keymap.bindings.has(original)
+  }
+}
+
 // Adds a character, unless it can be typed already or its strokes aren't free or can't be made.
 pub fn Layout.add(edit self, character: Char, strokes: [Stroke]) {
   claim if old @keymap.is_free(strokes) and @shape.can_make_all(strokes) {
