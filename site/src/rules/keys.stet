@@ -74,8 +74,16 @@ pub fn Key.pressed_with(self, shift: Bool, alt_gr: Bool) -> Stroke {
 
 pub fn Stroke.shifted(self) -> Stroke { Stroke { ..self, shift: true } }
 
+pub spec fn presses_in(strokes: [Stroke]) -> Int {
+  strokes.sum(
+    stroke => 1 + (if stroke.shift { 1 } else { 0 }) + (if stroke.alt_gr { 1 } else { 0 })
+  )
+}
+
 // How many keys go down to make these strokes. Shift and AltGr count as keys.
 pub fn count_presses(strokes: [Stroke]) -> Int {
+  claim result == presses_in(strokes)
+
   strokes.size + strokes.count(stroke => stroke.shift) + strokes.count(stroke => stroke.alt_gr)
 }
 

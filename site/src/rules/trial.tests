@@ -1,6 +1,7 @@
 import ../catalog/keyboards { Keyboard }
 import ../methods/design { Brief, Method }
 import ./letters { letters_in }
+import ./typing { text_of }
 
 fn chart_for(keyboard: Keyboard, method: Method) -> Chart {
   design.design(Brief(keyboard, letters_in("éü")), method, []).chart
@@ -9,7 +10,7 @@ fn chart_for(keyboard: Keyboard, method: Method) -> Chart {
 fn accidents(method: Method, text: Str) -> List<Text> {
   try_text(chart_for(:us, method), text.char_list())
     .accidents()
-    .map(word => "{word.meant()}>{word.by_habit}")
+    .map(word => "{text_of(word.meant())}>{text_of(word.by_habit)}")
 }
 
 fn extra(keyboard: Keyboard, method: Method, text: Str) -> Int {
@@ -45,6 +46,26 @@ test "extra presses count modifiers, dead keys and the spaces after them" {
   expect extra(:german, :dead_keys, text) == 0
 }
 
+test "word by word, habit types what it would if the text were typed straight through" (
+  keyboard: Keyboard,
+  method: Method,
+  picks: List<u8>,
+) {
+  alphabet = "aeuEé'\"`^\\ \nü".char_list()
+  text = picks.map(pick => alphabet[Int(pick) % alphabet.size]) + ['\n']
+  key_chart = chart_for(keyboard, method)
+  typeable = text.filter(character => key_chart.layout.keymap.can_type(character))
+  var straight = Typing {}
+  for character in typeable {
+    way = key_chart.layout.start.way_to(character)
+      else key_chart.layout.keymap.way_to(character)
+      else panic("it's typeable")
+    straight.press_all(key_chart.layout.keymap, way)
+  }
+
+  expect try_text(key_chart, typeable).words.flat_map(word => word.by_habit) == straight.characters
+}
+
 test "no text is lost, and only a word with a disturbed character goes wrong" (
   keyboard: Keyboard,
   method: Method,
@@ -54,8 +75,8 @@ test "no text is lost, and only a word with a disturbed character goes wrong" (
   text = picks.map(pick => alphabet[Int(pick) % alphabet.size])
   key_chart = chart_for(keyboard, method)
   tried = try_text(key_chart, text)
-  expect tried.words.map(word => word.meant()).join("") == text_of(text)
+  expect tried.words.flat_map(word => word.meant()) == text
   for word in tried.accidents() {
-    expect key_chart.moved.any(move => word.meant().char_list().has(move.character))
+    expect key_chart.moved.any(move => word.meant().has(move.character))
   }
 }

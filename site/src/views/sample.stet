@@ -1,7 +1,8 @@
 // The sample text, marked with what each character costs and where habit goes wrong.
 import ../rules/letters { character_name }
 import ../rules/starting { describe }
-import ../rules/trial { Cost, Word }
+import ../rules/trial { Cost, Word, trim_end }
+import ../rules/typing { text_of }
 import ../state/choices { max_sample_size }
 import ../state/setup
 
@@ -87,8 +88,8 @@ view Accidents(words: [Word]) {
       <ul>
         for i, word in words key i {
           <li>
-            {word.meant().trim_end()} <span class="muted">" → "</span> <b>
-              {word.by_habit.trim_end()}
+            {text_of(trim_end(word.meant()))} <span class="muted">" → "</span> <b>
+              {text_of(trim_end(word.by_habit))}
             </b>
           </li>
         }
