@@ -2,6 +2,7 @@ import ../catalog/languages { Language }
 import ../rules/keys { Key, Stroke }
 import ../rules/letters { letters_in }
 import ../rules/starting { describe }
+import ../rules/typing { text_of }
 import ./draft { Subject }
 
 fn chart_for(keyboard: Keyboard, letters: Str, method: Method, pins: [Placement] = []) -> Chart {
@@ -44,6 +45,12 @@ test "only the case that's lacking is added" {
 test "letters with keys of their own take the rarest, whose signs go behind AltGr" {
   key_chart = chart_for(:us, "ñ¿", :own_keys)
   expect additions(key_chart) == ["ñ: `", "Ñ: Shift + `", "¿: \\"]
+  expect moves(key_chart) == ["`: AltGr + `", "\\: AltGr + \\", "~: AltGr + Shift + `"]
+}
+
+test "a capital that two letters share takes only one stroke" {
+  key_chart = chart_for(:us, "σς", :own_keys)
+  expect additions(key_chart) == ["σ: `", "Σ: Shift + `", "ς: \\"]
   expect moves(key_chart) == ["`: AltGr + `", "\\: AltGr + \\", "~: AltGr + Shift + `"]
 }
 
@@ -124,4 +131,90 @@ test "every method fits every language on every keyboard" {
     text = language.sample().char_list() + both_cases
     expect key_chart.follow(text).typed == text
   }
+}
+
+// Letters that share a base, an accent or a capital, that have one case or three, that some
+// keyboards have in one case, and whose base is on a shifted key, a dead key or none.
+const awkward_letters = "áàâäãåāăąǎȧạảấǘéèêëēėęěẽəćçčċĉşșšśŝẞßſıİǅǆĳŉłøœæðþŋµμςσαβάϊжяёйѐאبあ字ᄀ€£¿¡«»„’–…°º§´¨΅≠≮😀".char_list()
+
+type Pick = Int where 0 <= it < 120
+
+// Every keyboard has room for this many. The tests of whole alphabets go further.
+type Picks = List<Pick> where it.size <= 26
+
+fn pasted(picks: [Pick]) -> Text {
+  picks.map(pick => "{awkward_letters[pick % awkward_letters.size]}").join(" ")
+}
+
+// Pins each of the first few letters, and its accent, and the compose key.
+fn pins_for(letters: [Letter], strokes: [Stroke]) -> List<Placement> {
+  subjects = letters.flat_map(letter => [Subject.letter(letter.small), :accent(letter.accent)])
+  List.filled_by(min(subjects.size, strokes.size), i => Placement {
+    subject: subjects[i],
+    stroke: strokes[i],
+  }) + strokes.map(stroke => Placement { subject: :compose_key, stroke })
+}
+
+fn expect_just_these_added(key_chart: Chart, letters: [Letter]) {
+  cases = Set.of(letters.flat_map(letter => letter.cases())).keys()
+  expect key_chart.added.map(added => added.character).sorted()
+    == cases.filter(case => not key_chart.layout.start.can_type(case)).sorted()
+
+  // Nothing is disturbed unless a new character needed its stroke.
+  for move in key_chart.moved {
+    expect key_chart.added.any(added => added.strokes[0] == move.before[0])
+  }
+}
+
+test "wherever things are pinned, pasted letters are all added, and disturb no more than they need" (
+  keyboard: Keyboard,
+  method: Method,
+  picks: Picks,
+  strokes: List<Stroke>,
+) {
+  letters = letters_in(pasted(picks))
+  expect_just_these_added(
+    chart_for(keyboard, pasted(picks), method, pins_for(letters, strokes)),
+    letters,
+  )
+}
+
+test "any character that can be pasted gets a key" (
+  keyboard: Keyboard,
+  method: Method,
+  character: Char,
+) {
+  expect_just_these_added(chart_for(keyboard, "{character}", method), letters_in("{character}"))
+}
+
+const russian = "абвгдеёжзийклмнопрстуфхцчшщъыьэюя"
+const greek = "αβγδεζηθικλμνξοπρσςτυφχψωάέήίόύώ"
+
+fn left_without_key(key_chart: Chart, alphabet: Str) -> Text {
+  text_of(key_chart.follow(letters_in(alphabet).flat_map(letter => letter.cases())).missing)
+}
+
+test "a whole alphabet can be pasted in, on any keyboard" {
+  set_time_limit(120s)
+  (keyboard, method) = (each(Keyboard.all), each(Method.all))
+  for alphabet in [russian, greek] {
+    key_chart = chart_for(keyboard, alphabet, method)
+
+    // The Turkish keyboard has only 26 keys with nothing behind AltGr, and a sign there gives way
+    // only to a letter whose base is on its key.
+    if keyboard == :turkish and method == :held {
+      expect left_without_key(key_chart, alphabet)
+        == if alphabet == russian { "щЩъЪыЫьЬэЭюЮяЯ" } else { "έΈήΉίΊόΌύΎώΏ" }
+    } else {
+      expect_just_these_added(key_chart, letters_in(alphabet))
+    }
+  }
+}
+
+// These are 60 letters with no accent, which is the most that can be pasted.
+test "when there are too many letters, every key is used before the last ones are left out" {
+  alphabet =
+    text_of(List.filled_by(60, i => Char.of(u32(0x4e00 + i)) else panic("it's a character")))
+  expect left_without_key(chart_for(:us, alphabet, each(Method.all)), alphabet)
+    == text_of(alphabet.char_list()[47..])
 }

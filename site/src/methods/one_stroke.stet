@@ -61,7 +61,10 @@ fn seat(edit draft: Draft, letter: Letter, choices: [Stroke]) {
 fn move_in(edit draft: Draft, letters: [Letter]) {
   var bindings = List<Binding>()
   for letter in letters {
-    bindings.append(draft.bindings_for(letter, [], seat_of(draft, letter) else continue))
+    for binding in draft.bindings_for(letter, [], seat_of(draft, letter) else continue) {
+      // σ and ς share a capital, which needs only one stroke cleared for it.
+      if not bindings.any(other => other.character == binding.character) { bindings.push(binding) }
+    }
   }
 
   // What was there goes behind AltGr. All that can stay on their own keys do, before any other
