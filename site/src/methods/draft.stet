@@ -5,6 +5,7 @@ import ../rules/keymap { Binding, Keymap }
 import ../rules/keys { Key, Stroke }
 import ../rules/layout { Layout }
 import ../rules/letters { Accent, Letter }
+import ./room { extends }
 
 // Something that a method gives a key to, and that the student may move.
 pub type Subject = letter(Char) | accent(Accent) | compose_key
@@ -43,7 +44,27 @@ pub fn Draft.has_room_for(self, bindings: [Binding]) -> Bool {
 }
 
 pub fn Draft.add_all(edit self, bindings: [Binding]) {
+  claim extends(old @layout, @layout) and @placements == old @placements
+  claim every now in @layout.keymap.bindings {
+    old @layout.keymap.bindings.has(now) or bindings.has(now)
+  }
+
+  claim if can_all_go(old @layout, bindings) {
+    every binding in bindings { @layout.keymap.can_type(binding.character) }
+  }
+
   for binding in bindings { @layout.add(binding.character, binding.strokes) }
+}
+
+// Each has room, can be made, and is clear of the others.
+pub spec fn can_all_go(layout: Layout, bindings: [Binding]) -> Bool {
+  every i, binding in bindings {
+    layout.keymap.has_room(binding.strokes)
+      and layout.shape.can_make_all(binding.strokes)
+      and every j, other in bindings {
+        i == j or (other.strokes.size == binding.strokes.size and other.strokes != binding.strokes)
+      }
+  }
 }
 
 // The signs that people type most come last.

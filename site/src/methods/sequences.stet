@@ -2,13 +2,37 @@
 import ../rules/keys { Stroke, space_bar }
 import ../rules/letters { Accent, Letter }
 import ./draft { Draft, Placement, Subject }
+import ./room {
+  compose_prefix, extends, is_compose_key_full, is_dead_key_full, is_full, is_typeable, is_vacant,
+  waits,
+}
 
 // The strokes that come before a letter's own.
 data Route { letter: Letter, prefix: List<Stroke> }
 
+// The route can be pressed, and its first stroke is the subject's, which waits.
+spec fn begins_at(draft: Draft, subject: Subject, route: Route) -> Bool {
+  route.prefix.size > 0
+    and draft.layout.shape.can_make_all(route.prefix)
+    and draft.placements.has(Placement { subject, stroke: route.prefix[0] })
+    and waits(draft.layout.keymap, route.prefix[0])
+}
+
 pub fn place_after_dead_keys(edit draft: Draft, letters: [Letter]) {
+  claim every letter in letters {
+    is_typeable(draft.layout.keymap, letter)
+      or is_dead_key_full(draft.layout, draft.placements, letter)
+  }
+
   var routes = List<Route>()
-  for letter in letters {
+  for done, letter in letters {
+    invariant routes.size == done
+    invariant every i, route in routes {
+      route.letter == letters[i]
+        and route.prefix.size == 1
+        and begins_at(draft, :accent(route.letter.accent), route)
+    }
+
     dead_key = make_wait(edit draft, :accent(letter.accent), usual_dead_key(draft, letter.accent))
     routes.push(Route { letter, prefix: [dead_key] })
   }
@@ -17,8 +41,20 @@ pub fn place_after_dead_keys(edit draft: Draft, letters: [Letter]) {
 }
 
 pub fn place_after_compose_key(edit draft: Draft, letters: [Letter]) {
+  claim every letter in letters {
+    is_typeable(draft.layout.keymap, letter)
+      or is_compose_key_full(draft.layout, draft.placements, letter)
+  }
+
   var routes = List<Route>()
-  for letter in letters {
+  for done, letter in letters {
+    invariant routes.size == done
+    invariant every i, route in routes {
+      route.letter == letters[i]
+        and begins_at(draft, :compose_key, route)
+        and route.prefix == compose_prefix(draft.layout.start, route.prefix[0], route.letter)
+    }
+
     compose_key = make_wait(edit draft, :compose_key, least_used(draft))
     sign = draft.stroke_of(letter.accent.sign) else compose_key
     routes.push(Route { letter, prefix: [compose_key, sign] })
@@ -29,6 +65,8 @@ pub fn place_after_compose_key(edit draft: Draft, letters: [Letter]) {
 
 // A dead key that the student knows already is the best one to use.
 fn usual_dead_key(draft: Draft, accent: Accent) -> Stroke {
+  claim draft.layout.shape.can_make(result)
+
   // The cedilla shares the acute's key, as it does on the US International layout, and follows it.
   if accent == :cedilla {
     return draft.pinned(:accent(:acute)) else usual_dead_key(draft, :acute)
@@ -49,6 +87,14 @@ fn least_used(draft: Draft) -> Stroke {
 // Turns the subject's stroke into one that waits, and returns it. What that stroke used to type
 // now needs a space after it.
 fn make_wait(edit draft: Draft, subject: Subject, usual: Stroke) -> Stroke {
+  proved require draft.layout.shape.can_make(usual)
+  claim draft.layout.shape.can_make(result) and waits(draft.layout.keymap, result)
+  claim draft.placements.has(Placement { subject, stroke: result })
+  claim every placed in old draft.placements { draft.placements.has(placed) }
+  claim every other: Stroke {
+    if waits(old draft.layout.keymap, other) { waits(draft.layout.keymap, other) }
+  }
+
   stroke = draft.pinned(subject) else usual
   if draft.layout.keymap.character_for([stroke]) is not none {
     draft.layout.move(stroke, [stroke, space_bar])
@@ -62,14 +108,54 @@ fn make_wait(edit draft: Draft, subject: Subject, usual: Stroke) -> Stroke {
 // Each letter ends with its base. If two want the same sequence, the later one gets a nearby key,
 // once all the others have theirs.
 fn finish(edit draft: Draft, routes: [Route]) {
+  proved require every route in routes {
+    route.prefix.size > 0 and draft.layout.shape.can_make_all(route.prefix)
+  }
+
+  claim extends(old draft.layout, draft.layout) and draft.placements == old draft.placements
+  claim every other: Stroke {
+    if waits(old draft.layout.keymap, other) { waits(draft.layout.keymap, other) }
+  }
+
+  claim every route in routes {
+    is_typeable(draft.layout.keymap, route.letter) or is_full(draft.layout, route.prefix)
+  }
+
   for route in routes { end_with(edit draft, route, [draft.home_of(route.letter)]) }
-  for route in routes {
+  for done, route in routes {
+    invariant extends(old draft.layout, draft.layout)
+    invariant every earlier in routes[..done] {
+      is_typeable(draft.layout.keymap, earlier.letter) or is_full(draft.layout, earlier.prefix)
+    }
+
     nearby = draft.layout.shape.keys_around(draft.home_of(route.letter).key)
-    end_with(edit draft, route, nearby.map(key => Stroke { key }))
+    choices = nearby.map(key => Stroke { key })
+    spec before = draft.layout
+    prove every key in before.shape.keys() { choices.has(Stroke { key }) }
+    end_with(edit draft, route, choices)
+    prove is_typeable(draft.layout.keymap, route.letter) or is_full(draft.layout, route.prefix)
+    prove every earlier in routes[..done] {
+      is_typeable(draft.layout.keymap, earlier.letter) or is_full(draft.layout, earlier.prefix)
+    } by {
+      room.only_fills(before, draft.layout, earlier.letter, earlier.prefix)
+    }
   }
 }
 
 fn end_with(edit draft: Draft, route: Route, choices: [Stroke]) {
+  proved require route.prefix.size > 0 and draft.layout.shape.can_make_all(route.prefix)
+  claim extends(old draft.layout, draft.layout) and draft.placements == old draft.placements
+  claim every other: Stroke {
+    if waits(old draft.layout.keymap, other) { waits(draft.layout.keymap, other) }
+  }
+
+  claim if every last in choices {
+    draft.layout.shape.can_make(last) and draft.layout.shape.has(last.key) and not last.shift
+  } {
+    is_typeable(draft.layout.keymap, route.letter)
+      or every last in choices { not is_vacant(draft.layout.keymap, route.prefix, last) }
+  }
+
   for last in choices {
     bindings = draft.bindings_for(route.letter, route.prefix, last)
     if draft.has_room_for(bindings) {

@@ -27,8 +27,17 @@ pub fn Keymap.fits(self, shape: Shape) -> Bool {
   @bindings.all(binding => shape.can_make_all(binding.strokes))
 }
 
+// No sequence is these strokes, or begins with them, or is how they begin.
+pub spec fn Keymap.has_room(self, strokes: [Stroke]) -> Bool {
+  strokes.size > 0 and every binding in @bindings {
+    any at in 0..min(strokes.size, binding.strokes.size) { binding.strokes[at] != strokes[at] }
+  }
+}
+
 // Whether these strokes could be given to a new character.
 pub fn Keymap.is_free(self, strokes: [Stroke]) -> Bool {
+  claim result == @has_room(strokes)
+
   not strokes.is_empty() and not @bindings.any(binding => clash(binding.strokes, strokes))
 }
 

@@ -50,7 +50,11 @@ fn row_of(keys: [Key], row: Int, first_column: Int) -> List<Place> {
   List.filled_by(keys.size, i => Place { key: keys[i], row, column: first_column + i * key_width })
 }
 
-pub fn Shape.keys(self) -> [Key] { keys_by_shape[Int(self)] }
+pub fn Shape.keys(self) -> [Key] {
+  claim result == @places().map(place => place.key)
+
+  keys_by_shape[Int(self)]
+}
 
 pub fn Shape.has(self, key: Key) -> Bool { @keys().has(key) }
 
@@ -74,9 +78,18 @@ pub fn Shape.can_make_all(self, strokes: [Stroke]) -> Bool {
 
 // All of the keys, starting with `center` and working outward.
 pub fn Shape.keys_around(self, center: Key) -> List<Key> {
+  claim every key in result { @has(key) }
+  claim every key in @keys() { result.has(key) }
+
   places = @places()
   from = places.first_where(place => place.key == center) else return @keys()
-  places.sorted_by(place => squared_distance(from, place)).map(place => place.key)
+  nearest_first = places.sorted_by(place => squared_distance(from, place))
+  prove every place in places { nearest_first.has(place) }
+  prove every place in nearest_first { places.has(place) and @has(place.key) }
+  keys = nearest_first.map(place => place.key)
+  prove every place in nearest_first { keys.has(place.key) }
+  prove every i in 0..places.size { nearest_first.has(places[i]) and keys.has(@keys()[i]) }
+  keys
 }
 
 fn squared_distance(a: Place, b: Place) -> Int {
