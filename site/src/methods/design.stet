@@ -3,11 +3,12 @@ import ../catalog/keyboards { Keyboard }
 import ../rules/chart { Chart }
 import ../rules/keymap { Keymap }
 import ../rules/layout { Layout }
-import ../rules/letters { Letter }
+import ../rules/letters { Letter, are_distinct, letters_in }
 import ../rules/shapes { Shape }
 import ../rules/starting { starting_keymap }
 import ./draft { Draft, Placement }
 import ./one_stroke
+import ./room { are_seats, is_compose_key_full, is_dead_key_full, is_out_of_keys, is_typeable }
 import ./sequences
 
 pub table Method | label: Str          | summary: Str {
@@ -23,12 +24,12 @@ pub type Brief {
   pub readonly shape: Shape,
   pub readonly letters: List<Letter>,
 }
-  claim @start.fits(@shape)
+  claim @start.fits(@shape) and are_distinct(@letters)
 
-pub fn Brief.new(keyboard: Keyboard, letters: [Letter]) -> Brief {
-  claim result.shape == keyboard.shape and result.letters == letters
+pub fn Brief.new(keyboard: Keyboard, wanted: Str) -> Brief {
+  claim result.shape == keyboard.shape and result.letters == letters_in(wanted)
 
-  Brief { start: starting_keymap(keyboard), shape: keyboard.shape, letters }
+  Brief { start: starting_keymap(keyboard), shape: keyboard.shape, letters: letters_in(wanted) }
 }
 
 pub data Design { chart: Chart, placements: List<Placement> }
@@ -42,6 +43,25 @@ pub fn design(brief: Brief, method: Method, pins: [Placement]) -> Design {
 
   // And every sequence can be pressed on the student's keyboard.
   claim result.chart.layout.shape == brief.shape and result.chart.layout.keymap.fits(brief.shape)
+
+  // A letter is left out only if the method has run out of room.
+  claim every letter in brief.letters {
+    is_typeable(result.chart.layout.keymap, letter) or match method {
+      :held | :own_keys => is_out_of_keys(result.chart.layout, result.placements)
+      :dead_keys => is_dead_key_full(result.chart.layout, result.placements, letter)
+      :compose => is_compose_key_full(result.chart.layout, result.placements, letter)
+    }
+  }
+
+  // No key is kept for a letter that wasn't asked for.
+  claim if method is :held | :own_keys { are_seats(result.placements, brief.shape, brief.letters) }
+
+  // The chart has a row for each letter.
+  claim every i, letter in brief.letters {
+    i < result.chart.letters.size
+      and result.chart.letters[i].small.character == letter.small
+      and result.chart.letters[i].capital?.character == letter.capital
+  }
 
   needed =
     brief.letters.filter(letter => not letter.cases().all(case => brief.start.can_type(case)))

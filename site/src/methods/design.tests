@@ -1,12 +1,11 @@
 import ../catalog/languages { Language }
 import ../rules/keys { Key, Stroke }
-import ../rules/letters { letters_in }
 import ../rules/starting { describe }
 import ../rules/typing { text_of }
 import ./draft { Subject }
 
 fn chart_for(keyboard: Keyboard, letters: Str, method: Method, pins: [Placement] = []) -> Chart {
-  design(Brief(keyboard, letters_in(letters)), method, pins).chart
+  design(Brief(keyboard, letters), method, pins).chart
 }
 
 fn additions(key_chart: Chart) -> List<Text> {

@@ -1,5 +1,5 @@
 // A layout that a method is working on. A method only proposes changes, and Layout refuses any that
-// would break a rule, so nothing in this folder has to be trusted.
+// would break a rule, so a method can only go wrong by leaving a letter out.
 import unicode
 import ../rules/keymap { Binding, Keymap }
 import ../rules/keys { Key, Stroke }
@@ -26,7 +26,10 @@ pub fn Draft.stroke_of(self, character: Char) -> Stroke? {
 
 // Where a letter's base is. One from another alphabet starts from the middle of the keyboard.
 pub fn Draft.home_of(self, letter: Letter) -> Stroke {
-  @stroke_of(letter.base) else Stroke { key: :g }
+  claim @layout.shape.has(result.key)
+
+  if @stroke_of(letter.base) is some(stroke) and @layout.shape.has(stroke.key) { return stroke }
+  Stroke { key: :g }
 }
 
 // What a letter would add at this stroke, after `prefix`. Its capital goes there too, with Shift.

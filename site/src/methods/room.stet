@@ -1,8 +1,9 @@
 // What it means for a method to have run out of room. This is only for claims.
 import ../rules/keymap { Keymap }
-import ../rules/keys { Stroke }
+import ../rules/keys { Key, Stroke }
 import ../rules/layout { Layout }
 import ../rules/letters { Letter }
+import ../rules/shapes { Shape }
 import ./draft { Placement }
 
 pub spec fn is_typeable(keymap: Keymap, letter: Letter) -> Bool {
@@ -43,6 +44,39 @@ pub spec fn is_compose_key_full(layout: Layout, placements: [Placement], letter:
     placed.subject == :compose_key
       and waits(layout.keymap, placed.stroke)
       and is_full(layout, compose_prefix(layout.start, placed.stroke, letter))
+  }
+}
+
+// No sequence begins with this stroke.
+pub spec fn is_unused(keymap: Keymap, stroke: Stroke) -> Bool {
+  every binding in keymap.bindings { binding.strokes[0] != stroke }
+}
+
+pub spec fn is_given_out(placements: [Placement], key: Key) -> Bool {
+  any placed in placements { placed.stroke.key == key }
+}
+
+pub spec fn is_clear_behind_alt_gr(keymap: Keymap, key: Key) -> Bool {
+  is_unused(keymap, Stroke { key, alt_gr: true })
+    and is_unused(keymap, Stroke { key, alt_gr: true, shift: true })
+}
+
+// Each key has been given to a letter, or has something behind AltGr.
+pub spec fn is_out_of_keys(layout: Layout, placements: [Placement]) -> Bool {
+  every key in layout.shape.keys() {
+    is_given_out(placements, key) or not is_clear_behind_alt_gr(layout.keymap, key)
+  }
+}
+
+// Each placement is a different one of the letters, on a different unshifted stroke.
+pub spec fn are_seats(placements: [Placement], shape: Shape, letters: [Letter]) -> Bool {
+  every i, placed in placements {
+    shape.has(placed.stroke.key)
+      and not placed.stroke.shift
+      and letters.any(letter => placed.subject == :letter(letter.small))
+      and every j, other in placements {
+        i == j or (other.subject != placed.subject and other.stroke != placed.stroke)
+      }
   }
 }
 

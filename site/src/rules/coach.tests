@@ -1,10 +1,9 @@
 import ../catalog/keyboards { Keyboard }
 import ../catalog/languages { Language }
 import ../methods/design { Brief, Method }
-import ./letters { letters_in }
 
 fn french_chart(keyboard: Keyboard, method: Method) -> Chart {
-  design.design(Brief(keyboard, letters_in(Language.french.letters)), method, []).chart
+  design.design(Brief(keyboard, Language.french.letters), method, []).chart
 }
 
 test "after any fumbling, the hints lead to the goal" (

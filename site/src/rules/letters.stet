@@ -82,13 +82,22 @@ pub fn character_name(character: Char) -> Text {
   if is_visible { "{character}" } else { "U+{u32(character).hex(4).upper_ascii()}" }
 }
 
+// A letter is known by its small case.
+pub spec fn are_distinct(letters: [Letter]) -> Bool {
+  every a in letters {
+    every b in letters { a.small != b.small or a == b }
+  }
+}
+
 // The different letters in a text, in the order that they first appear.
 pub fn letters_in(text: Str) -> List<Letter> {
+  claim are_distinct(result)
+
   var letters = List<Letter>()
   for character in unicode.nfc(text).chars {
     if not is_addable(character) { continue }
     letter = Letter.of(character)
-    if not letters.has(letter) { letters.push(letter) }
+    if not letters.any(other => other.small == letter.small) { letters.push(letter) }
   }
 
   letters

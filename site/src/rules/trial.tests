@@ -1,10 +1,9 @@
 import ../catalog/keyboards { Keyboard }
 import ../methods/design { Brief, Method }
-import ./letters { letters_in }
 import ./typing { text_of }
 
 fn chart_for(keyboard: Keyboard, method: Method) -> Chart {
-  design.design(Brief(keyboard, letters_in("éü")), method, []).chart
+  design.design(Brief(keyboard, "éü"), method, []).chart
 }
 
 fn accidents(method: Method, text: Str) -> List<Text> {

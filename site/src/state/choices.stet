@@ -40,12 +40,12 @@ pub fn Choices.from_code(code: Str) -> Choices? {
   json.try_decode<Choices>(try bytes.utf8())
 }
 
-pub fn Choices.wanted_letters(self) -> List<Letter> {
+pub fn Choices.wanted_text(self) -> Text {
   kept = @language.letters.char_list().filter(small => not @left_out.has(small))
-  letters_in(text_of(kept) + " " + @other_letters.first_chars(max_other_letters))
+  text_of(kept) + " " + @other_letters.first_chars(max_other_letters)
 }
 
-pub fn Choices.wants(self, letter: Letter) -> Bool { @wanted_letters().has(letter) }
+pub fn Choices.wants(self, letter: Letter) -> Bool { letters_in(@wanted_text()).has(letter) }
 
 // Leaves out one of the language's letters, or brings it back.
 pub fn Choices.toggle(edit self, letter: Letter) {

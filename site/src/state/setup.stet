@@ -14,8 +14,8 @@ live saved = storage.slot("accent-keyboard", Choices {})
 pub live chosen = @saved.value
 pub live keyboard = @chosen.keyboard
 pub live method = @chosen.method
-live letters = @chosen.wanted_letters()
-pub live brief = Brief(@keyboard, @letters)
+live wanted = @chosen.wanted_text()
+pub live brief = Brief(@keyboard, @wanted)
 pub live start = @brief.start
 pub live sample = @chosen.sample()
 
