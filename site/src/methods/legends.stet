@@ -12,6 +12,14 @@ pub data Legend { character: Char, origin: Origin, waits: Bool = false }
 
 // What this stroke does when it comes after the strokes that are `waiting`.
 pub fn legend_for(made: Design, waiting: [Stroke], stroke: Stroke) -> Legend? {
+  // A key shows a character as typed just when that's what it would type.
+  claim every character: Char {
+    (result is some(legend) and not legend.waits and legend.character == character)
+      == made.chart.layout.keymap.bindings.any(
+        binding => binding.strokes == waiting + [stroke] and binding.character == character
+      )
+  }
+
   (start, keymap) = (made.chart.layout.start, made.chart.layout.keymap)
   strokes = waiting + [stroke]
   if keymap.character_for(strokes) is some(character) {

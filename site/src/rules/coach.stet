@@ -19,6 +19,25 @@ pub fn count_correct(goal: [Char], typed: [Char]) -> Size {
 
 // The goal has only characters that the chart can type.
 pub fn next_hint(key_chart: Chart, goal: [Char], so_far: Typing) -> Hint {
+  // "Well done" comes just when the goal has been typed exactly.
+  claim (result == :finished) == (so_far.characters == goal and so_far.waiting.is_empty())
+
+  // The key that's lit goes on with a sequence that types the goal's next character.
+  claim if result is :press(binding, stroke) {
+    so_far.characters.size < goal.size
+      and goal[..so_far.characters.size + 1] == so_far.characters + [binding.character]
+      and key_chart.layout.keymap.bindings.has(binding)
+      and so_far.waiting.size < binding.strokes.size
+      and binding.strokes[..so_far.waiting.size + 1] == so_far.waiting + [stroke]
+  }
+
+  // Someone who is right so far isn't told to go back.
+  claim if so_far.waiting.is_empty()
+      and so_far.characters.size < goal.size
+      and goal[..so_far.characters.size] == so_far.characters {
+    result is :press(_, _) or not key_chart.layout.keymap.can_type(goal[so_far.characters.size])
+  }
+
   correct = count_correct(goal, so_far.characters)
   if correct < so_far.characters.size { return :backspace }
   character = goal.get(correct)
