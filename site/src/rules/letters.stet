@@ -71,8 +71,12 @@ table plain_form(character: Char) -> Char {
   else                     => character
 }
 
+const braille_blank = '\u{2800}'
+
 // Whether a character could be printed on a key. Every keyboard has a space bar already.
 pub fn is_addable(character: Char) -> Bool {
+  // Unicode counts a few blanks as letters or symbols.
+  if unicode.is_default_ignorable(character) or character == braille_blank { return false }
   unicode.is_letter(character) or unicode.is_punctuation_or_symbol(character)
 }
 

@@ -11,3 +11,8 @@ test "any character is a case of its own letter" (character: Char) {
 test "a text's letters are listed once, however their accents were typed" {
   expect letters_in("Ñ e\u{301}\té ñ\u{a0}¿").map(letter => letter.small) == ['ñ', 'é', '¿']
 }
+
+test "a blank that Unicode counts as a letter or a symbol can't be added, and is named by number" {
+  expect letters_in("\u{3164} \u{2800} ⠁").map(letter => letter.small) == ['⠁']
+  expect character_name('\u{3164}') == "U+3164" and character_name('\u{2800}') == "U+2800"
+}
