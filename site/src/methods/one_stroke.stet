@@ -58,7 +58,6 @@ pub fn place_on_own_keys(edit draft: Draft, letters: [Letter]) {
     .map(key => Stroke { key })
     .sorted_by(stroke => max(draft.importance(stroke), draft.importance(stroke.shifted())))
   for done, letter in letters {
-    invariant is_seating(draft, letters)
     invariant is_crowded(draft) or every earlier in letters[..done] { is_seated(draft, earlier) }
 
     seat(edit draft, letter, spare)
@@ -83,8 +82,6 @@ fn seat_pinned(edit draft: Draft, letters: [Letter], alt_gr: Bool) {
   claim draft.layout == old draft.layout and is_seating(draft, letters)
 
   for letter in letters {
-    invariant is_seating(draft, letters)
-
     pin = draft.pinned(:letter(letter.small)) else continue
     seat(edit draft, letter, [Stroke { key: pin.key, alt_gr }])
   }
@@ -125,11 +122,6 @@ fn seated_bindings(draft: Draft, letters: [Letter]) -> List<Binding> {
 
   var bindings = List<Binding>()
   for done, letter in letters {
-    invariant every binding in bindings { is_on_seat(draft, letters, binding) }
-    invariant every i, a in bindings {
-      every j, b in bindings { i == j or a.character != b.character }
-    }
-
     invariant every earlier in letters[..done] {
       if is_seated(draft, earlier) { is_provided(draft, bindings, earlier) }
     }
@@ -196,9 +188,7 @@ fn evict_nearby(edit draft: Draft, stroke: Stroke, reserved: [Stroke]) {
   claim is_crowded(draft) or (is_unused(draft.layout.keymap, stroke) and not is_crowded(old draft))
 
   nearby = with_alt_gr(draft.layout.shape.keys_around(stroke.key))
-  prove every key in draft.layout.shape.keys() { nearby.has(Stroke { key, alt_gr: true }) }
   refuges = nearby + nearby.map(near => near.shifted())
-  prove every key in draft.layout.shape.keys() { refuges.has(Stroke { key, alt_gr: true }) }
   evict(edit draft, stroke, refuges, reserved)
   proof stays_crowded(old draft, draft, reserved)
 }

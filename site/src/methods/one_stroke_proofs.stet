@@ -40,12 +40,6 @@ proof fn stays_crowded(before: Draft, after: Draft, reserved: [Stroke]) {
   require only_vacates(before, after, reserved)
     and every kept in reserved { is_given_out(before.placements, kept.key) }
   claim if is_crowded(before) { is_crowded(after) }
-
-  prove every stroke: Stroke {
-    if not is_given_out(before.placements, stroke.key) and is_unused(after.layout.keymap, stroke) {
-      is_unused(before.layout.keymap, stroke)
-    }
-  }
 }
 
 // No character has been lost, and only reserved strokes have been cleared.

@@ -87,10 +87,3 @@ pub spec fn extends(before: Layout, after: Layout) -> Bool {
     and before.keymap.bindings.size <= after.keymap.bindings.size
     and every i, binding in before.keymap.bindings { after.keymap.bindings[i] == binding }
 }
-
-// Adding to a layout takes no letter away, and makes no room.
-pub proof fn only_fills(before: Layout, after: Layout, letter: Letter, prefix: [Stroke]) {
-  require extends(before, after)
-  claim if is_typeable(before.keymap, letter) { is_typeable(after.keymap, letter) }
-  claim if is_full(before, prefix) { is_full(after, prefix) }
-}

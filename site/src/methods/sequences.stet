@@ -123,22 +123,15 @@ fn finish(edit draft: Draft, routes: [Route]) {
 
   for route in routes { end_with(edit draft, route, [draft.home_of(route.letter)]) }
   for done, route in routes {
-    invariant extends(old draft.layout, draft.layout)
     invariant every earlier in routes[..done] {
       is_typeable(draft.layout.keymap, earlier.letter) or is_full(draft.layout, earlier.prefix)
     }
 
     nearby = draft.layout.shape.keys_around(draft.home_of(route.letter).key)
     choices = nearby.map(key => Stroke { key })
-    spec before = draft.layout
-    prove every key in before.shape.keys() { choices.has(Stroke { key }) }
+    prove every key in draft.layout.shape.keys() { choices.has(Stroke { key }) }
     end_with(edit draft, route, choices)
     prove is_typeable(draft.layout.keymap, route.letter) or is_full(draft.layout, route.prefix)
-    prove every earlier in routes[..done] {
-      is_typeable(draft.layout.keymap, earlier.letter) or is_full(draft.layout, earlier.prefix)
-    } by {
-      room.only_fills(before, draft.layout, earlier.letter, earlier.prefix)
-    }
   }
 }
 

@@ -84,7 +84,6 @@ pub fn Shape.keys_around(self, center: Key) -> List<Key> {
   places = @places()
   from = places.first_where(place => place.key == center) else return @keys()
   nearest_first = places.sorted_by(place => squared_distance(from, place))
-  prove every place in places { nearest_first.has(place) }
   prove every place in nearest_first { places.has(place) and @has(place.key) }
   keys = nearest_first.map(place => place.key)
   prove every place in nearest_first { keys.has(place.key) }

@@ -24,7 +24,6 @@ pub fn starting_keymap(keyboard: Keyboard) -> Keymap {
   insist(edit keymap, [enter_key], '\n')
 
   for printed in printed_characters(keyboard) {
-    invariant keymap.fits(keyboard.shape)
     invariant every dead in dead_keys { keyboard.shape.can_make_all(dead.strokes) }
 
     // AZERTY has ^ twice, and only the first is dead.
@@ -36,11 +35,7 @@ pub fn starting_keymap(keyboard: Keyboard) -> Keymap {
     }
   }
 
-  for dead in dead_keys {
-    invariant keymap.fits(keyboard.shape)
-
-    add_dead_key(edit keymap, dead)
-  }
+  for dead in dead_keys { add_dead_key(edit keymap, dead) }
 
   keymap
 }
