@@ -178,3 +178,15 @@ test "whichever panel is open, the chart is all that's printed, with every row" 
   expect cells(tab, "move").size == 30 * 2
   expect tab.texts(css("button")) == []
 }
+
+// That's Czech's 15 letters, and the most that can be pasted, for a keyboard with 47 keys.
+test "the longest chart is printed whole, and says which letters have no key" {
+  others = List.filled_by(60, i => Char.of(u32(0x4e00 + i)) else panic("it's a character"))
+  tab = open_chart("US (QWERTY)", "Czech", "Keys of their own")
+  tab.paste("Other letters", text_of(others))
+  tab.set_printing(true)
+  expect cells(tab, "letter").size == (15 + 60) * 2
+  expect cells(tab, "move").size == (15 * 2 + 32) * 2
+  expect cells(tab, "letter").filter(cell => cell.ends_with("has no key"))
+    == others[32..].map(other => "{other} has no key")
+}
