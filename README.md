@@ -23,37 +23,67 @@ from which you can copy what you write.
 
 ## The rules that it keeps
 
-These are proved, for any starting keyboard, letters, method and moved keys:
+### Proved
+
+These hold for any keyboard, letters, method, moved keys and text.
 
 - **No key sequence gives two different characters, and no finished sequence is the start of a
   longer one** (`rules/keymap.stet`).
 - **Every original character stays typeable** (`rules/layout.stet` and `methods/design.stet`).
 - **Following the chart reproduces a text exactly, or lists the missing letters**
-  (`rules/chart.stet`). What comes out is the text, in order, less only the listed characters, and a
+  (`rules/chart.stet`). The student in the proof knows only their old keyboard and the rows of the
+  two printed tables. What comes out is the text, in order, less only the listed characters, and a
   character is listed only if no sequence types it. The proof is about the same code that takes the
   practice box's strokes.
-- **The chart's list of changes is complete and true** (`rules/chart.stet`). Any original sequence
-  that isn't on it still types what it did.
+- **The chart's tables are complete and true** (`rules/chart.stet`). Each letter that was asked for
+  and each added character is in Letters, with a sequence that types it, or with "has no key" if none
+  does. An original sequence is in the list of changes just when it no longer types what it did.
+- **Every stroke on the chart can be made** (`rules/layout.stet` and `rules/shapes.stet`). Its key is
+  on the chosen keyboard, and it's never Space or Enter with a modifier.
+- **A letter is left without a key only if the method has run out of room** (`methods/design.stet`
+  and `methods/room.stet`). For a held modifier or keys of their own, each key then has been given
+  to another of the letters, or has something behind AltGr. For dead keys or the compose key, each
+  key is then in use after the strokes for that letter's accent. The proof doesn't count keys, so how
+  many letters fit is only tested.
+- **The disturbed characters are just those that an old sequence no longer types**, each listed once
+  (`methods/outcome.stet`).
+- **The extra presses and the accidents are as they're defined below** (`rules/trial.stet`), down to
+  what a dead key gives when it's given up (`rules/typing.stet`). An old character that isn't
+  disturbed costs nothing extra, and a word with no disturbed character is never an accident.
+- **The coach names a sequence that types the next character**, and says "Well done" just when the
+  text has been copied exactly, less any missing letters (`rules/coach.stet`).
 
-The methods only propose changes, and a layout refuses any that would break a rule. So the proofs
-would also hold for a method that added nothing. These are only tested:
+The proofs begin at a keymap, a list of letters and a list of characters, and end at the values that
+the views are given. They say nothing about a call that panics. They use Stet's Unicode tables as
+they are, for what's a capital and what's white space.
 
-- that each method finds room for each language on each keyboard, and where it puts the letters
-- the counts of extra presses and accidents, and the coach's hints
-- all that's drawn and printed, reading the real keys, saving and links. One test reads the chart off
-  the page, and types the French sample by it, for each method.
+### Only tested
 
-The keyboards were entered by hand, after Windows's layouts, and are only spot-checked. A Mac's or
-Linux's differ, mostly behind AltGr.
+- **The keyboards.** They were entered by hand, after Windows's layouts. Every stroke is compared with
+  Linux's, from xkeyboard-config, and all but 24 agree. Those 24, which of Linux's many AltGr signs
+  Windows has, and which letters a dead key marks, are pinned by tests but have no second source.
+- **Turning what's pasted into letters**, with their capitals, bases and accents.
+- **How many letters fit, and where they go**, including that a moved key goes where it's told, that
+  nothing else is added, and that no character is disturbed needlessly. The tests use every language
+  on every keyboard, generated letters with moved keys, and the Russian and Greek alphabets.
+- **All that's drawn and printed**, including the keys' names, reading the real keys, saving and
+  links. One test reads the tables off the page and types by them, for every keyboard and method, with
+  pasted letters and a moved key. Another presses "Print the chart", with a fake in the place of the
+  browser's dialog.
+
+That a keyboard's own keys don't clash is also checked each time that it's loaded.
 
 ## What the brief left open
 
 - A dead key, followed by a key that it can't mark, gives its own sign and then that key, as on
   Windows. That counts as a sequence given up and a new one begun, and is never on the chart.
 - An **accident** is a word that comes out wrong when old characters are typed the old way, and new
-  ones by the chart.
+  ones by the chart. A space that's lost before more white space, or at the end, doesn't count.
 - **Extra presses** count Shift and AltGr. An old character is compared with what it used to take,
-  and a new one with a plain letter of the same case.
+  and a new one with a plain letter of the same case. None counts as less than 0.
+- With a held modifier, a sign behind AltGr gives way only to a letter whose base is on its key, or
+  that's moved there. So the Turkish keyboard has room for only 26 letters of another alphabet by
+  that method, and the page names the rest.
 - Either Alt key acts as AltGr in the practice box, and Caps Lock does nothing there. On a US
   keyboard, losing the right Alt key to AltGr isn't counted as a disturbance.
 - A sample has at most 2,000 characters, and there can be 60 other letters. An accent that's pasted
@@ -65,8 +95,10 @@ Linux's differ, mostly behind AltGr.
 It's in site/src, with the styles in site/styles.
 
 - `rules/` has keymaps, typing, layouts and the chart, with their claims.
-- `methods/` has the four ways to place letters, and what each key then shows.
-- `catalog/` has the keyboards and the languages.
+- `methods/` has the four ways to place letters, the proof that they find room, and what each key
+  then shows.
+- `catalog/` has the keyboards and the languages. scripts/x11_keyboards.py writes the table of Linux's
+  keyboards that the tests compare with.
 - `state/` has the choices and the page's vars, and `views/` draws them.
 
 The page uses Stet's look, icons, tabs, toasts, tooltips and data_table. It leaves out these parts:
