@@ -217,3 +217,9 @@ test "when there are too many letters, every key is used before the last ones ar
   expect left_without_key(chart_for(:us, alphabet, each(Method.all)), alphabet)
     == text_of(alphabet.char_list()[47..])
 }
+
+// These need 95 strokes. One is empty, and AltGr has room for what's on 83 more.
+test "when their own keys run out, it's the last letters that go without" {
+  asked = Language.czech.letters + russian
+  expect left_without_key(chart_for(:french, asked, :own_keys), asked) == "ЪыЫьЬэЭюЮяЯ"
+}
