@@ -223,3 +223,42 @@ test "when their own keys run out, it's the last letters that go without" {
   asked = Language.czech.letters + russian
   expect left_without_key(chart_for(:french, asked, :own_keys), asked) == "ЪыЫьЬэЭюЮяЯ"
 }
+
+// The claim about room says nothing of which letters go without, so these two tests do.
+type Crowd = Int where 0 <= it <= 60
+
+fn crowd_of(size: Crowd) -> Text { (russian + greek).first_chars(size) }
+
+test "however many letters are pasted, the language keeps its own" (
+  keyboard: Keyboard,
+  method: Method,
+  language: Language,
+  size: Crowd,
+) {
+  key_chart = chart_for(keyboard, language.letters + crowd_of(size), method)
+  expect left_without_key(key_chart, language.letters) == ""
+}
+
+test "keys of their own go to a moved letter first, and then to the others in order" (
+  keyboard: Keyboard,
+  size: Crowd,
+  pick: Pick,
+  key: Key,
+) {
+  asked = Language.czech.letters + crowd_of(size)
+  letters = letters_in(asked)
+  moved = letters[pick % letters.size]
+  key_chart = chart_for(keyboard, asked, :own_keys, pins: [letter_on(moved.small, key)])
+
+  is_moved = keyboard.shape.has(key)
+  in_turn = letters.sorted_by(letter => not (is_moved and letter == moved))
+  needed = Set.of(in_turn.flat_map(letter => letter.cases()))
+    .keys()
+    .filter(case => not key_chart.layout.start.can_type(case))
+  expect key_chart.added.map(added => added.character).sorted()
+    == needed[..key_chart.added.size].sorted()
+
+  for added in key_chart.added {
+    if is_moved and added.character == moved.small { expect added.strokes == [Stroke { key }] }
+  }
+}
