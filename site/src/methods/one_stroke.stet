@@ -150,15 +150,14 @@ fn move_in(edit draft: Draft, letters: [Letter]) {
   claim is_crowded(draft) or every letter in letters { is_typeable(draft.layout.keymap, letter) }
 
   bindings = seated_bindings(draft, letters)
-
-  // What was there goes behind AltGr. All that can stay on their own keys do, before any other
-  // looks for room nearby.
-  reserved = bindings.map(binding => binding.strokes[0])
+  reserved = strokes_in_turn(draft, bindings)
   prove every stroke in reserved {
     draft.layout.shape.has(stroke.key) and is_given_out(draft.placements, stroke.key)
   }
 
-  for stroke in reserved {
+  // What was there goes behind AltGr. All that can stay on their own keys do, before any other
+  // looks for room nearby.
+  for stroke in evictable(draft, reserved) {
     invariant only_vacates(old draft, draft, reserved)
 
     evict(edit draft, stroke, [Stroke { ..stroke, alt_gr: true }], reserved)
@@ -177,6 +176,34 @@ fn move_in(edit draft: Draft, letters: [Letter]) {
   draft.add_all(bindings)
 }
 
+// The bindings' strokes, in the order that their letters were seated.
+fn strokes_in_turn(draft: Draft, bindings: [Binding]) -> List<Stroke> {
+  claim every binding in bindings { result.has(binding.strokes[0]) }
+  claim every stroke in result { bindings.any(binding => binding.strokes[0] == stroke) }
+
+  bindings.map(binding => binding.strokes[0]).sorted_by(stroke => {
+    draft.placements.find_where(placed => placed.stroke.key == stroke.key)
+      else panic("a letter is bound only where it's seated")
+  })
+}
+
+// The reserved strokes that are in use, as far as there's room behind AltGr for what's on them.
+// A later one mustn't take the room that an earlier one needs.
+fn evictable(draft: Draft, reserved: [Stroke]) -> List<Stroke> {
+  claim every stroke in result { reserved.has(stroke) }
+
+  keymap = draft.layout.keymap
+  room = refuges_on(draft.layout.shape.keys())
+    .count(refuge => not reserved.has(refuge) and keymap.is_free([refuge]))
+  in_use = reserved.filter(stroke => not keymap.is_free([stroke]))
+  in_use[..min(room, in_use.size)]
+}
+
+fn refuges_on(keys: [Key]) -> List<Stroke> {
+  plain = with_alt_gr(keys)
+  plain + plain.map(stroke => stroke.shifted())
+}
+
 fn evict_nearby(edit draft: Draft, stroke: Stroke, reserved: [Stroke]) {
   proved require reserved.has(stroke)
     and every kept in reserved { is_given_out(draft.placements, kept.key) }
@@ -187,9 +214,7 @@ fn evict_nearby(edit draft: Draft, stroke: Stroke, reserved: [Stroke]) {
 
   claim is_crowded(draft) or (is_unused(draft.layout.keymap, stroke) and not is_crowded(old draft))
 
-  nearby = with_alt_gr(draft.layout.shape.keys_around(stroke.key))
-  refuges = nearby + nearby.map(near => near.shifted())
-  evict(edit draft, stroke, refuges, reserved)
+  evict(edit draft, stroke, refuges_on(draft.layout.shape.keys_around(stroke.key)), reserved)
   proof stays_crowded(old draft, draft, reserved)
 }
 
