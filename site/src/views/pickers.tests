@@ -56,3 +56,13 @@ test "a letter that a method has no room for is named" {
   tab.click("Held modifier")
   expect tab.texts(css(".unplaced")) == ["This method has no room for я Я"]
 }
+
+test "an alphabet that's pasted with both cases and spaces keeps its last letters" {
+  tab = open_tab("/")
+  tab.paste(
+    "Other letters",
+    "Аа Бб Вв Гг Дд Ее Ёё Жж Зз Ии Йй Кк Лл Мм Нн Оо Пп Рр Сс Тт Уу Фф Хх Цц Чч Шш Щщ Ъъ Ыы Ьь Ээ Юю Яя",
+  )
+  tab.click("Key chart")
+  expect tab.texts(css(".letter-table .glyph")).last() == "Я"
+}
