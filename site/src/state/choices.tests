@@ -7,3 +7,30 @@ test "a letter can be left out even if it was pasted in with a separate accent" 
   chosen.toggle(Letter.of('é'))
   expect not chosen.wants(Letter.of('é')) and chosen.wants(Letter.of('ñ'))
 }
+
+type Spelling = small | capital | both_cases | separate_accent | listed
+
+fn Spelling.write(self, small: Char) -> Text {
+  match self {
+    :small => "{small}"
+    :capital => "{unicode.upper_char(small)}"
+    :both_cases => "{unicode.upper_char(small)}{small} "
+    :separate_accent => unicode.nfd("{small}")
+    :listed => " {small}\n{small}\u{a0}"
+  }
+}
+
+const many_letters =
+  "àảãáạăằẳẵắặâầẩẫấậèẻẽéẹêềểễếệìỉĩíịòỏõóọôồổỗốộơờởỡớợùủũúụưừửữứựỳỷỹýỵ".char_list()
+
+type Count = Int where 0 <= it <= 66
+
+test "however they're written, the first 60 letters that are pasted are wanted" (
+  count: Count,
+  spellings: [Spelling; 66],
+) {
+  written = List.filled_by(count, i => spellings[i].write(many_letters[i]))
+  chosen = Choices { language: :esperanto, other_letters: written.join("") }
+  expect letters_in(chosen.wanted_text()).map(letter => letter.small)
+    == Language.esperanto.letters.char_list() + many_letters[..min(count, 60)]
+}
