@@ -97,11 +97,14 @@ pub spec fn are_distinct(letters: [Letter]) -> Bool {
 pub fn letters_in(text: Str) -> List<Letter> {
   claim are_distinct(result)
 
-  var letters = List<Letter>()
+  var letters = List<Letter>(), seen = Set<Char>()
   for character in unicode.nfc(text).chars {
+    invariant every known in letters { seen.has(known.small) }
+
     if not is_addable(character) { continue }
     letter = Letter.of(character)
-    if not letters.any(other => other.small == letter.small) { letters.push(letter) }
+    if not seen.has(letter.small) { letters.push(letter) }
+    seen.add(letter.small)
   }
 
   letters

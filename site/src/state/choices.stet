@@ -40,9 +40,14 @@ pub fn Choices.from_code(code: Str) -> Choices? {
   json.try_decode<Choices>(try bytes.utf8())
 }
 
+// The letters in `other_letters`, including any that are past the limit.
+pub fn Choices.pasted(self) -> List<Letter> { letters_in(@other_letters) }
+
 pub fn Choices.wanted_text(self) -> Text {
   kept = @language.letters.char_list().filter(small => not @left_out.has(small))
-  text_of(kept) + " " + @other_letters.first_chars(max_other_letters)
+  var others = @pasted()
+  others.truncate(max_other_letters)
+  text_of(kept) + others.map(letter => " {letter.small}").join("")
 }
 
 pub fn Choices.wants(self, letter: Letter) -> Bool { letters_in(@wanted_text()).has(letter) }
@@ -61,12 +66,13 @@ pub fn Choices.toggle(edit self, letter: Letter) {
 
 // Asks for each of these characters that could have a key, as far as the limit allows.
 pub fn Choices.ask_for(edit self, characters: [Char]) {
-  for letter in letters_in(text_of(characters.filter(is_addable))) {
-    @left_out.retain(small => small != letter.small)
-    if not @wants(letter) and @other_letters.char_count() < max_other_letters {
-      @other_letters.push_char(letter.small)
-    }
-  }
+  asked = letters_in(text_of(characters.filter(is_addable)))
+  @left_out.retain(small => not asked.any(letter => letter.small == small))
+
+  wanted = letters_in(@wanted_text())
+  var lacking = asked.filter(letter => not wanted.has(letter))
+  lacking.truncate(max(max_other_letters - @pasted().size, 0))
+  for letter in lacking { @other_letters.push_char(letter.small) }
 }
 
 pub fn Choices.sample_text(self) -> Text { @own_sample else @language.sample() }

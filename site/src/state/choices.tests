@@ -34,3 +34,10 @@ test "however they're written, the first 60 letters that are pasted are wanted" 
   expect letters_in(chosen.wanted_text()).map(letter => letter.small)
     == Language.esperanto.letters.char_list() + many_letters[..min(count, 60)]
 }
+
+test "missing letters are added up to the limit, and one that was left out always comes back" {
+  pasted = many_letters[..59].map(small => Spelling.both_cases.write(small)).join("")
+  var chosen = Choices { language: :german, left_out: ['ß'], other_letters: pasted }
+  chosen.ask_for(['À', 'Ж', 'я', 'ß'])
+  expect chosen.other_letters == pasted + "ж" and chosen.left_out == []
+}

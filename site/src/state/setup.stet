@@ -7,7 +7,7 @@ import ../methods/design { Brief, Method }
 import ../methods/draft { Placement }
 import ../methods/outcome { Outcome }
 import ../rules/letters { Letter }
-import ./choices { Choices }
+import ./choices { Choices, max_other_letters }
 
 live saved = storage.slot("accent-keyboard", Choices {})
 
@@ -34,6 +34,9 @@ pub live missing = @followed.missing
 
 // The letters that were asked for, but that this method had no key left for.
 pub live unplaced = @current.chart.follow(@brief.letters.flat_map(letter => letter.cases())).missing
+
+// The first of the pasted letters that are past the limit.
+pub live first_over_limit = @chosen.pasted().get(max_other_letters)
 
 pub live can_add_missing = {
   var asked = copy @chosen

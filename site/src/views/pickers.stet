@@ -34,10 +34,14 @@ pub view LetterPicker() {
       placeholder="Paste any others, such as € or ø"
       autocomplete="off"
       spellcheck="false"
-      maxlength={max_other_letters}
       value={setup.chosen.other_letters}
       on.input={setup.write_other_letters(value)}
     />
+    if setup.first_over_limit is some(letter) {
+      <p class="footnote harm over-limit" role="status">
+        "There can be {max_other_letters} other letters, so {letter.small} and any after it are left out."
+      </p>
+    }
     if not setup.unplaced.is_empty() {
       <p class="footnote harm unplaced" role="status">
         "This method has no room for {setup.unplaced.map(character => "{character}").join(" ")}"

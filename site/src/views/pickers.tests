@@ -66,3 +66,12 @@ test "an alphabet that's pasted with both cases and spaces keeps its last letter
   tab.click("Key chart")
   expect tab.texts(css(".letter-table .glyph")).last() == "Я"
 }
+
+test "the page says where the limit on other letters falls" {
+  tab = open_tab("/")
+  tab.paste("Other letters", "абвгдеёжзийклмнопрстуфхцчшщъыьэюя αβγδεζηθικλμνξοπρσςτυφχψω άέ")
+  expect tab.count(css(".over-limit")) == 0
+  tab.paste("Other letters", "ήί")
+  expect tab.texts(css(".over-limit"))
+    == ["There can be 60 other letters, so ή and any after it are left out."]
+}
