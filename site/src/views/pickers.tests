@@ -75,3 +75,22 @@ test "the page says where the limit on other letters falls" {
   expect tab.texts(css(".over-limit"))
     == ["There can be 60 other letters, so ή and any after it are left out."]
 }
+
+test "a visible sign such as ² is listed as itself, and can be added" {
+  tab = open_tab("/")
+  tab.click("Edit the text")
+  tab.type("Your own text", "3½ m²")
+  expect tab.texts(css(".missing-letters b")) == ["½ ²"]
+  tab.click("Add them")
+  expect tab.count(css(".missing-letters")) == 0
+}
+
+// Yoruba's ẹ́ has no character of its own, so its acute stays a separate mark.
+test "a pasted mark that can't have a key is named" {
+  tab = open_tab("/")
+  tab.paste("Other letters", "e\u{301} ñ\u{a0}")
+  expect tab.count(css(".refused")) == 0
+  tab.paste("Other letters", "ẹ\u{301}")
+  expect tab.texts(css(".refused"))
+    == ["A separate mark or an invisible character can't have a key: U+0301"]
+}
