@@ -1,3 +1,5 @@
+import ../catalog/keyboards { Keyboard }
+
 expect Letter.of('É') == Letter { small: 'é', capital: 'É', base: 'e', accent: :acute }
 expect Letter.of('ș') == Letter { small: 'ș', capital: 'Ș', base: 's', accent: :comma }
 expect Letter.of('ß') == Letter { small: 'ß', capital: none, base: 's', accent: :other }
@@ -15,4 +17,19 @@ test "a text's letters are listed once, however their accents were typed" {
 test "a blank that Unicode counts as a letter or a symbol can't be added, and is named by number" {
   expect letters_in("\u{3164} \u{2800} ⠁").map(letter => letter.small) == ['⠁']
   expect character_name('\u{3164}') == "U+3164" and character_name('\u{2800}') == "U+2800"
+}
+
+test "whatever is printed on one keyboard can be added to another" {
+  for character in each(Keyboard.all).legends().chars {
+    if character.is_space() { continue }
+    expect letters_in("{character}").any(letter => letter.cases().has(character))
+  }
+}
+
+test "a character is named by its number only if it has no shape of its own" (character: Char) {
+  has_shape = unicode.category(character).label[0] is not 'M' | 'Z' | 'C'
+    and not unicode.is_default_ignorable(character)
+    and character != '\u{2800}'
+  expect (character_name(character) == "{character}") == has_shape
+  expect is_addable(character) == has_shape
 }
