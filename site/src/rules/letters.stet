@@ -77,13 +77,21 @@ const braille_blank = '\u{2800}'
 pub fn is_addable(character: Char) -> Bool {
   // Unicode counts a few blanks as letters or symbols.
   if unicode.is_default_ignorable(character) or character == braille_blank { return false }
-  unicode.is_letter(character) or unicode.is_punctuation_or_symbol(character)
+  unicode.is_letter(character)
+    or unicode.is_punctuation_or_symbol(character)
+    or unicode.category(character) is :decimal_number | :letter_number | :other_number
 }
 
 // A character that would be invisible is named by its number.
 pub fn character_name(character: Char) -> Text {
-  is_visible = is_addable(character) or unicode.is_digit(character)
-  if is_visible { "{character}" } else { "U+{u32(character).hex(4).upper_ascii()}" }
+  if is_addable(character) { "{character}" } else { "U+{u32(character).hex(4).upper_ascii()}" }
+}
+
+// What letters_in passes over, apart from the white space between letters.
+pub fn refused_in(text: Str) -> List<Char> {
+  Set.of(unicode.nfc(text).char_list())
+    .keys()
+    .filter(character => not is_addable(character) and not character.is_space())
 }
 
 // A letter is known by its small case.

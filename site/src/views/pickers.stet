@@ -1,7 +1,7 @@
 // The first two steps: the keyboard that the student has, and the letters that they need.
 import ../catalog/keyboards { Keyboard }
 import ../catalog/languages { Language }
-import ../rules/letters { Letter, letters_in }
+import ../rules/letters { Letter, character_name, letters_in, refused_in }
 import ../state/choices { max_other_letters }
 import ../state/setup
 
@@ -37,6 +37,13 @@ pub view LetterPicker() {
       value={setup.chosen.other_letters}
       on.input={setup.write_other_letters(value)}
     />
+    refused = refused_in(setup.chosen.other_letters)
+    if not refused.is_empty() {
+      <p class="footnote harm refused" role="status">
+        "A separate mark or an invisible character can't have a key: "
+        {refused.map(character => character_name(character)).join(" ")}
+      </p>
+    }
     if setup.first_over_limit is some(letter) {
       <p class="footnote harm over-limit" role="status">
         "There can be {max_other_letters} other letters, so {letter.small} and any after it are left out."
