@@ -37,6 +37,12 @@ test "the chart also shows the letters that the keyboard has already" {
   expect tab.is_visible("Nothing has moved.")
 }
 
+test "the chart pairs Turkish ı with I, and i with İ" {
+  tab = open_chart("US (QWERTY)", "Turkish", "Held modifier")
+  expect cells(tab, "letter")[4..8] == ["ı AltGr + I", "I Shift + I", "i I", "İ AltGr + Shift + I"]
+  expect tab.texts(css(".live [data-key=i] .added")) == ["İ", "ı"]
+}
+
 test "the chart lists the letters that the sample needs and it lacks" {
   tab = open_chart("US (QWERTY)", "German", "Compose key")
   for letter in ["ä", "ö", "ü", "ß"] { tab.click(letter) }
