@@ -1,3 +1,4 @@
+import unicode
 import ../catalog/languages { Language }
 import ../rules/keys { Key, Stroke }
 import ../rules/starting { describe }
@@ -176,6 +177,18 @@ test "wherever things are pinned, pasted letters are all added, and disturb no m
     chart_for(keyboard, pasted(picks), method, pins_for(letters, strokes)),
     letters,
   )
+}
+
+test "each capital on the chart belongs to the small letter beside it" (
+  keyboard: Keyboard,
+  language: Language,
+  picks: Picks,
+) {
+  for row in chart_for(keyboard, "{language.letters} {pasted(picks)}", :dead_keys).letters {
+    (small, capital) = (row.small.character, row.capital?.character else continue)
+    is_turkish = small == 'i' and capital == 'İ'
+    expect is_turkish or capital == unicode.upper_char(small)
+  }
 }
 
 test "any character that can be pasted gets a key" (
