@@ -1,6 +1,6 @@
 // Adds a language's letters to a keyboard, by one of the methods.
 import ../catalog/keyboards { Keyboard }
-import ../rules/chart { Chart }
+import ../rules/chart { Chart, has_cells }
 import ../rules/keymap { Keymap }
 import ../rules/layout { Layout }
 import ../rules/letters { Letter, are_distinct, letters_in }
@@ -56,12 +56,8 @@ pub fn design(brief: Brief, method: Method, pins: [Placement]) -> Design {
   // No key is kept for a letter that wasn't asked for.
   claim if method is :held | :own_keys { are_seats(result.placements, brief.shape, brief.letters) }
 
-  // The chart has a row for each letter.
-  claim every i, letter in brief.letters {
-    i < result.chart.letters.size
-      and result.chart.letters[i].small.character == letter.small
-      and result.chart.letters[i].capital?.character == letter.capital
-  }
+  // The chart lists each letter.
+  claim every letter in brief.letters { has_cells(result.chart.letters, letter) }
 
   needed =
     brief.letters.filter(letter => not letter.cases().all(case => brief.start.can_type(case)))

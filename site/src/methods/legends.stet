@@ -2,7 +2,6 @@
 // picture can't disagree with what the keys do.
 import unicode
 import ../rules/keys { Key, Stroke }
-import ../rules/letters { Letter }
 import ./design { Design }
 
 pub type Origin = familiar | added | moved
@@ -89,9 +88,7 @@ fn pair_at(made: Design, stroke: Stroke) -> (Legend?, Legend?) {
   if small.origin == :familiar and not stroke.alt_gr { (none, upper) } else { (lower, none) }
 }
 
-fn are_cases(small: Char, capital: Char) -> Bool {
-  unicode.upper_char(small) == capital or Letter.of(small).capital == capital
-}
+fn are_cases(small: Char, capital: Char) -> Bool { unicode.upper_char(small) == capital }
 
 fn endings_on(made: Design, key: Key) -> List<Char> {
   ending = made.chart.added

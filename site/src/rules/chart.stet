@@ -69,12 +69,19 @@ spec fn is_true(cell: Cell, keymap: Keymap) -> Bool {
   }
 }
 
+pub spec fn has_cells(rows: [LetterRow], letter: Letter) -> Bool {
+  has_cell(rows, letter.small) and if letter.capital is some(capital) { has_cell(rows, capital) }
+}
+
 // The Letters table has the letters that were asked for, and then anything else that was added.
 fn letter_rows(layout: Layout, asked: [Letter]) -> List<LetterRow> {
-  var rows = asked.map(letter => LetterRow {
-    small: cell_for(layout.keymap, letter.small),
-    capital: letter.capital.map(capital => cell_for(layout.keymap, capital)),
-  })
+  var rows = List<LetterRow>()
+  for letter in asked {
+    rows.append(letter.pairs().map(((small, capital)) => LetterRow {
+      small: cell_for(layout.keymap, small),
+      capital: capital.map(character => cell_for(layout.keymap, character)),
+    }))
+  }
 
   for binding in added(layout) {
     if not has_cell(rows, binding.character) {
@@ -103,12 +110,8 @@ pub type Chart {
 pub fn Chart.new(layout: Layout, asked: [Letter]) -> Chart {
   claim result.layout == layout
 
-  // Each letter that was asked for has a row, even if it has no key.
-  claim result.letters.size >= asked.size
-  claim every i, letter in asked {
-    result.letters[i].small.character == letter.small
-      and result.letters[i].capital?.character == letter.capital
-  }
+  // Each case of each letter that was asked for has a cell, even if it has no key.
+  claim every letter in asked { has_cells(result.letters, letter) }
 
   Chart { layout, letters: letter_rows(layout, asked), added: added(layout), moved: moved(layout) }
 }

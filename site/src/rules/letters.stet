@@ -38,6 +38,12 @@ pub fn Letter.cases(self) -> List<Char> {
   if @capital is some(capital) { [@small, capital] } else { [@small] }
 }
 
+// The small letters with their true capitals. Turkish ı and İ share a key, but each has its own
+// other case.
+pub fn Letter.pairs(self) -> List<(Char, Char?)> {
+  if @small == 'ı' { [('ı', 'I'), ('i', @capital)] } else { [(@small, @capital)] }
+}
+
 fn accent_with(mark: Char) -> Accent {
   Accent.all.first_where(accent => accent.mark == mark) else :other
 }
