@@ -48,6 +48,11 @@ test "letters with keys of their own take the rarest, whose signs go behind AltG
   expect moves(key_chart) == ["`: AltGr + `", "\\: AltGr + \\", "~: AltGr + Shift + `"]
 }
 
+test "a Spanish speaker's ¿ and ¡ aren't taken for the signs that they use least" {
+  key_chart = chart_for(each(Keyboard.spanish, Keyboard.latin_american), "ąę", each(Method.all))
+  expect not key_chart.moved.any(move => move.character is '¿' | '¡')
+}
+
 test "a capital that two letters share takes only one stroke" {
   key_chart = chart_for(:us, "σς", :own_keys)
   expect additions(key_chart) == ["σ: `", "Σ: Shift + `", "ς: \\"]
