@@ -78,5 +78,5 @@ pub fn Draft.importance(self, stroke: Stroke) -> Int {
   if @layout.start.is_free([stroke]) { return 0 }
   character = @layout.start.character_for([stroke]) else return signs_by_use.size
   if unicode.is_letter(character) { return signs_by_use.size }
-  signs_by_use.char_list().find(character) else 0
+  signs_by_use.char_list().find(character) else panic("every keyboard's signs are ranked")
 }
