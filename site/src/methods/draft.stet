@@ -71,7 +71,7 @@ pub spec fn can_all_go(layout: Layout, bindings: [Binding]) -> Bool {
 }
 
 // The signs that people type most come last.
-const signs_by_use = "`~^\\|\{}[]<>#=+*_$£&%@;/0123456789():!?-\"',."
+const signs_by_use = "²§½¤¬°·`~^\\|\{}[]<>#=+*_$£&%@;/0123456789():¡¿!?-\"',."
 
 // How much a stroke would be missed. Letters and dead keys matter more than any sign.
 pub fn Draft.importance(self, stroke: Stroke) -> Int {
