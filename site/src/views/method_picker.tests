@@ -50,3 +50,18 @@ test "a long list of disturbed characters is cut short, with a count of the rest
   expect tab.texts(css("[data-method=own_keys] .disturbs"))
     == ["Disturbs ` 2 3 4 5 6 7 8 and 22 more"]
 }
+
+const russian = "абвгдеёжзийклмнопрстуфхцчшщъыьэюя"
+
+test "a method that looks cheap because it leaves letters out says so before it's chosen" {
+  tab = open_tab("/")
+  tab.type("Your keyboard", "Turkish (Q)")
+  tab.type("Letters you need", "Turkish")
+  tab.paste("Other letters", russian)
+  tab.click("Edit the text")
+  tab.type("Your own text", "эя")
+  expect tab.texts(css(".method .figures"))[..2] == [
+    "0 extra presses · 0 accidents · no room for 14 characters",
+    "4 extra presses · 0 accidents",
+  ]
+}
