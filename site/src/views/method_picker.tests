@@ -65,3 +65,17 @@ test "a method that looks cheap because it leaves letters out says so before it'
     "4 extra presses · 0 accidents",
   ]
 }
+
+test "each method's figures count the characters that its chart has no key for" {
+  tab = open_tab("/")
+  tab.type("Your keyboard", each("US (QWERTY)", "French (AZERTY)", "Turkish (Q)"))
+  tab.paste("Other letters", russian + "αβγδεζηθικλμνξοπρστυφχψω")
+  tab.click("Key chart")
+  figures = tab.texts(css(".method .figures"))
+  for i, method in tab.texts(css(".method strong")) {
+    tab.click(method)
+    count = tab.count(css(".letter-table .harm", text: "has no key"))
+    (_, warning) = figures[i].cut_text(" · no room for ")
+    expect warning == if count == 0 { none } else { count.with_noun("character", "characters") }
+  }
+}
