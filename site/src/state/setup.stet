@@ -25,15 +25,13 @@ live designs = Method.all.map(option => design.design(@brief, option, @pins[Int(
 pub live outcomes = Method.all.map(option => Outcome(option, @designs[Int(option)], @sample))
 pub live current = @designs[Int(@method)]
 pub live tried = @outcomes[Int(@method)].tried
+pub live unplaced = @outcomes[Int(@method)].unplaced()
 
 live followed = @current.chart.follow(@sample)
 
 // What comes of following the chart: the sample, less the letters that are missing.
 pub live goal = @followed.typed
 pub live missing = @followed.missing
-
-// The letters that were asked for, but that this method had no key left for.
-pub live unplaced = @current.chart.follow(@brief.letters.flat_map(letter => letter.cases())).missing
 
 // The first of the pasted letters that are past the limit.
 pub live first_over_limit = @chosen.pasted().get(max_other_letters)

@@ -42,10 +42,15 @@ view MethodCard(option: Outcome) {
 
 pub view Figures(option: Outcome) {
   accidents = option.tried.accidents().size
+  unplaced = option.unplaced().size
 
   <span class="figures">
     <span>{option.tried.extra_presses().with_noun("extra press", "extra presses")}</span>
     " · "
     <span class.harm={accidents > 0}>{accidents.with_noun("accident", "accidents")}</span>
+    if unplaced > 0 {
+      " · "
+      <span class="harm">"no room for {unplaced.with_noun("character", "characters")}"</span>
+    }
   </span>
 }
