@@ -58,3 +58,12 @@ test "an empty sample says so" {
   expect tab.has_text(css("main"), "The sample is empty.")
   expect tab.texts(css(".totals")) == ["0 extra presses for 0 characters"]
 }
+
+test "an accident's arrow points at what comes out, in a right-to-left alphabet too" {
+  tab = open_with_text("אב`")
+  tab.paste("Other letters", "אב")
+  for letter in tab.texts(css("button.letter")) { tab.click(letter) }
+  tab.click("Keys of their own")
+  expect tab.texts(css(".accidents li")) == ["אב` → אבא"]
+  expect tab.bounding_box(css(".accidents li .muted")).x < tab.bounding_box(css(".accidents b")).x
+}
