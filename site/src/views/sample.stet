@@ -88,9 +88,9 @@ view Accidents(words: [Word]) {
       <ul>
         for i, word in words key i {
           <li>
-            {text_of(trim_end(word.meant()))} <span class="muted">" → "</span> <b>
-              {text_of(trim_end(word.by_habit))}
-            </b>
+            <bdi>{text_of(trim_end(word.meant()))}</bdi>
+            <span class="muted">" → "</span>
+            <b><bdi>{text_of(trim_end(word.by_habit))}</bdi></b>
           </li>
         }
       </ul>
