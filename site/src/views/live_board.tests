@@ -66,3 +66,13 @@ test "the keys that have changed are colored, and AltGr is lit when it's due" {
   tab.press_in("Practice box", "shift+j")
   expect tab.texts(css(".due")) == ["U ü", "AltGr"]
 }
+
+test "on a phone, the practice box follows what's typed on the drawn keys" {
+  tab = open_tab("/")
+  tab.resize(360, 660)
+  tab.click("Practice")
+  tab.click("Type freely")
+  for _ in 0..8 { tab.click("Enter") }
+  tab.click(each("Enter", "Q key", "Backspace"))
+  expect tab.bounding_box(css("#caret")).overlaps(tab.bounding_box("Practice box"))
+}
