@@ -36,3 +36,8 @@
 
 .coach { min-height: 1.9rem; font-size: 1.1rem }
 .coach .muted { font-size: 0.9rem }
+
+/* The drawn keys and the caret have to fit on a phone's screen together. */
+@media (max-width: 32rem) {
+  .practice-box { max-height: 7.5rem }
+}

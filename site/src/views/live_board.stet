@@ -126,4 +126,5 @@ fn tap_control(control: Control) {
 fn open_practice() {
   panels.show(:practice)
   Window.focus("practice-box")
+  Window.scroll_into_view("caret")
 }
