@@ -1,4 +1,4 @@
-import test_tabs { css, open_tab }
+import test_tabs { BrowserTab, css, open_tab }
 
 with test_tabs
 
@@ -75,4 +75,25 @@ test "on a phone, the practice box follows what's typed on the drawn keys" {
   for _ in 0..8 { tab.click("Enter") }
   tab.click(each("Enter", "Q key", "Backspace"))
   expect tab.bounding_box(css("#caret")).overlaps(tab.bounding_box("Practice box"))
+}
+
+// Goes back to a drawn key with Shift+Tab, and presses it with Enter.
+fn press_by_tabbing(tab: BrowserTab, selector: Str) {
+  for _ in 0..15 {
+    if tab.is_focused(css(selector)) { break }
+    tab.press("shift+tab")
+  }
+
+  expect tab.is_focused(css(selector))
+  tab.press("enter")
+}
+
+test "a tutor with a US keyboard and no mouse can press Brazil's question mark" {
+  tab = open_tab("/")
+  tab.type("Your keyboard", "Brazilian (ABNT2)")
+  tab.click("Practice")
+  tab.click("Type freely")
+  press_by_tabbing(tab, ".live .shift + .shift")
+  press_by_tabbing(tab, ".live [data-key=right_extra]")
+  expect tab.texts(css(".typed")) == ["?"] and tab.is_focused("Practice box")
 }
