@@ -124,12 +124,17 @@ fn read_stroke(keys: Map<Text, Key>, written: Str) -> Stroke {
   Stroke { key, shift: written.contains("Shift + "), alt_gr: written.contains("AltGr + ") }
 }
 
-// A test's own keyboard is a US one, so the two keys that it lacks are clicked.
+fn press_drawn_key(tab: BrowserTab, selector: Str) {
+  expect tab.attribute(css(selector), "tabindex") == "0"
+  tab.press_in(css(selector), "enter")
+}
+
+// A test's own keyboard is a US one, so the two keys that it lacks are reached by Tab.
 fn make_stroke(tab: BrowserTab, stroke: Stroke) {
   if stroke.key is :left_extra | :right_extra {
-    if stroke.shift { tab.click(css(".live .shift + .shift")) }
-    if stroke.alt_gr { tab.click(css(".live .alt_gr")) }
-    tab.click(css(".live [data-key={stroke.key.name}]"))
+    if stroke.alt_gr { press_drawn_key(tab, ".live .alt_gr") }
+    if stroke.shift { press_drawn_key(tab, ".live .shift + .shift") }
+    press_drawn_key(tab, ".live [data-key={stroke.key.name}]")
     return
   }
 
