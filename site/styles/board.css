@@ -88,6 +88,7 @@
 .key.idle { --cap: var(--key-face); opacity: 0.4 }
 .vacant { font-size: 0.7em; opacity: 0.6 }
 .key.due { outline: 0.4cqw solid var(--glow); outline-offset: 0.05cqw; z-index: 1 }
+.live .key:focus-visible { outline: 0.4cqw dotted white; outline-offset: 0.05cqw; z-index: 1 }
 .key.control[aria-pressed="true"] { --cap: var(--glow); color: #0b2530 }
 .next { position: absolute; inset: 0; display: grid; place-items: center; font-size: 1.35em }
 

@@ -2,7 +2,7 @@
 // the next key to press.
 import ../methods/legends { keycap_for, legend_for }
 import ../rules/keys { Key, Stroke }
-import ../rules/shapes { Place }
+import ../rules/shapes { Place, Shape }
 import ../rules/starting { key_name }
 import ../state/modifiers
 import ../state/moving
@@ -24,8 +24,13 @@ live due: Stroke? = if @is_practicing and practice.hint is some(:press(_, stroke
   none
 }
 
-// The keys are out of the Tab order, since the real ones do the same job. A click on one leaves
-// the focus where it was, so that the modifiers aren't let go.
+// Most keys are out of the Tab order, since the real ones do the same job. But the real keyboard
+// may be an American one, so Tab stops at the keys that it lacks, and at the modifiers for them.
+fn is_extra(key: Key) -> Bool { not Shape.ansi.has(key) }
+
+live has_extra_keys = setup.keyboard.shape.keys().any(key => is_extra(key))
+
+// A click on a key leaves the focus where it was, so that the modifiers aren't let go.
 pub view LiveBoard() {
   <div class="board live" role="group" aria-label="Keyboard" on.mousedown={event.prevent_default()}>
     for place in setup.keyboard.shape.places() key place.key { <CharacterKey place={place}/> }
@@ -42,7 +47,7 @@ view CharacterKey(place: Place) {
     class.due={@due?.key == place.key or moving.present_key == place.key}
     class.down={modifiers.down == place.key}
     class.idle={@shows_next and @next is none and not @is_moving}
-    tabindex="-1"
+    tabindex={if is_extra(place.key) { 0 } else { -1 }}
     aria-label="{key_name(setup.start, place.key)} key"
     data-key={place.key.name}
     style.grid-row="{place.row + 1}"
@@ -69,7 +74,7 @@ view ControlButton(spot: ControlKey) {
   <button
     class="plain key control {spot.control.name}"
     class.due={is_due(spot.control)}
-    tabindex="-1"
+    tabindex={if @has_extra_keys and spot.control is :shift | :alt_gr { 0 } else { -1 }}
     disabled={spot.control == :unused or (@is_moving and is_latched(spot.control) is none)}
     aria-pressed={is_latched(spot.control)}
     style.grid-row="{spot.row + 1} / span {spot.height}"
