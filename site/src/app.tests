@@ -1,4 +1,4 @@
-import test_tabs { BrowserTab, css, open_blank_tab, open_tab }
+import test_tabs { BrowserTab, css, open_blank_tab, open_tab, wait }
 
 with test_tabs
 
@@ -77,6 +77,15 @@ test "a link that replaces a student's own choices can be undone" {
   student.visit(address)
   expect student.value("Your keyboard") == "us"
   student.click("Undo")
+  expect is_customized(student)
+}
+
+test "a link that's opened and left unread takes nothing from a student" {
+  address = copied_address(open_tab("/"))
+  student = open_tab("/", browser: "student")
+  customize(student)
+  open_tab(address, browser: "student").hide()
+  wait(1m)
   expect is_customized(student)
 }
 

@@ -85,3 +85,21 @@ test "each exercise keeps its text, until a new sample restarts the copying" {
   tab.click("Copy my text")
   expect tab.copied() == "é"
 }
+
+test "what's written freely outlasts a reload" {
+  tab = open_practice("Dead keys", "Type freely")
+  press_all(tab, "' e t ' e")
+  tab.reload()
+  tab.click("Practice")
+  tab.click("Type freely")
+  expect typed(tab) == "été"
+}
+
+test "what's written freely can be brought back after Start over" {
+  tab = open_practice("Dead keys", "Type freely")
+  press_all(tab, "' e t ' e")
+  tab.click("Start over")
+  expect typed(tab) == ""
+  tab.click("Undo")
+  expect typed(tab) == "été"
+}

@@ -52,6 +52,16 @@ test "the student's text outlasts a change of language, until they ask for the s
   expect tab.value("Your own text") == "Hola"
 }
 
+test "a text that Undo writes over can be brought back too" {
+  tab = open_with_text("Hola")
+  tab.click("Use the French sample")
+  tab.type("Your own text", "Ciao")
+  tab.click("Undo")
+  expect tab.value("Your own text") == "Hola"
+  tab.click("Undo")
+  expect tab.value("Your own text") == "Ciao"
+}
+
 test "an empty sample says so" {
   tab = open_with_text("x")
   tab.type("Your own text", "")
