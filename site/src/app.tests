@@ -98,6 +98,70 @@ test "a link that was cut short changes nothing" {
   expect is_customized(tab)
 }
 
+// Each thing that a student makes, the button that discards it, and how two versions of it read.
+table Work | discard: Str            | first: Str     | second: Str {
+  sample   | "Use the French sample" | "q"            | "w"
+  writing  | "Start over"            | "q"            | "w"
+  move     | "Put them back"         | "Q then E → é" | "W then E → é"
+}
+
+fn Work.open(self, tab: BrowserTab) {
+  tab.click(if self == :writing { "Practice" } else { "Sample text" })
+  if self == :writing { tab.click("Type freely") }
+}
+
+fn Work.make(self, tab: BrowserTab, letter: Str) {
+  @open(tab)
+  match self {
+    :sample => {
+      tab.click("Edit the text")
+      tab.type("Your own text", letter)
+      tab.click("Done")
+    }
+    :writing => tab.press(letter)
+    :move => {
+      tab.click("Move the acute")
+      tab.press(letter)
+    }
+  }
+}
+
+fn Work.read(self, tab: BrowserTab) -> Text {
+  @open(tab)
+  selector = match self {
+    :sample => ".specimen"
+    :writing => ".typed"
+    :move => "[data-method=dead_keys] .example"
+  }
+
+  tab.texts(css(selector)).join("")
+}
+
+test "whatever a student makes outlasts a reload, a second tab and a link that they ignore" {
+  work = each(Work.all)
+  address = copied_address(open_tab("/", browser: "tutor"))
+  tab = open_tab("/")
+  work.make(tab, "q")
+  expect work.read(open_tab("/")) == work.first
+  tab.visit(address)
+  wait(1m)
+  tab.reload()
+  expect work.read(tab) == work.first
+}
+
+test "whatever is discarded can be brought back, without losing what was made since" {
+  work = each(Work.all)
+  tab = open_tab("/")
+  work.make(tab, "q")
+  tab.click(work.discard)
+  expect work.read(tab) != work.first
+  work.make(if each(false, true) { open_tab("/") } else { tab }, "w")
+  tab.click("Undo")
+  expect work.read(tab) == work.first
+  tab.click("Undo")
+  expect work.read(tab) == work.second
+}
+
 type FakePrinter {}
 
 FakePrinter is Printer {
