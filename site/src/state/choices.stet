@@ -95,15 +95,18 @@ pub fn Choices.pin(edit self, placement: Placement) {
       and not (is_letter and other.stroke.key == placement.stroke.key)
   })
 
-  @set_placements(@keyboard, @method, others + [placement])
+  _ = @swap_placements(@keyboard, @method, others + [placement])
 }
 
-pub fn Choices.set_placements(
+// Returns the placements that were there before.
+pub fn Choices.swap_placements(
   edit self,
   keyboard: Keyboard,
   method: Method,
   placements: [Placement],
-) {
+) -> List<Placement> {
+  replaced = @pins.filter(pin => pin.keyboard == keyboard and pin.method == method)
   @pins.retain(pin => pin.keyboard != keyboard or pin.method != method)
   for placement in placements { @pins.push(Pin { keyboard, method, placement }) }
+  replaced.map(pin => pin.placement)
 }

@@ -4,6 +4,7 @@ import browser
 import router
 import widgets/toasts
 import ./choices { Choices }
+import ./discarding { replace_with_undo }
 import ./setup
 
 live fragment = router.fragment()
@@ -25,12 +26,12 @@ action adopt(shared: Choices?) {
     return
   }
 
-  own = copy setup.chosen
-  setup.replace_all(incoming)
-  if own == incoming or own == Choices {} { return }
-  if await toasts.show_with_button("The link replaced your choices.", "Undo") {
-    setup.replace_all(own)
+  if setup.chosen == incoming or setup.chosen == Choices {} {
+    _ = setup.swap_all(incoming)
+    return
   }
+
+  await replace_with_undo("The link replaced your choices.", incoming, own => setup.swap_all(own))
 }
 
 fn page_path() -> Text { router.url.cut('#').0 }

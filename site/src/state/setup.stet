@@ -1,6 +1,5 @@
 // The student's choices, and the keyboard that follows from them.
 import storage
-import widgets/toasts
 import ../catalog/keyboards { Keyboard }
 import ../catalog/languages { Language }
 import ../methods/design { Brief, Method }
@@ -8,6 +7,7 @@ import ../methods/draft { Placement }
 import ../methods/outcome { Outcome }
 import ../rules/letters { Letter }
 import ./choices { Choices, max_other_letters }
+import ./discarding { replace_with_undo }
 
 live saved = storage.slot("accent-keyboard", Choices {})
 
@@ -62,8 +62,10 @@ pub fn write_sample(text: Str) { @saved.change(it => it.own_sample = text) }
 pub action restore_sample() {
   overlap if running
 
-  own = @saved.change(it => it.own_sample.take()) else return
-  if await toasts.show_with_button("Your text was replaced.", "Undo") { write_sample(own) }
+  no_text: Text? = none
+  await replace_with_undo("Your text was replaced.", no_text, text => {
+    @saved.change(it => replace(edit it.own_sample, text))
+  })
 }
 
 pub fn pin(placement: Placement) { @saved.change(it => it.pin(placement)) }
@@ -72,11 +74,10 @@ pub action unpin_all() {
   overlap if running
 
   before = copy @chosen
-  @saved.change(it => it.set_placements(before.keyboard, before.method, []))
-  if await toasts.show_with_button("The keys were put back.", "Undo") {
-    placements = before.placements(before.method)
-    @saved.change(it => it.set_placements(before.keyboard, before.method, placements))
-  }
+  await replace_with_undo("The keys were put back.", List<Placement>(), placements => {
+    @saved.change(it => it.swap_placements(before.keyboard, before.method, placements))
+  })
 }
 
-pub fn replace_all(others: Choices) { @saved.set(others) }
+// Returns the choices that were there before.
+pub fn swap_all(others: Choices) -> Choices { @saved.change(it => replace(edit it, others)) }
