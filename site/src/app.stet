@@ -1,5 +1,6 @@
 // Adds a new language's letters to a student's own keyboard, and shows what that disturbs.
 import icons { Icon }
+import widgets/dialog
 import widgets/tabs
 import widgets/toasts
 import widgets/tooltips
@@ -45,9 +46,21 @@ view Page() {
       </p>
     </main>
     <div class="print-only"><KeyChart/></div>
+    if links.offered is not none { <LinkQuestion/> }
     <tooltips.Tooltips/>
     <toasts.ToastList/>
   </div>
+}
+
+view LinkQuestion() {
+  <dialog.AlertDialog aria-labelledby="link-question" on.close={links.decline()}>
+    <h2 id="link-question">"Use this link's choices?"</h2>
+    <p>"They replace your keyboard, letters, sample text and moved keys."</p>
+    <footer>
+      <button on.click={links.decline()}>"Keep mine"</button>
+      <button class="primary" on.click={links.accept()}>"Use the link's"</button>
+    </footer>
+  </dialog.AlertDialog>
 }
 
 view Panels() {

@@ -70,11 +70,15 @@ test "a link brings the choices to another browser, once" {
   expect student.is_checked("Compose key")
 }
 
-test "a link that replaces a student's own choices can be undone" {
+test "a link that replaces a student's own choices asks first, and can be undone" {
   address = copied_address(open_tab("/"))
   student = open_tab("/", browser: "student")
   customize(student)
   student.visit(address)
+  student.click("Keep mine")
+  expect is_customized(student)
+  student.visit(address)
+  student.click("Use the link's")
   expect student.value("Your keyboard") == "us"
   student.click("Undo")
   expect is_customized(student)
@@ -84,9 +88,13 @@ test "a link that's opened and left unread takes nothing from a student" {
   address = copied_address(open_tab("/"))
   student = open_tab("/", browser: "student")
   customize(student)
-  open_tab(address, browser: "student").hide()
+  unread = open_tab(address, browser: "student")
+  unread.hide()
   wait(1m)
   expect is_customized(student)
+  unread.show()
+  unread.click("Use the link's")
+  expect student.value("Your keyboard") == "us"
 }
 
 test "a link that was cut short changes nothing" {

@@ -9,15 +9,17 @@ import ./setup
 
 live fragment = router.fragment()
 
+// A link's choices wait here if they would replace the student's own. A toast's Undo isn't enough,
+// since a link may open in a tab that nobody is looking at.
+pub var offered: Choices? = none
+
 task follow_link {
   restart on @fragment
 
-  if @fragment.strip_prefix("choices=") is some(code) { adopt(Choices.from_code(code)) }
+  if @fragment.strip_prefix("choices=") is some(code) { receive(Choices.from_code(code)) }
 }
 
-action adopt(shared: Choices?) {
-  overlap if running
-
+fn receive(shared: Choices?) {
   // Otherwise a reload would bring the link's choices back, over any that were made since.
   router.replace(Href.on_this_site(page_path()) else "/")
 
@@ -28,11 +30,19 @@ action adopt(shared: Choices?) {
 
   if setup.chosen == incoming or setup.chosen == Choices {} {
     _ = setup.swap_all(incoming)
-    return
+  } else {
+    @offered = incoming
   }
+}
 
+pub action accept() {
+  overlap if running
+
+  incoming = @offered.take() else return
   await replace_with_undo("The link replaced your choices.", incoming, own => setup.swap_all(own))
 }
+
+pub fn decline() { @offered = none }
 
 fn page_path() -> Text { router.url.cut('#').0 }
 
