@@ -1,7 +1,9 @@
 // What has been typed in the practice box.
+import storage
 import ../rules/coach { Hint, next_hint }
 import ../rules/keys { Stroke }
 import ../rules/typing { Typing }
+import ./discarding { replace_with_undo }
 import ./setup
 
 pub table Exercise | label: Str {
@@ -11,10 +13,16 @@ pub table Exercise | label: Str {
 
 pub var exercise = Exercise.copying
 
-// Each exercise has its own text, so that a look at the other one loses nothing.
-var texts = [Typing {}, Typing {}]
+// Each exercise has its own text, so that a look at the other one loses nothing. What's written
+// freely is the student's own work, so it's saved.
+var copy_so_far = Typing {}
+live writing = storage.slot("accent-keyboard-writing", "")
+var waiting_in_writing = List<Stroke>()
 
-pub live typed = @texts[Int(@exercise)]
+pub live typed: Typing = match @exercise {
+  :copying => @copy_so_far
+  :free => Typing { characters: @writing.value.char_list(), waiting: @waiting_in_writing }
+}
 
 pub live hint: Hint? = if @exercise == :copying {
   next_hint(setup.current.chart, setup.goal, @typed)
@@ -32,19 +40,46 @@ task forget_waiting {
 task begin_new_sample {
   restart on setup.goal
 
-  @texts[Int(Exercise.copying)] = Typing {}
+  @copy_so_far = Typing {}
 }
 
 pub fn choose(choice: Exercise) { @exercise = choice }
 
 pub fn press(stroke: Stroke) {
-  @texts[Int(@exercise)].press(setup.current.chart.layout.keymap, stroke)
+  var typing = copy @typed
+  typing.press(setup.current.chart.layout.keymap, stroke)
+  keep(typing)
 }
 
-pub fn backspace() { @texts[Int(@exercise)].backspace() }
+pub fn backspace() {
+  var typing = copy @typed
+  typing.backspace()
+  keep(typing)
+}
+
+fn keep(typing: Typing) {
+  match @exercise {
+    :copying => @copy_so_far = typing
+    :free => {
+      @writing.set(typing.text())
+      @waiting_in_writing = typing.waiting
+    }
+  }
+}
 
 pub fn stop_waiting() {
-  for edit text in @texts { text.waiting = [] }
+  @copy_so_far.waiting = []
+  @waiting_in_writing = []
 }
 
-pub fn clear() { @texts[Int(@exercise)] = Typing {} }
+pub action clear() {
+  overlap if running
+
+  stop_waiting()
+  match @exercise {
+    :copying => @copy_so_far = Typing {}
+    :free => await replace_with_undo("Your text was cleared.", "", text => {
+      @writing.change(it => replace(edit it, text))
+    })
+  }
+}
