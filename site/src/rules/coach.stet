@@ -31,11 +31,14 @@ pub fn next_hint(key_chart: Chart, goal: [Char], so_far: Typing) -> Hint {
       and binding.strokes[..so_far.waiting.size + 1] == so_far.waiting + [stroke]
   }
 
-  // Someone who is right so far isn't told to go back.
-  claim if so_far.waiting.is_empty()
-      and so_far.characters.size < goal.size
+  // Someone who is right so far isn't told to go back, even partway through a sequence.
+  claim if so_far.characters.size < goal.size
       and goal[..so_far.characters.size] == so_far.characters {
-    result is :press(_, _) or not key_chart.layout.keymap.can_type(goal[so_far.characters.size])
+    result is :press(_, _) or not any binding in key_chart.layout.keymap.bindings {
+      binding.character == goal[so_far.characters.size]
+        and so_far.waiting.size < binding.strokes.size
+        and begins_with(binding.strokes, so_far.waiting)
+    }
   }
 
   correct = count_correct(goal, so_far.characters)
