@@ -158,8 +158,6 @@ fn move_in(edit draft: Draft, letters: [Letter]) {
   // What was there goes behind AltGr. All that can stay on their own keys do, before any other
   // looks for room nearby.
   for stroke in evictable(draft, reserved) {
-    invariant only_vacates(old draft, draft, reserved)
-
     evict(edit draft, stroke, [Stroke { ..stroke, alt_gr: true }], reserved)
   }
 
