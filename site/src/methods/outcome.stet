@@ -12,17 +12,6 @@ pub fn Outcome.new(method: Method, made: Design, text: [Char]) -> Outcome {
 // A new letter to show the method by.
 pub fn Outcome.example(self) -> Binding? { @made.chart.added.first() }
 
-// The characters that were asked for, but that this method had no key left for.
-pub fn Outcome.unplaced(self) -> List<Char> {
-  var characters = Set<Char>()
-  for row in @made.chart.letters {
-    if row.small.way is none { characters.add(row.small.character) }
-    if row.capital is some(cell) and cell.way is none { characters.add(cell.character) }
-  }
-
-  characters.keys()
-}
-
 // The original characters whose old strokes no longer type them.
 pub fn Outcome.disturbed(self) -> List<Char> {
   claim every character: Char {

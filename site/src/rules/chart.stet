@@ -116,6 +116,27 @@ pub fn Chart.new(layout: Layout, asked: [Letter]) -> Chart {
   Chart { layout, letters: letter_rows(layout, asked), added: added(layout), moved: moved(layout) }
 }
 
+// The characters that were asked for, but that the method had no key left for.
+pub fn Chart.unplaced(self) -> List<Char> {
+  claim every character: Char {
+    result.has(character)
+      == (has_cell(@letters, character) and not @layout.keymap.can_type(character))
+  }
+
+  var characters = Set<Char>()
+  for done, row in @letters {
+    invariant every character: Char {
+      characters.has(character)
+        == (has_cell(@letters[..done], character) and not @layout.keymap.can_type(character))
+    }
+
+    if row.small.way is none { characters.add(row.small.character) }
+    if row.capital is some(cell) and cell.way is none { characters.add(cell.character) }
+  }
+
+  characters.keys()
+}
+
 // What a student presses for a character, knowing only their old keyboard and the two tables.
 pub fn Chart.way_to(self, character: Char) -> List<Stroke>? {
   claim (result is none) == not @layout.keymap.can_type(character)

@@ -25,7 +25,7 @@ live designs = Method.all.map(option => design.design(@brief, option, @pins[Int(
 pub live outcomes = Method.all.map(option => Outcome(option, @designs[Int(option)], @sample))
 pub live current = @designs[Int(@method)]
 pub live tried = @outcomes[Int(@method)].tried
-pub live unplaced = @outcomes[Int(@method)].unplaced()
+pub live unplaced = @current.chart.unplaced()
 
 live followed = @current.chart.follow(@sample)
 

@@ -42,7 +42,7 @@ view MethodCard(option: Outcome) {
 
 pub view Figures(option: Outcome) {
   accidents = option.tried.accidents().size
-  unplaced = option.unplaced().size
+  unplaced = option.made.chart.unplaced().size
 
   <span class="figures">
     <span>{option.tried.extra_presses().with_noun("extra press", "extra presses")}</span>
