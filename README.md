@@ -9,16 +9,40 @@ in Stet, whose pages are experimental, and it has only been tried in Chromium.
     stet prove          # proves the claims
     stet release        # writes the site to site/dist
 
+## Questions for the owner
+
+The spec doesn't settle these. Each says what the page does today, and then what it could do.
+
+1. **Should a held modifier push signs aside to fit a whole alphabet?** A sign behind AltGr gives way
+   only to a letter whose base is on its key, or that's moved there. So the Turkish keyboard fits 26
+   of Russian's 33 letters. And once every key is taken, a sign may have nowhere to go, so a letter
+   that's moved onto it loses its key. The page names the letters that are left out. More would fit
+   if signs such as @ could move, or if a letter with no capital could go on a Shift stroke.
+2. **Which is the habit, where a keyboard has two ways to type a sign?** Accidents go by the simplest
+   way, and then the first in reading order. For € on the Spanish, Italian and Swedish keyboards,
+   that's AltGr + 5. If a letter takes AltGr + E, € is listed as disturbed, but causes no accident.
+   It could count as one whenever either way is disturbed.
+3. **Should a tutor's link leave a student's keyboard alone?** It replaces all of their choices, after
+   asking. It could carry just the letters and the sample.
+4. **Should a separate mark be able to have a key?** It can't, so Yoruba's ẹ́ and Hindi's vowel signs
+   can't be typed, and the page names them by number. They could be keys that follow a letter.
+5. **Is losing the right Alt key a disturbance?** On a US keyboard it becomes AltGr, and the held
+   modifier still says "Disturbs nothing". It could say that it takes that key.
+6. **Should Caps Lock and Tab work in the practice box?** Caps Lock does nothing, and Tab leaves the
+   box, so a tab in the sample is listed as missing, as U+0009. It could be read as a space.
+
 ## Using it
 
 1. Pick one of 11 keyboards and one of 15 languages. Click a letter to leave it out, or paste in more.
 2. Compare four methods: a held modifier, dead keys, a compose key, and keys of their own. Each
-   shows what it disturbs, and its extra presses and accidents in the sample text, which you can edit.
+   shows what it disturbs, what it has no room for, and its extra presses and accidents in the sample
+   text, which you can edit.
 3. If you'd like a letter or a dead key somewhere else, move it. Pointing at a key shows the cost.
 4. Try it in the practice box, with your real keys or the drawn ones, and then print the chart.
 
-Your choices are kept in the browser. "Copy a link" puts them all in a link, with the sample text,
-for a tutor to send out. The page installs nothing, so the new keys work only in the practice box,
+Your choices are kept in the browser, and so is what you write under "Type freely". "Copy a link"
+puts the choices in a link, with the sample text, for a tutor to send out. A link asks before it
+replaces a student's own. The page installs nothing, so the new keys work only in the practice box,
 from which you can copy what you write.
 
 ## The rules that it keeps
@@ -37,21 +61,23 @@ These hold for any keyboard, letters, method, moved keys and text.
   practice box's strokes.
 - **The chart's tables are complete and true** (`rules/chart.stet`). Each letter that was asked for
   and each added character is in Letters, with a sequence that types it, or with "has no key" if none
-  does. An original sequence is in the list of changes just when it no longer types what it did.
+  does. An original sequence is in the list of changes just when it no longer types what it did. A
+  method is said to have no room for just those characters in Letters that have no key.
 - **Every stroke on the chart can be made** (`rules/layout.stet` and `rules/shapes.stet`). Its key is
   on the chosen keyboard, and it's never Space or Enter with a modifier.
 - **A letter is left without a key only if the method has run out of room** (`methods/design.stet`
-  and `methods/room.stet`). For a held modifier or keys of their own, each key then has been given
-  to another of the letters, or has something behind AltGr. For dead keys or the compose key, each
+  and `methods/room.stet`). For a held modifier or keys of their own, each key then has been set
+  aside for one of the letters, or has something behind AltGr. For dead keys or the compose key, each
   key is then in use after the strokes for that letter's accent. The proof doesn't count keys, so how
-  many letters fit is only tested.
+  many letters fit, and which go without, are only tested.
 - **The disturbed characters are just those that an old sequence no longer types**, each listed once
   (`methods/outcome.stet`).
 - **The extra presses and the accidents are as they're defined below** (`rules/trial.stet`), down to
   what a dead key gives when it's given up (`rules/typing.stet`). An old character that isn't
   disturbed costs nothing extra, and a word with no disturbed character is never an accident.
-- **The coach names a sequence that types the next character**, and says "Well done" just when the
-  text has been copied exactly, less any missing letters (`rules/coach.stet`).
+- **The coach names a sequence that types the next character**, to anyone who is right so far, and
+  says "Well done" just when the text has been copied exactly, less any missing letters
+  (`rules/coach.stet`).
 
 The proofs begin at a keymap, a list of letters and a list of characters, and end at the values that
 the views are given. They say nothing about a call that panics. They use Stet's Unicode tables as
@@ -62,10 +88,14 @@ they are, for what's a capital and what's white space.
 - **The keyboards.** They were entered by hand, after Windows's layouts. Every stroke is compared with
   Linux's, from xkeyboard-config, and all but 24 agree. Those 24, which of Linux's many AltGr signs
   Windows has, and which letters a dead key marks, are pinned by tests but have no second source.
-- **Turning what's pasted into letters**, with their capitals, bases and accents.
-- **How many letters fit, and where they go**, including that a moved key goes where it's told, that
-  nothing else is added, and that no character is disturbed needlessly. The tests use every language
-  on every keyboard, generated letters with moved keys, and the Russian and Greek alphabets.
+- **Turning what's pasted into letters**, with their capitals, bases and accents, and which capital
+  is printed beside which small letter.
+- **How many letters fit, and where they go**, including that a moved key goes where it's told if
+  there's room, that nothing else is added, and that no character is disturbed needlessly. The tests
+  use every language on every keyboard, generated letters with moved keys, and up to 60 Russian and
+  Greek letters on top of a language's own.
+- **That a student's work isn't lost.** Their sample, moved keys and writing are each tried against a
+  reload, a second tab, a link and Undo.
 - **All that's drawn and printed**, including the keys' names, reading the real keys, saving and
   links. One test reads the tables off the page and types by them, for every keyboard and method, with
   pasted letters and a moved key. Another presses "Print the chart", with a fake in the place of the
@@ -81,14 +111,16 @@ That a keyboard's own keys don't clash is also checked each time that it's loade
   ones by the chart. A space that's lost before more white space, or at the end, doesn't count.
 - **Extra presses** count Shift and AltGr. An old character is compared with what it used to take,
   and a new one with a plain letter of the same case. None counts as less than 0.
-- With a held modifier, a sign behind AltGr gives way only to a letter whose base is on its key, or
-  that's moved there. So the Turkish keyboard has room for only 26 letters of another alphabet by
-  that method, and the page names the rest.
-- Either Alt key acts as AltGr in the practice box, and Caps Lock does nothing there. On a US
-  keyboard, losing the right Alt key to AltGr isn't counted as a disturbance.
-- A sample has at most 2,000 characters, and there can be 60 other letters. An accent that's pasted
-  as a separate mark is first joined to its letter. Characters that can't be seen, such as a no-break
-  space, are listed as missing by their numbers, and can't be added.
+- Keys of their own go to the moved letters first, then to the language's, and then to pasted ones in
+  order, for as long as there's room behind AltGr for what they displace.
+- Turkish ı and İ share a key, since other keyboards lack just those. The chart pairs them with I and i.
+- Either Alt key acts as AltGr in the practice box. Tab stops at the drawn keys that a US keyboard
+  lacks, and at the modifiers for them.
+- Copying the sample begins again after a reload, or when the text to copy changes.
+- A sample has at most 2,000 characters. There can be 60 other letters, where both cases count as one,
+  and the page says where that limit falls. An accent that's pasted as a separate mark is first joined
+  to its letter. Characters that can't be seen, such as a no-break space, are listed as missing by
+  their numbers, and can't be added.
 
 ## The code
 
@@ -101,9 +133,10 @@ It's in site/src, with the styles in site/styles.
   keyboards that the tests compare with.
 - `state/` has the choices and the page's vars, and `views/` draws them.
 
-The page uses Stet's look, icons, tabs, toasts, tooltips and data_table. It leaves out these parts:
+The page uses Stet's look, icons, dialog, tabs, toasts, tooltips and data_table. It leaves out these parts:
 
 - combobox and MultiSelect, since the lists are short, and a student can't type the letters to search for
 - diff_view, which compares lines or paragraphs, where an accident is one word
 - shortcuts, which runs commands by named keys, where the practice box needs each key's physical place
-- undo, since the three steps that discard something each have an Undo on their toast
+- undo, since the four steps that discard a student's work each have an Undo on their toast
+  (`state/discarding.stet`)
