@@ -17,7 +17,11 @@ fn extra(keyboard: Keyboard, method: Method, text: Str) -> Int {
 }
 
 test "an apostrophe swallows a vowel that it can mark, and no other letter" {
-  expect accidents(:dead_keys, "c'est l'air, it's l'été") == ["c'est >cést "]
+  expect accidents(:dead_keys, "c'est l'air, it's") == ["c'est >cést "]
+}
+
+test "an apostrophe spoils an accented letter that begins with a dead key" {
+  expect accidents(:dead_keys, "l'été d'ü") == ["l'été >l''eté ", "d'ü>d'\"u"]
 }
 
 test "a dead key swallows a space, which joins two words" {

@@ -38,7 +38,13 @@ test "a dead key waits, and marks the next letter" {
 test "keys that lead nowhere come out as their own signs" {
   expect after([quote, t]).text() == "'t"
   expect after([compose, t, t]).text() == "`tt"
-  expect after([quote, quote, e]).text() == "'é"
+}
+
+test "a dead key or the compose key that gives up a sequence doesn't begin another" {
+  expect after([quote, quote]) == Typing { characters: "''".char_list() }
+  expect after([quote, quote, e]).text() == "''e"
+  expect after([quote, compose, t, e]).text() == "'`te"
+  expect after([compose, t, quote, e]).text() == "`t'e"
 }
 
 test "a stroke with nothing on it types nothing, and doesn't wait" {

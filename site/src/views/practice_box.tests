@@ -25,6 +25,27 @@ test "a dead key waits, marks a vowel, and gives its own sign before anything el
   expect tab.count(css(".waiting")) == 0
 }
 
+test "two dead keys in a row give both signs, and mark nothing" {
+  tab = open_practice("Dead keys", "Type freely")
+  press_all(tab, "' ' e")
+  expect typed(tab) == "''e"
+  tab.click("Start over")
+  press_all(tab, "' space ' e")
+  expect typed(tab) == "'é"
+}
+
+// The German ^ is where a US keyboard has its backquote.
+test "nothing waits after two of a keyboard's own dead keys" {
+  tab = open_practice("Dead keys", "Type freely")
+  tab.type("Your keyboard", "German (QWERTZ)")
+  tab.press_in("Practice box", "`")
+  expect tab.texts(css(".waiting")) == ["^"]
+  tab.press("`")
+  expect typed(tab) == "^^" and tab.count(css(".waiting")) == 0
+  tab.press("a")
+  expect typed(tab) == "^^a"
+}
+
 test "Alt works as AltGr, and the browser keeps its shortcuts" {
   tab = open_practice("Held modifier", "Type freely")
   press_all(tab, "alt+e alt+shift+c ctrl+a meta+c ctrl+alt+a")

@@ -10,9 +10,11 @@ fn open_with_text(text: Str) -> BrowserTab {
   tab
 }
 
-test "the French sample shows an apostrophe swallowing a vowel" {
+test "the French sample shows an apostrophe swallowing a vowel, and spoiling an accent" {
   tab = open_tab("/")
-  expect tab.texts(css(".accidents li")) == ["C'est → Cést", "\"Ici → Ïci"]
+  expect tab.texts(css(".total")) == ["39 extra presses"]
+  expect tab.texts(css(".accidents h3")) == ["3 accidents"]
+  expect tab.texts(css(".accidents li")) == ["C'est → Cést", "l'été → l''eté", "\"Ici → Ïci"]
 }
 
 test "each costly character is marked with its extra presses, and they add up" {
