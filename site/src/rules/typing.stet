@@ -20,8 +20,6 @@ pub spec fn given_up(keymap: Keymap, so_far: Typed) -> Typed {
 }
 
 pub spec fn after_stroke(keymap: Keymap, so_far: Typed, stroke: Stroke) -> Typed {
-  decreases so_far.waiting.size
-
   sequence = so_far.waiting + [stroke]
   begun = keymap.bindings.first_where(binding => {
     sequence.size <= binding.strokes.size and binding.strokes[..sequence.size] == sequence
@@ -32,11 +30,10 @@ pub spec fn after_stroke(keymap: Keymap, so_far: Typed, stroke: Stroke) -> Typed
     return Typed { characters: so_far.characters + [binding.character], waiting: [] }
   }
 
-  if so_far.waiting.is_empty() {
-    so_far
-  } else {
-    after_stroke(keymap, given_up(keymap, so_far), stroke)
-  }
+  if so_far.waiting.is_empty() { return so_far }
+  released = given_up(keymap, so_far)
+  sign = keymap.sign_of(stroke) else return released
+  Typed { characters: released.characters + [sign], waiting: [] }
 }
 
 pub spec fn after_strokes(keymap: Keymap, so_far: Typed, strokes: [Stroke]) -> Typed {
@@ -57,6 +54,10 @@ pub fn Typing.press(edit self, keymap: Keymap, stroke: Stroke) {
       @characters == old @characters and @waiting == old @waiting + [stroke]
     }
   }
+
+  // A stroke never both ends one sequence and begins another.
+  claim @waiting.is_empty()
+    or (@waiting == old @waiting + [stroke] and @characters == old @characters)
 
   if not keymap.leads_anywhere(@waiting + [stroke]) { @release(keymap) }
   @waiting.push(stroke)
