@@ -75,6 +75,7 @@ These hold for any keyboard, letters, method, moved keys and text.
 - **The extra presses and the accidents are as they're defined below** (`rules/trial.stet`), down to
   what a dead key gives when it's given up (`rules/typing.stet`). An old character that isn't
   disturbed costs nothing extra, and a word with no disturbed character is never an accident.
+- **A stroke that gives up a waiting sequence never begins another** (`rules/typing.stet`).
 - **The coach names a sequence that types the next character**, to anyone who is right so far, and
   says "Well done" just when the text has been copied exactly, less any missing letters
   (`rules/coach.stet`).
@@ -106,7 +107,9 @@ That a keyboard's own keys don't clash is also checked each time that it's loade
 ## What the brief left open
 
 - A dead key, followed by a key that it can't mark, gives its own sign and then that key, as on
-  Windows. That counts as a sequence given up and a new one begun, and is never on the chart.
+  Windows. If that key is a dead key or the compose key, its own sign, if it has one, comes out at
+  once, and nothing waits. So `'` `'` `e` gives `''e`. A sequence given up, and the stroke after it,
+  don't count as one sequence, and are never on the chart.
 - An **accident** is a word that comes out wrong when old characters are typed the old way, and new
   ones by the chart. A space that's lost before more white space, or at the end, doesn't count.
 - **Extra presses** count Shift and AltGr. An old character is compared with what it used to take,

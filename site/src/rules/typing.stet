@@ -41,8 +41,8 @@ pub spec fn after_strokes(keymap: Keymap, so_far: Typed, strokes: [Stroke]) -> T
   after_stroke(keymap, after_strokes(keymap, so_far, strokes[..strokes.size - 1]), last)
 }
 
-// A stroke that can't go on from what's waiting releases that as plain signs, and then counts by
-// itself. So, as on Windows, a dead apostrophe and then T gives 't.
+// A stroke that can't go on from what's waiting comes out with it, as plain signs. So, as on
+// Windows, a dead apostrophe and then T gives 't, and two dead apostrophes give ''.
 pub fn Typing.press(edit self, keymap: Keymap, stroke: Stroke) {
   claim @typed() == after_stroke(keymap, old @typed(), stroke)
 
@@ -59,14 +59,12 @@ pub fn Typing.press(edit self, keymap: Keymap, stroke: Stroke) {
   claim @waiting.is_empty()
     or (@waiting == old @waiting + [stroke] and @characters == old @characters)
 
-  if not keymap.leads_anywhere(@waiting + [stroke]) { @release(keymap) }
   @waiting.push(stroke)
-
   if keymap.character_for(@waiting) is some(character) {
     @characters.push(character)
     @waiting = []
   } else if not keymap.leads_anywhere(@waiting) {
-    @waiting = []
+    @release(keymap)
   }
 }
 

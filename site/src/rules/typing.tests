@@ -47,6 +47,14 @@ test "a dead key or the compose key that gives up a sequence doesn't begin anoth
   expect after([compose, t, quote, e]).text() == "`t'e"
 }
 
+test "a dead key with no sign of its own adds nothing when it gives up a sequence" {
+  signless = Stroke { key: :quote, alt_gr: true }
+  var keymap = small_keymap(), typing = Typing {}
+  expect keymap.add(Binding { strokes: [signless, e], character: 'è' })
+  typing.press_all(keymap, [quote, signless, e, signless, quote, e])
+  expect typing == Typing { characters: "'e'e".char_list() }
+}
+
 test "a stroke with nothing on it types nothing, and doesn't wait" {
   expect after([e.shifted()]) == Typing {}
   expect after([quote, e.shifted(), e]).text() == "'e"

@@ -12,11 +12,12 @@ test "pointing at a key previews its cost, and a click moves the dead key there"
   tab.click("Move the macron")
   expect tab.attribute(css(".due"), "data-key") == "minus"
 
-  // The sample has nine macrons, no semicolon and one g, which is before an ā.
+  // The sample has nine macrons, no semicolon and one g, which is before an ā. So with G as the
+  // dead key, habit types ngā as ngga.
   tab.hover("; key")
   expect tab.texts(css(".preview")) == ["Disturbs ; · 9 extra presses · 0 accidents"]
   tab.hover("G key")
-  expect tab.texts(css(".preview")) == ["Disturbs g · 10 extra presses · 0 accidents"]
+  expect tab.texts(css(".preview")) == ["Disturbs g · 10 extra presses · 1 accident"]
   expect example(tab, "dead_keys") == "Shift + - then A → ā"
 
   tab.click("; key")
