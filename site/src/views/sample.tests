@@ -31,6 +31,20 @@ test "each costly character is marked with its extra presses, and they add up" {
   expect tab.is_visible("No accidents")
 }
 
+test "€ is an accident once a letter takes AltGr + E, though AltGr + 5 still types it" {
+  tab = open_with_text("Kawa 5€")
+  tab.type("Your keyboard", "Spanish")
+  tab.type("Letters you need", "Polish")
+  tab.click("Held modifier")
+  expect tab.texts(css(".total")) == ["0 extra presses"]
+  expect tab.texts(css(".accidents li")) == ["5€ → 5ę"]
+  expect tab.texts(css("[data-method=held] .figures")) == ["0 extra presses · 1 accident"]
+
+  tab.type("Letters you need", "French")
+  expect tab.texts(css("[data-method=held] .disturbs")) == ["Disturbs nothing"]
+  expect tab.is_visible("No accidents")
+}
+
 test "letters that can't be typed are listed, once each" {
   tab = open_with_text("Señor Ñu, señora\u{a0}é")
   expect tab.texts(css(".missing-letters b")) == ["ñ Ñ U+00A0"]
