@@ -108,6 +108,18 @@ fn type_by_habit(edit habit: Typing, key_chart: Chart, character: Char) {
     habit.characters == old habit.characters + [character] and habit.waiting.is_empty()
   }
 
+  // A character comes out right at once only if every single stroke that used to type it still
+  // does.
+  claim if old habit.waiting.is_empty()
+      and habit.waiting.is_empty()
+      and habit.characters == old habit.characters + [character] {
+    every original in key_chart.layout.start.bindings {
+      if original.character == character and original.strokes.size == 1 {
+        key_chart.layout.keymap.bindings.has(original)
+      }
+    }
+  }
+
   keymap = key_chart.layout.keymap
   if key_chart.layout.start.way_to(character) is some(old_way) {
     habit.press_all(keymap, old_way)

@@ -1,5 +1,7 @@
 import ../catalog/keyboards { Keyboard }
 import ../methods/design { Brief, Method }
+import ../methods/draft { Placement }
+import ./keys { Stroke }
 import ./typing { text_of }
 
 fn chart_for(keyboard: Keyboard, method: Method) -> Chart {
@@ -49,21 +51,61 @@ test "extra presses count modifiers, dead keys and the spaces after them" {
   expect extra(:german, :dead_keys, text) == 0
 }
 
+// The old keyboard's single strokes for a character, simplest first and then in reading order.
+fn single_strokes(key_chart: Chart, character: Char) -> List<Stroke> {
+  key_chart.layout.start.bindings
+    .filter(binding => binding.character == character and binding.strokes.size == 1)
+    .map(binding => binding.strokes[0])
+}
+
+// What a student's fingers are taken to press.
+fn model_habit(key_chart: Chart, character: Char) -> List<Stroke> {
+  (start, keymap) = (key_chart.layout.start, key_chart.layout.keymap)
+  singles = single_strokes(key_chart, character)
+  lost = singles.filter(stroke => keymap.character_for([stroke]) != character)
+  if singles.size > 1 and not lost.is_empty() { return [lost[0]] }
+  start.way_to(character) else keymap.way_to(character) else panic("it's typeable")
+}
+
+test "whichever of a sign's two strokes are taken, accidents go by the first that was" {
+  (keyboard, method) = (each(Keyboard.all), each(Method.all))
+  brief = Brief(keyboard, "ńǩ")
+  usual = design.design(brief, method, []).chart
+  for character in Set.of(brief.start.bindings.map(binding => binding.character)) {
+    strokes = single_strokes(usual, character)
+    if strokes.size < 2 { continue }
+    for (first, second) in [(0, 0), (1, 1), (0, 1), (1, 0)] {
+      key_chart = design.design(brief, method, [
+        Placement { subject: :letter('ń'), stroke: strokes[first] },
+        Placement { subject: :letter('ǩ'), stroke: strokes[second] },
+        Placement { subject: :accent(:acute), stroke: strokes[first] },
+        Placement { subject: :accent(:caron), stroke: strokes[second] },
+        Placement { subject: :compose_key, stroke: strokes[first] },
+      ]).chart
+      var typing = Typing {}
+      for next in [character, 'n'] {
+        typing.press_all(key_chart.layout.keymap, model_habit(key_chart, next))
+      }
+
+      typing.release(key_chart.layout.keymap)
+      expect try_text(key_chart, [character, 'n']).words.map(word => word.by_habit)
+        == [typing.characters]
+    }
+  }
+}
+
 test "word by word, habit types what it would if the text were typed straight through" (
   keyboard: Keyboard,
   method: Method,
   picks: List<u8>,
 ) {
-  alphabet = "aeuEé'\"`^\\ \nü".char_list()
+  alphabet = "aeuEé'\"`^\\ \nü€/<".char_list()
   text = picks.map(pick => alphabet[Int(pick) % alphabet.size]) + ['\n']
   key_chart = chart_for(keyboard, method)
   typeable = text.filter(character => key_chart.layout.keymap.can_type(character))
   var straight = Typing {}
   for character in typeable {
-    way = key_chart.layout.start.way_to(character)
-      else key_chart.layout.keymap.way_to(character)
-      else panic("it's typeable")
-    straight.press_all(key_chart.layout.keymap, way)
+    straight.press_all(key_chart.layout.keymap, model_habit(key_chart, character))
   }
 
   expect try_text(key_chart, typeable).words.flat_map(word => word.by_habit) == straight.characters
