@@ -18,10 +18,6 @@ The spec doesn't settle these. Each says what the page does today, and then what
    of Russian's 33 letters. And once every key is taken, a sign may have nowhere to go, so a letter
    that's moved onto it loses its key. The page names the letters that are left out. More would fit
    if signs such as @ could move, or if a letter with no capital could go on a Shift stroke.
-2. **Which is the habit, where a keyboard has two ways to type a sign?** Accidents go by the simplest
-   way, and then the first in reading order. For € on the Spanish, Italian and Swedish keyboards,
-   that's AltGr + 5. If a letter takes AltGr + E, € is listed as disturbed, but causes no accident.
-   It could count as one whenever either way is disturbed.
 3. **Should a tutor's link leave a student's keyboard alone?** It replaces all of their choices, after
    asking. It could carry just the letters and the sample.
 4. **Should a separate mark be able to have a key?** It can't, so Yoruba's ẹ́ and Hindi's vowel signs
@@ -112,6 +108,9 @@ That a keyboard's own keys don't clash is also checked each time that it's loade
   don't count as one sequence, and are never on the chart.
 - An **accident** is a word that comes out wrong when old characters are typed the old way, and new
   ones by the chart. A space that's lost before more white space, or at the end, doesn't count.
+- **The old way** is the simplest, and then the first in reading order. But a student may be used to
+  any single stroke for a character, as with AltGr + 5 and AltGr + E for €. So if any of those no
+  longer types it, accidents go by the first such. Extra presses always go by the simplest way.
 - **Extra presses** count Shift and AltGr. An old character is compared with what it used to take,
   and a new one with a plain letter of the same case. None counts as less than 0.
 - Keys of their own go to the moved letters first, then to the language's, and then to pasted ones in

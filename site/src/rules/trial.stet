@@ -2,7 +2,9 @@
 // still remember the old keyboard.
 import unicode
 import ./chart { Chart }
-import ./keys { count_presses, presses_in }
+import ./keymap { Binding }
+import ./keys { Stroke, count_presses, presses_in }
+import ./layout { Layout }
 import ./typing { Typed, Typing, after_strokes, given_up }
 
 // `extra_presses` is none if the character can't be typed.
@@ -101,6 +103,20 @@ pub fn try_text(key_chart: Chart, text: [Char]) -> Trial {
   Trial { words }
 }
 
+// A student may be used to any of a character's single strokes, so accidents go by the first that
+// no longer types it. If there's none, they go by its usual way.
+fn habit_for(layout: Layout, character: Char) -> List<Stroke>? {
+  spec lost = layout.start.bindings.filter(original => is_lost_stroke(layout, original, character))
+  claim result == if lost.is_empty() { layout.start.way_to(character) } else { lost[0].strokes }
+
+  for original in layout.start.bindings {
+    if original.character != character or original.strokes.size > 1 { continue }
+    if layout.keymap.character_for(original.strokes) != character { return original.strokes }
+  }
+
+  layout.start.way_to(character)
+}
+
 // Old characters are typed the old way, and new ones by the chart.
 fn type_by_habit(edit habit: Typing, key_chart: Chart, character: Char) {
   claim habit.typed() == after_character(key_chart, old habit.typed(), character)
@@ -121,7 +137,7 @@ fn type_by_habit(edit habit: Typing, key_chart: Chart, character: Char) {
   }
 
   keymap = key_chart.layout.keymap
-  if key_chart.layout.start.way_to(character) is some(old_way) {
+  if habit_for(key_chart.layout, character) is some(old_way) {
     habit.press_all(keymap, old_way)
   } else if key_chart.way_to(character) is some(new_way) {
     habit.press_all(keymap, new_way)
@@ -176,9 +192,15 @@ spec fn any_disturbed(key_chart: Chart, costs: [Cost]) -> Bool {
   any cost in costs { key_chart.layout.disturbs(cost.character) }
 }
 
+spec fn is_lost_stroke(layout: Layout, original: Binding, character: Char) -> Bool {
+  original.character == character
+    and original.strokes.size == 1
+    and not layout.keymap.bindings.has(original)
+}
+
 spec fn after_character(key_chart: Chart, so_far: Typed, character: Char) -> Typed {
   keymap = key_chart.layout.keymap
-  if key_chart.layout.start.way_to(character) is some(old_way) {
+  if habit_for(key_chart.layout, character) is some(old_way) {
     return after_strokes(keymap, so_far, old_way)
   }
 
