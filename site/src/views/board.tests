@@ -32,3 +32,30 @@ test "a key that's taken over shows its letter, and its old signs behind AltGr" 
   tab.click("Keys of their own")
   expect corners(tab, "backquote") == ["", "~", "é", "`"]
 }
+
+// The things that are drawn on these keys, and that run over another.
+fn overlapping(tab: BrowserTab, keys: Str) -> List<Text> {
+  things = css("{keys} :is(.legend, .endings)")
+  (names, boxes) = (tab.texts(things), tab.bounding_boxes(things))
+  var found = List<Text>()
+  for later, box in boxes {
+    for earlier in 0..later {
+      if box.overlaps(boxes[earlier]) { found.push("{names[earlier]} and {names[later]}") }
+    }
+  }
+
+  found
+}
+
+test "seven letters on the E key and six on the A key can be read, on screen and on paper" {
+  set_time_limit(120s)
+  tab = open_tab("/")
+  tab.paste("Other letters", "áãäåēęě")
+  tab.click("Key chart")
+  for is_printing in [false, true] {
+    tab.set_printing(is_printing)
+    expect overlapping(tab, ":is([data-key=e], [data-key=a])") == []
+    expect tab.texts(css(".letter-table td:first-child .glyph")).join("")
+      == "éèêëàâîïôùûçœ«»áãäåēęě"
+  }
+}
