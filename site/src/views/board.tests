@@ -1,4 +1,9 @@
-import test_tabs { BrowserTab, css, open_tab }
+import test_tabs { BoundingBox, BrowserTab, css, open_tab }
+import ../catalog/keyboards { Keyboard }
+import ../methods/design { Method }
+import ../methods/draft { Placement }
+import ../rules/keys { Stroke }
+import ../state/choices { Choices }
 
 with test_tabs
 
@@ -57,5 +62,54 @@ test "seven letters on the E key and six on the A key can be read, on screen and
     expect overlapping(tab, ":is([data-key=e], [data-key=a])") == []
     expect tab.texts(css(".letter-table td:first-child .glyph")).join("")
       == "éèêëàâîïôùûçœ«»áãäåēęě"
+  }
+}
+
+fn is_inside(inner: BoundingBox, outer: BoundingBox) -> Bool {
+  outer.x <= inner.x
+    and inner.x + inner.width <= outer.x + outer.width
+    and outer.y <= inner.y
+    and inner.y + inner.height <= outer.y + outer.height
+}
+
+fn expect_every_key_readable(tab: BrowserTab) {
+  expect overlapping(tab, ".key") == []
+  expect not tab.overflows_horizontally(css("[data-key]"))
+  keys = tab.bounding_boxes(css("[data-key]"))
+  for box in tab.bounding_boxes(css(".key :is(.legend, .endings)")) {
+    expect keys.any(key => is_inside(box, key))
+  }
+}
+
+// The most letters that can be pasted, with many on one base, wide ones, and enough with no base to
+// reach the keys that have signs. Dead keys take all four corners of the key where most of them
+// end.
+fn crowded_choices(keyboard: Keyboard) -> Choices {
+  other_letters = "áãäåāăąȧēĕėęěẽæǣǽǆ字😀абвгдеёжзийклмнопрстуфхцчшщъыьэюяαβγδεζη"
+  var chosen = Choices { keyboard, method: :dead_keys, other_letters }
+  for placement in [
+    Placement { subject: :accent(:caron), stroke: Stroke { key: :e } },
+    Placement { subject: :accent(:ring), stroke: Stroke { key: :e, shift: true } },
+    Placement { subject: :accent(:breve), stroke: Stroke { key: :e, alt_gr: true } },
+    Placement { subject: :accent(:dot), stroke: Stroke { key: :e, shift: true, alt_gr: true } },
+  ] {
+    chosen.pin(placement)
+  }
+
+  chosen
+}
+
+// 703 pixels is the width of A4, less its margins.
+test "whatever is on a key is clear of the rest and inside the key, at any width and on paper" {
+  set_time_limit(5m)
+  tab = open_tab("/#choices={crowded_choices(each(Keyboard.all)).code()}")
+  expect tab.value("Other letters").char_count() == 60
+  for method in Method.all {
+    tab.click(method.label)
+    for (width, is_printing) in [(703, true), (320, false), (600, false), (1280, false)] {
+      tab.resize(width, 800)
+      tab.set_printing(is_printing)
+      expect_every_key_readable(tab)
+    }
   }
 }
