@@ -96,7 +96,8 @@ they are, for what's a capital and what's white space.
 - **All that's drawn and printed**, including the keys' names, reading the real keys, saving and
   links. One test reads the tables off the page and types by them, for every keyboard and method, with
   pasted letters and a moved key. Another presses "Print the chart", with a fake in the place of the
-  browser's dialog.
+  browser's dialog. That nothing on a drawn key overlaps is measured in Chromium, on every keyboard
+  with 60 pasted letters, at three widths and with the print styles.
 
 That a keyboard's own keys don't clash is also checked each time that it's loaded.
 
@@ -116,6 +117,8 @@ That a keyboard's own keys don't clash is also checked each time that it's loade
 - Keys of their own go to the moved letters first, then to the language's, and then to pasted ones in
   order, for as long as there's room behind AltGr for what they displace.
 - Turkish ı and İ share a key, since other keyboards lack just those. The chart pairs them with I and i.
+- A drawn key shows all of its letters. Those that don't fit go on to another line, and that row of
+  keys grows taller if it has to.
 - Either Alt key acts as AltGr in the practice box. Tab stops at the drawn keys that a US keyboard
   lacks, and at the modifiers for them.
 - Copying the sample begins again after a reload, or when the text to copy changes.

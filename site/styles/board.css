@@ -4,7 +4,7 @@
 
   display: grid;
   grid-template-columns: repeat(60, minmax(0, 1fr));
-  grid-template-rows: repeat(4, max(5.9cqw, 2.6rem)) max(4.4cqw, 2rem);
+  grid-template-rows: repeat(4, minmax(max(5.9cqw, 2.6rem), auto)) max(4.4cqw, 2rem);
   padding: 1.1cqw;
   border-radius: 1.8cqw;
   background: var(--deck);
@@ -15,6 +15,12 @@
 
 .key {
   position: relative;
+  display: flex;
+  flex-direction: column;
+  align-items: stretch;
+  justify-content: space-between;
+  gap: 0;
+  overflow: clip;
   min-width: 0;
   margin: 0.25cqw 0.25cqw 0.55cqw;
   border-radius: 0.75cqw;
@@ -22,7 +28,7 @@
   box-shadow: 0 0.3cqw 0 #0005, 0 0.3cqw 0 var(--cap);
   color: var(--foreground);
   font-size: max(1.75cqw, 0.62rem);
-  line-height: 1;
+  line-height: 1.17;
   transition: background-color 0.2s, translate 0.06s;
 }
 
@@ -34,32 +40,31 @@
   --cap: var(--control-face);
 
   display: grid;
-  place-items: center;
-  overflow: hidden;
+  place-content: center;
   font-size: max(1.3cqw, 0.5rem);
 }
 
 .key.unused, .key.control:disabled { opacity: 0.45 }
 
-.corner { position: absolute; display: flex; align-items: baseline; gap: 0.15em; white-space: nowrap }
-.shift-corner { top: 0.65cqw; left: 0.75cqw }
-.plain-corner { bottom: 0.6cqw; left: 0.75cqw }
-.alt-gr-shift-corner { top: 0.65cqw; right: 0.65cqw }
-.alt-gr-corner { bottom: 0.6cqw; right: 0.65cqw }
+/* What doesn't fit across a key goes on to another line, and that row of keys grows if it has to.
+   Nothing is placed by hand, so nothing can overlap, whatever the letters, the font or the width. */
+.corners, .corner { display: flex; flex-wrap: wrap; align-items: baseline; column-gap: 0.1em }
+.corners { padding: 0.3cqw 0.5cqw 0; text-align: left }
+.corners + .corners { padding-block: 0 0.2cqw }
+.corner:empty { display: none }
+.plain-corner { flex: 1; min-width: min-content }
+.alt-gr-shift-corner, .alt-gr-corner { margin-left: auto }
 .alt-gr-corner .familiar, .alt-gr-shift-corner .familiar { color: var(--muted-foreground); font-size: 0.85em }
 
 .legend.added, .endings { color: var(--new-ink); font-weight: 700 }
 .legend.added:not(.dead) { font-size: 1.2em }
 .legend.moved { color: var(--harm-ink); font-weight: 700 }
-.plain-corner { max-width: 90% }
-.endings { min-width: 0; font-size: 0.85em; letter-spacing: -0.02em; white-space: normal; overflow-wrap: anywhere }
+.endings { flex: 1; font-size: 0.85em; letter-spacing: -0.02em; white-space: normal; overflow-wrap: anywhere }
 
 /* A dead key's sign is on a tile, so that it can be told apart without its color. */
 .legend.dead {
   min-width: 1.15em;
-  margin-block: -0.12em;
-  height: 1.2em;
-  line-height: 1.35;
+  line-height: 1.28;
   border-radius: 0.25em;
   background: #8883;
   text-align: center;
@@ -90,6 +95,9 @@
 .key.due { outline: 0.4cqw solid var(--glow); outline-offset: 0.05cqw; z-index: 1 }
 .live .key:focus-visible { outline: 0.4cqw dotted white; outline-offset: 0.05cqw; z-index: 1 }
 .key.control[aria-pressed="true"] { --cap: var(--glow); color: #0b2530 }
+
+/* The corners keep their room, so that a crowded row doesn't jump when Shift goes down. */
+.shows-next .corners { visibility: hidden }
 .next { position: absolute; inset: 0; display: grid; place-items: center; font-size: 1.35em }
 
 /* The strip that moves things to other keys. */

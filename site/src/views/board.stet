@@ -71,13 +71,17 @@ pub view Board() {
 
 // Shift's character is above the plain one, and AltGr's are on the right.
 pub view Corners(cap: Keycap) {
-  <span class="corner shift-corner"><Printed legend={cap.shift}/></span>
-  <span class="corner alt-gr-shift-corner"><Printed legend={cap.alt_gr_shift}/></span>
-  <span class="corner plain-corner">
-    <Printed legend={cap.plain}/>
-    if not cap.endings.is_empty() { <span class="endings">{text_of(cap.endings)}</span> }
+  <span class="corners">
+    <span class="corner shift-corner"><Printed legend={cap.shift}/></span>
+    <span class="corner alt-gr-shift-corner"><Printed legend={cap.alt_gr_shift}/></span>
   </span>
-  <span class="corner alt-gr-corner"><Printed legend={cap.alt_gr}/></span>
+  <span class="corners">
+    <span class="corner plain-corner">
+      <Printed legend={cap.plain}/>
+      if not cap.endings.is_empty() { <span class="endings">{text_of(cap.endings)}</span> }
+    </span>
+    <span class="corner alt-gr-corner"><Printed legend={cap.alt_gr}/></span>
+  </span>
 }
 
 pub view Printed(legend: Legend?) {

@@ -113,3 +113,12 @@ test "whatever is on a key is clear of the rest and inside the key, at any width
     }
   }
 }
+
+test "a crowded key shows only what it would do next while Shift is down, and no key moves" {
+  set_time_limit(120s)
+  tab = open_tab("/#choices={crowded_choices(:german).code()}")
+  at_rest = tab.bounding_boxes(css("[data-key]"))
+  tab.click(css(".shift + .shift"))
+  expect tab.texts(css("main [data-key=a]")) == ["A"]
+  expect tab.bounding_boxes(css("[data-key]")) == at_rest
+}

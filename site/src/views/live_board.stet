@@ -46,6 +46,7 @@ view CharacterKey(place: Place) {
     class="plain key {@cap.change.name}"
     class.due={@due?.key == place.key or moving.present_key == place.key}
     class.down={modifiers.down == place.key}
+    class.shows-next={@shows_next}
     class.idle={@shows_next and @next is none and not @is_moving}
     tabindex={if is_extra(place.key) { 0 } else { -1 }}
     aria-label="{key_name(setup.start, place.key)} key"
@@ -56,6 +57,7 @@ view CharacterKey(place: Place) {
     on.pointerenter={moving.point_at(place.key)}
     on.pointerleave={moving.point_at(none)}
   >
+    <Corners cap={@cap}/>
     if @shows_next {
       <span class="next">
         if @next is none {
@@ -64,8 +66,6 @@ view CharacterKey(place: Place) {
           <Printed legend={@next}/>
         }
       </span>
-    } else {
-      <Corners cap={@cap}/>
     }
   </button>
 }
