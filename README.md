@@ -59,6 +59,8 @@ These hold for any keyboard, letters, method, moved keys and text.
   and each added character is in Letters, with a sequence that types it, or with "has no key" if none
   does. An original sequence is in the list of changes just when it no longer types what it did. A
   method is said to have no room for just those characters in Letters that have no key.
+- **Letters is in the order asked for, with each letter beside its own capital**, whether or not it
+  has a key (`rules/chart.stet` and `methods/design.stet`). Turkish ı has two rows, ı/I and i/İ.
 - **Every stroke on the chart can be made** (`rules/layout.stet` and `rules/shapes.stet`). Its key is
   on the chosen keyboard, and it's never Space or Enter with a modifier.
 - **A letter is left without a key only if the method has run out of room** (`methods/design.stet`
@@ -85,8 +87,8 @@ they are, for what's a capital and what's white space.
 - **The keyboards.** They were entered by hand, after Windows's layouts. Every stroke is compared with
   Linux's, from xkeyboard-config, and all but 24 agree. Those 24, which of Linux's many AltGr signs
   Windows has, and which letters a dead key marks, are pinned by tests but have no second source.
-- **Turning what's pasted into letters**, with their capitals, bases and accents, and which capital
-  is printed beside which small letter.
+- **Turning what's pasted into letters**, with their capitals, bases and accents, and that the
+  language's letters are asked for before the pasted ones.
 - **How many letters fit, and where they go**, including that a moved key goes where it's told if
   there's room, that nothing else is added, and that no character is disturbed needlessly. The tests
   use every language on every keyboard, generated letters with moved keys, and up to 60 Russian and

@@ -1,6 +1,6 @@
 // Adds a language's letters to a keyboard, by one of the methods.
 import ../catalog/keyboards { Keyboard }
-import ../rules/chart { Chart, has_cells }
+import ../rules/chart { Chart, has_cells, lists_in_order }
 import ../rules/keymap { Keymap }
 import ../rules/layout { Layout }
 import ../rules/letters { Letter, are_distinct, letters_in }
@@ -56,8 +56,9 @@ pub fn design(brief: Brief, method: Method, pins: [Placement]) -> Design {
   // No key is kept for a letter that wasn't asked for.
   claim if method is :held | :own_keys { are_seats(result.placements, brief.shape, brief.letters) }
 
-  // The chart lists each letter.
+  // The chart lists each letter, in the order asked for, beside its own capital.
   claim every letter in brief.letters { has_cells(result.chart.letters, letter) }
+  claim lists_in_order(result.chart.letters, brief.letters)
 
   needed =
     brief.letters.filter(letter => not letter.cases().all(case => brief.start.can_type(case)))

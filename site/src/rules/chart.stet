@@ -73,10 +73,29 @@ pub spec fn has_cells(rows: [LetterRow], letter: Letter) -> Bool {
   has_cell(rows, letter.small) and if letter.capital is some(capital) { has_cell(rows, capital) }
 }
 
+// A letter has one row, with its own capital. Turkish ı and İ share a key, and have a row each.
+spec fn pairs_for(letter: Letter) -> [(Char, Char?)] {
+  if letter.small == 'ı' { return [('ı', some('I')), ('i', letter.capital)] }
+  [(letter.small, letter.capital)]
+}
+
+// The rows begin with these letters, in this order.
+pub spec fn lists_in_order(rows: [LetterRow], asked: [Letter]) -> Bool {
+  pairs = asked.flat_map(letter => pairs_for(letter))
+  pairs.size <= rows.size and every i, pair in pairs {
+    rows[i].small.character == pair.0 and rows[i].capital?.character == pair.1
+  }
+}
+
 // The Letters table has the letters that were asked for, and then anything else that was added.
 fn letter_rows(layout: Layout, asked: [Letter]) -> List<LetterRow> {
+  claim lists_in_order(result, asked)
+
   var rows = List<LetterRow>()
-  for letter in asked {
+  for done, letter in asked {
+    invariant rows.size == asked[..done].flat_map(earlier => pairs_for(earlier)).size
+    invariant lists_in_order(rows, asked[..done])
+
     rows.append(letter.pairs().map(((small, capital)) => LetterRow {
       small: cell_for(layout.keymap, small),
       capital: capital.map(character => cell_for(layout.keymap, character)),
@@ -112,6 +131,9 @@ pub fn Chart.new(layout: Layout, asked: [Letter]) -> Chart {
 
   // Each case of each letter that was asked for has a cell, even if it has no key.
   claim every letter in asked { has_cells(result.letters, letter) }
+
+  // The letters are in the order that they were asked for, each beside its own capital.
+  claim lists_in_order(result.letters, asked)
 
   Chart { layout, letters: letter_rows(layout, asked), added: added(layout), moved: moved(layout) }
 }

@@ -43,6 +43,18 @@ test "the chart pairs Turkish ı with I, and i with İ" {
   expect tab.texts(css(".live [data-key=i] .added")) == ["İ", "ı"]
 }
 
+test "the Letters table is in the order asked for, even where letters have no key" {
+  russian = "абвгдеёжзийклмнопрстуфхцчшщъыьэюя"
+  tab = open_chart("Turkish (Q)", "German", "Held modifier")
+  tab.paste("Other letters", russian)
+  rows = cells(tab, "letter").chunks(2).map(row => row.map(cell => cell.cut(' ').0).join("/"))
+  expect rows[..5] == ["ä/Ä", "ö/Ö", "ü/Ü", "ß/", "а/А"]
+  expect rows[4..] == russian.char_list().map(small => "{small}/{unicode.upper_char(small)}")
+  expect cells(tab, "letter")[(rows.size - 7) * 2..]
+    == "щЩъЪыЫьЬэЭюЮяЯ".char_list().map(letter => "{letter} has no key")
+  expect cells(tab, "letter").count(cell => cell.ends_with("has no key")) == 14
+}
+
 test "the chart lists the letters that the sample needs and it lacks" {
   tab = open_chart("US (QWERTY)", "German", "Compose key")
   for letter in ["ä", "ö", "ü", "ß"] { tab.click(letter) }
