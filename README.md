@@ -9,24 +9,6 @@ in Stet, whose pages are experimental, and it has only been tried in Chromium.
     stet prove          # proves the claims
     stet release        # writes the site to site/dist
 
-## Questions for the owner
-
-The spec doesn't settle these. Each says what the page does today, and then what it could do.
-
-1. **Should a held modifier push signs aside to fit a whole alphabet?** A sign behind AltGr gives way
-   only to a letter whose base is on its key, or that's moved there. So the Turkish keyboard fits 26
-   of Russian's 33 letters. And once every key is taken, a sign may have nowhere to go, so a letter
-   that's moved onto it loses its key. The page names the letters that are left out. More would fit
-   if signs such as @ could move, or if a letter with no capital could go on a Shift stroke.
-3. **Should a tutor's link leave a student's keyboard alone?** It replaces all of their choices, after
-   asking. It could carry just the letters and the sample.
-4. **Should a separate mark be able to have a key?** It can't, so Yoruba's ẹ́ and Hindi's vowel signs
-   can't be typed, and the page names them by number. They could be keys that follow a letter.
-5. **Is losing the right Alt key a disturbance?** On a US keyboard it becomes AltGr, and the held
-   modifier still says "Disturbs nothing". It could say that it takes that key.
-6. **Should Caps Lock and Tab work in the practice box?** Caps Lock does nothing, and Tab leaves the
-   box, so a tab in the sample is listed as missing, as U+0009. It could be read as a space.
-
 ## Using it
 
 1. Pick one of 11 keyboards and one of 15 languages. Click a letter to leave it out, or paste in more.
@@ -37,9 +19,29 @@ The spec doesn't settle these. Each says what the page does today, and then what
 4. Try it in the practice box, with your real keys or the drawn ones, and then print the chart.
 
 Your choices are kept in the browser, and so is what you write under "Type freely". "Copy a link"
-puts the choices in a link, with the sample text, for a tutor to send out. A link asks before it
-replaces a student's own. The page installs nothing, so the new keys work only in the practice box,
-from which you can copy what you write.
+puts the choices in a link, with the sample text, for a tutor to send out. The page installs nothing,
+so the new keys work only in the practice box, from which you can copy what you write.
+
+In a browser with no choices of its own, a link just sets them all. Otherwise it asks:
+
+- **Take the lesson** takes the link's language, left-out letters, other letters and sample, and keeps
+  your keyboard, method and moved keys. Its Undo puts back just those four, so a keyboard, method or
+  key that you've changed since stays as it is. If you had that lesson already, there's no Undo.
+- **Use the link's** replaces all of your choices, and has an Undo.
+- **Keep mine** replaces nothing. It has the focus, so that a stray Enter loses no work.
+
+## Its limits
+
+- **A held modifier may not fit a whole alphabet.** A sign behind AltGr gives way only to a letter
+  whose base is on its key, or that's moved there. So the Turkish keyboard fits 26 of Russian's 33
+  letters. And once every key is taken, a sign may have nowhere to go, so a letter that's moved onto
+  it loses its key. The page names the letters that are left out.
+- **A separate mark can't have a key.** So Yoruba's ẹ́ and Hindi's vowel signs can't be typed, and the
+  page names those marks by number.
+- **Losing the right Alt key isn't counted as a disturbance.** On a US keyboard it becomes AltGr, and
+  the held modifier still says "Disturbs nothing".
+- **Caps Lock and Tab don't type in the practice box.** Caps Lock does nothing, and Tab leaves the
+  box, so a tab in the sample is listed as missing, as U+0009.
 
 ## The rules that it keeps
 
@@ -111,6 +113,7 @@ That a keyboard's own keys don't clash is also checked each time that it's loade
   don't count as one sequence, and are never on the chart.
 - An **accident** is a word that comes out wrong when old characters are typed the old way, and new
   ones by the chart. A space that's lost before more white space, or at the end, doesn't count.
+  A no-break space is white space when a word is judged.
 - **The old way** is the simplest, and then the first in reading order. But a student may be used to
   any single stroke for a character, as with AltGr + 5 and AltGr + E for €. So if any of those no
   longer types it, accidents go by the first such. Extra presses always go by the simplest way.

@@ -34,6 +34,11 @@ test "a quotation mark at the end of a line or of the text is no accident" {
   expect accidents(:dead_keys, "\"no\"\n\"no\" \n\"no\"") == []
 }
 
+test "a no-break space is white space when a word is judged" {
+  expect accidents(:dead_keys, "c'est\u{a0}bon") == ["c'est\u{a0}>cést\u{a0}"]
+  expect accidents(:dead_keys, "\"no\" \u{a0}si") == []
+}
+
 test "a key that was taken over types its new letter" {
   expect accidents(:own_keys, "a\\b ~") == ["a\\b >aüb ", "~>É"]
 }
