@@ -79,6 +79,9 @@ These hold for any keyboard, letters, method, moved keys and text.
 - **The coach names a sequence that types the next character**, to anyone who is right so far, and
   says "Well done" just when the text has been copied exactly, less any missing letters
   (`rules/coach.stet`).
+- **Taking a lesson, or undoing that, never changes a student's keyboard, method or moved keys**, and
+  sets the language, letters and sample to just the lesson's (`state/choices.stet`). That the button
+  does just this, and leaves their writing alone, is only tested.
 
 The proofs begin at a keymap, a list of letters and a list of characters, and end at the values that
 the views are given. They say nothing about a call that panics. They use Stet's Unicode tables as
@@ -96,7 +99,7 @@ they are, for what's a capital and what's white space.
   use every language on every keyboard, generated letters with moved keys, and up to 60 Russian and
   Greek letters on top of a language's own.
 - **That a student's work isn't lost.** Their sample, moved keys and writing are each tried against a
-  reload, a second tab, a link and Undo.
+  reload, a second tab, a link and Undo, and their moved keys and writing against a lesson.
 - **All that's drawn and printed**, including the keys' names, reading the real keys, saving and
   links. One test reads the tables off the page and types by them, for every keyboard and method, with
   pasted letters and a moved key. Another presses "Print the chart", with a fake in the place of the
@@ -148,5 +151,5 @@ The page uses Stet's look, icons, dialog, tabs, toasts, tooltips and data_table.
 - combobox and MultiSelect, since the lists are short, and a student can't type the letters to search for
 - diff_view, which compares lines or paragraphs, where an accident is one word
 - shortcuts, which runs commands by named keys, where the practice box needs each key's physical place
-- undo, since the four steps that discard a student's work each have an Undo on their toast
+- undo, since the five steps that discard a student's work each have an Undo on their toast
   (`state/discarding.stet`)

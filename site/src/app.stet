@@ -55,10 +55,21 @@ view Page() {
 view LinkQuestion() {
   <dialog.AlertDialog aria-labelledby="link-question" on.close={links.decline()}>
     <h2 id="link-question">"Use this link's choices?"</h2>
-    <p>"They replace your keyboard, letters, sample text and moved keys."</p>
+    <ul>
+      <li>
+        <b>"Take the lesson"</b>
+        " replaces your language, letters and sample text. You keep your keyboard, method and moved keys."
+      </li>
+      <li>
+        <b>"Use the link's"</b>
+        " replaces your keyboard, method and moved keys, as well as your language, letters and sample text."
+      </li>
+      <li><b>"Keep mine"</b>" replaces nothing."</li>
+    </ul>
     <footer>
       <button on.click={links.decline()}>"Keep mine"</button>
-      <button class="primary" on.click={links.accept()}>"Use the link's"</button>
+      <button on.click={links.accept()}>"Use the link's"</button>
+      <button class="primary" on.click={links.take_lesson()}>"Take the lesson"</button>
     </footer>
   </dialog.AlertDialog>
 }

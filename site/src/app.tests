@@ -1,4 +1,4 @@
-import test_tabs { BrowserTab, css, open_blank_tab, open_tab, wait }
+import test_tabs { BrowserTab, css, open_blank_tab, open_tab, role, wait }
 
 with test_tabs
 
@@ -106,6 +106,103 @@ test "a link that was cut short changes nothing" {
   expect is_customized(tab)
 }
 
+// A lesson in French without ë, from a tutor with a US keyboard and dead keys.
+fn lesson_address() -> Text {
+  tutor = open_tab("/", browser: "tutor")
+  tutor.click("ë")
+  tutor.paste("Other letters", "ø")
+  tutor.click("Edit the text")
+  tutor.type("Your own text", "Un œuf")
+  copied_address(tutor)
+}
+
+fn open_german_student() -> BrowserTab {
+  student = open_tab("/")
+  student.type("Your keyboard", "German (QWERTZ)")
+  student.click("Held modifier")
+  student.click("Move œ")
+  student.click("P key")
+  student
+}
+
+fn stored_choices(tab: BrowserTab) -> Text {
+  tab.stored(:local, "accent-keyboard") else panic("nothing was saved")
+}
+
+test "a link's question says what each answer replaces, and taking the lesson is the main one" {
+  student = open_german_student()
+  student.visit(lesson_address())
+  expect student.texts(css("dialog li")) == [
+    "Take the lesson replaces your language, letters and sample text. You keep your keyboard, method and moved keys.",
+    "Use the link's replaces your keyboard, method and moved keys, as well as your language, letters and sample text.",
+    "Keep mine replaces nothing.",
+  ]
+  expect student.texts(css("dialog button.primary")) == ["Take the lesson"]
+  expect student.is_focused(role(:button, "Keep mine"))
+}
+
+test "a student who takes the lesson keeps their keyboard, method and moved keys, and can undo it" {
+  student = open_german_student()
+  before = stored_choices(student)
+  student.visit(lesson_address())
+  student.click("Take the lesson")
+  expect student.count(css("dialog")) == 0
+  expect student.value("Your keyboard") == "german" and student.is_checked("Held modifier")
+  expect student.is_visible("Put them back")
+  expect student.texts(css(".specimen")) == ["Un œuf"]
+
+  student.click("Key chart")
+  ways = student.texts(css(".letter-table td:first-child"))
+  expect ways.has("œ AltGr + P") and ways.has("ø AltGr + O")
+  expect ways.map(way => way.cut(' ').0).join("") == "éèêàâîïôùûçœ«»ø"
+
+  student.click("Undo")
+  expect stored_choices(student) == before
+}
+
+test "a student who uses the link's choices gets its keyboard and method too" {
+  student = open_german_student()
+  student.visit(lesson_address())
+  student.click("Use the link's")
+  expect student.value("Your keyboard") == "us" and student.is_checked("Dead keys")
+  expect student.texts(css(".specimen")) == ["Un œuf"]
+}
+
+test "a lesson with its language's own sample replaces all of a student's letters and sample" {
+  address = copied_address(open_tab("/", browser: "tutor"))
+  student = open_tab("/")
+  customize(student)
+  student.visit(address)
+  student.click("Take the lesson")
+  expect student.value("Letters you need") == "french" and student.value("Other letters") == ""
+  expect student.has_text(css(".specimen"), "C'est l'été à Besançon")
+  student.click("Undo")
+  expect is_customized(student)
+}
+
+test "neither a lesson nor its Undo takes back what the student chose in another tab meanwhile" {
+  (student, other) = (open_german_student(), open_tab("/"))
+  student.visit(lesson_address())
+  other.type("Your keyboard", "Italian")
+  student.click("Take the lesson")
+  other.click("Compose key")
+  student.click("Undo")
+  for tab in [student, other] {
+    expect tab.value("Your keyboard") == "italian" and tab.is_checked("Compose key")
+    expect tab.value("Other letters") == ""
+  }
+}
+
+test "a link's question fits a phone" {
+  student = open_german_student()
+  student.resize(320, 640)
+  student.visit(lesson_address())
+  expect not student.overflows_horizontally(css("dialog"))
+  for box in student.bounding_boxes(css("dialog button")) {
+    expect box.x >= 0.0 and box.x + box.width <= 320.0 and box.y + box.height <= 640.0
+  }
+}
+
 // Each thing that a student makes, the button that discards it, and how two versions of it read.
 table Work | discard: Str            | first: Str     | second: Str {
   sample   | "Use the French sample" | "q"            | "w"
@@ -153,6 +250,19 @@ test "whatever a student makes outlasts a reload, a second tab and a link that t
   expect work.read(open_tab("/")) == work.first
   tab.visit(address)
   wait(1m)
+  tab.reload()
+  expect work.read(tab) == work.first
+}
+
+test "a student's writing and moved keys outlast a lesson, its Undo and a reload" {
+  work = each(Work.writing, Work.move)
+  tab = open_tab("/")
+  tab.click("ô")
+  work.make(tab, "q")
+  tab.visit(lesson_address())
+  tab.click("Take the lesson")
+  expect work.read(tab) == work.first
+  tab.click("Undo")
   tab.reload()
   expect work.read(tab) == work.first
 }

@@ -40,6 +40,36 @@ pub fn Choices.from_code(code: Str) -> Choices? {
   json.try_decode<Choices>(try bytes.utf8())
 }
 
+// The choices that say what's to be typed. The rest say how, and belong to the student.
+pub data Lesson { language: Language, left_out: List<Char>, other_letters: Text, own_sample: Text? }
+
+pub fn Choices.lesson(self) -> Lesson {
+  claim result.language == @language and result.left_out == @left_out
+  claim result.other_letters == @other_letters and result.own_sample == @own_sample
+
+  Lesson {
+    language: @language,
+    left_out: @left_out,
+    other_letters: @other_letters,
+    own_sample: @own_sample,
+  }
+}
+
+// Returns the lesson that was there before.
+pub fn Choices.swap_lesson(edit self, lesson: Lesson) -> Lesson {
+  claim @lesson() == lesson and result == old @lesson()
+
+  // Taking a lesson, or undoing that, never changes a student's keyboard, method or moved keys.
+  claim @keyboard == old @keyboard and @method == old @method and @pins == old @pins
+
+  replaced = @lesson()
+  @language = lesson.language
+  @left_out = lesson.left_out
+  @other_letters = lesson.other_letters
+  @own_sample = lesson.own_sample
+  replaced
+}
+
 // The letters in `other_letters`, including any that are past the limit.
 pub fn Choices.pasted(self) -> List<Letter> { letters_in(@other_letters) }
 

@@ -42,6 +42,15 @@ pub action accept() {
   await replace_with_undo("The link replaced your choices.", incoming, own => setup.swap_all(own))
 }
 
+pub action take_lesson() {
+  overlap if running
+
+  incoming = @offered.take() else return
+  await replace_with_undo("The lesson replaced your letters and sample.", incoming.lesson(), own => {
+    setup.swap_lesson(own)
+  })
+}
+
 pub fn decline() { @offered = none }
 
 fn page_path() -> Text { router.url.cut('#').0 }

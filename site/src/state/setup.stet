@@ -6,7 +6,7 @@ import ../methods/design { Brief, Method }
 import ../methods/draft { Placement }
 import ../methods/outcome { Outcome }
 import ../rules/letters { Letter }
-import ./choices { Choices, max_other_letters }
+import ./choices { Choices, Lesson, max_other_letters }
 import ./discarding { replace_with_undo }
 
 live saved = storage.slot("accent-keyboard", Choices {})
@@ -81,3 +81,6 @@ pub action unpin_all() {
 
 // Returns the choices that were there before.
 pub fn swap_all(others: Choices) -> Choices { @saved.change(it => replace(edit it, others)) }
+
+// Returns the lesson that was there before.
+pub fn swap_lesson(lesson: Lesson) -> Lesson { @saved.change(it => it.swap_lesson(lesson)) }
