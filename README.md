@@ -63,6 +63,7 @@ These hold for any keyboard, letters, method, moved keys and text.
   method is said to have no room for just those characters in Letters that have no key.
 - **Letters is in the order asked for, with each letter beside its own capital**, whether or not it
   has a key (`rules/chart.stet` and `methods/design.stet`). Turkish ı has two rows, ı/I and i/İ.
+  Finding a letter's capital is only tested.
 - **Every stroke on the chart can be made** (`rules/layout.stet` and `rules/shapes.stet`). Its key is
   on the chosen keyboard, and it's never Space or Enter with a modifier.
 - **A letter is left without a key only if the method has run out of room** (`methods/design.stet`
@@ -74,7 +75,8 @@ These hold for any keyboard, letters, method, moved keys and text.
   (`methods/outcome.stet`).
 - **The extra presses and the accidents are as they're defined below** (`rules/trial.stet`), down to
   what a dead key gives when it's given up (`rules/typing.stet`). An old character that isn't
-  disturbed costs nothing extra, and a word with no disturbed character is never an accident.
+  disturbed costs nothing extra, and a word with no disturbed character is never an accident. That
+  a keyboard lists a character's ways simplest first, and then in reading order, is only tested.
 - **A stroke that gives up a waiting sequence never begins another** (`rules/typing.stet`).
 - **The coach names a sequence that types the next character**, to anyone who is right so far, and
   says "Well done" just when the text has been copied exactly, less any missing letters
