@@ -46,9 +46,11 @@ pub action take_lesson() {
   overlap if running
 
   incoming = @offered.take() else return
-  await replace_with_undo("The lesson replaced your letters and sample.", incoming.lesson(), own => {
-    setup.swap_lesson(own)
-  })
+  await replace_with_undo(
+    "The lesson replaced your letters and sample.",
+    incoming.lesson(),
+    own => setup.swap_lesson(own),
+  )
 }
 
 pub fn decline() { @offered = none }
