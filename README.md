@@ -17,10 +17,11 @@ in Stet, whose pages are experimental, and it has only been tried in Chromium.
    text, which you can edit.
 3. If you'd like a letter or a dead key somewhere else, move it. Pointing at a key shows the cost.
 4. Try it in the practice box, with your real keys or the drawn ones, and then print the chart.
+5. To have the keys in every program, download a layout file for Windows or a Mac, under Install.
 
 Your choices are kept in the browser, and so is what you write under "Type freely". "Copy a link"
-puts the choices in a link, with the sample text, for a tutor to send out. The page installs nothing,
-so the new keys work only in the practice box, from which you can copy what you write.
+puts the choices in a link, with the sample text, for a tutor to send out. Your pick of Windows or Mac
+is kept too, but it's in no link, and no link or lesson changes it.
 
 In a browser with no choices of its own, a link just sets them all. Otherwise it asks:
 
@@ -29,6 +30,57 @@ In a browser with no choices of its own, a link just sets them all. Otherwise it
   key that you've changed since stays as it is. If you had that lesson already, there's no Undo.
 - **Use the link's** replaces all of your choices, and has an Undo.
 - **Keep mine** replaces nothing. It has the focus, so that a stray Enter loses no work.
+
+## The layout files
+
+Windows gets a `.klc`, for Microsoft Keyboard Layout Creator 1.4 to build, and a Mac gets a
+`.keylayout`. Each holds the whole keyboard as it's drawn. Three rules must always hold:
+
+- A file, read as its system reads it, types just what the chart says.
+- Every original character stays typeable with the file.
+- No file holds a student's sample or writing, and nothing leaves the browser.
+
+The rest are these:
+
+- **Names.** The system lists a layout as, say, "French on US (QWERTY), dead keys". Each keyboard,
+  language and method has its own file name and identifier. Other letters and moved keys don't change
+  those, so the old layout has to be removed before such a change is installed.
+- **Caps Lock** reverses Shift just where a key types a small letter alone and a capital with Shift,
+  and the pair behind AltGr is judged separately. The capital needn't be the letter's own. A stroke in
+  a sequence goes by what its key types alone, so with Caps Lock, `/` then S gives `/S` and not ß.
+  A dead key types nothing alone, so Caps Lock leaves its pair as it is, even on a letter's key.
+- **Shortcuts** with Ctrl or Command stay where the old keyboard had them.
+- **AltGr.** On Windows, right Alt stays plain Alt unless some stroke needs AltGr, and the tab warns
+  if the old keyboard had none. On a Mac it's either Option key, and Apple's Option signs are gone.
+- A letter that has no key stops nothing, and is named beside the download.
+
+### When there's no file
+
+A Mac always has one. Windows has none if any of these is on the chart, and the tab then names the
+characters in the way, and says what would help.
+
+1. **A sequence of three strokes**, which is every letter that the compose key adds.
+2. **A character above U+FFFF**, such as 𐐨.
+3. **A sequence whose second stroke has no character of its own.** Windows knows that stroke only by
+   what it types alone. So it mustn't be an empty stroke, or type the same as one that ends another of
+   that dead key's sequences. On a German keyboard, a dead key puts the capital of µ on
+   AltGr + Shift + M, which is empty.
+
+Only pasted letters or moved keys can cause the last two.
+
+### Giving up a sequence
+
+A Mac types what the practice box does. So does Windows, apart from these:
+
+- **A dead key with no sign of its own**, such as one on an empty AltGr stroke, has to be given a
+  stand-in. That's the symbol that's drawn on it, or a shape such as ◆ if the keyboard has that
+  symbol already. It comes out before Enter or Tab, and twice over if two such dead keys meet.
+- **If two dead keys have the same sign**, the second has a stand-in too, which comes out in place of
+  its sign when it's given up, or gives up another. With Space, it still types its sign.
+- **Two strokes that type the same character** do the same after a dead key. So on a Turkish keyboard,
+  either < ends the sequence for «. That goes for the number pad too.
+- **A stroke that types nothing** leaves a dead key waiting.
+- **Escape** may let a dead key's sign out, where the practice box drops it.
 
 ## Its limits
 
