@@ -72,6 +72,18 @@ pub fn Shape.can_make(self, stroke: Stroke) -> Bool {
   stroke == space_bar or stroke == enter_key or @has(stroke.key)
 }
 
+// Every stroke that can be made, a layer at a time, and then Enter and Space.
+pub fn Shape.strokes(self) -> List<Stroke> {
+  claim every stroke: Stroke { result.has(stroke) == @can_make(stroke) }
+
+  keys = @keys()
+  keys.map(key => Stroke { key })
+    + keys.map(key => Stroke { key, shift: true })
+    + keys.map(key => Stroke { key, alt_gr: true })
+    + keys.map(key => Stroke { key, shift: true, alt_gr: true })
+    + [enter_key, space_bar]
+}
+
 pub fn Shape.can_make_all(self, strokes: [Stroke]) -> Bool {
   strokes.all(stroke => @can_make(stroke))
 }
@@ -96,4 +108,5 @@ fn squared_distance(a: Place, b: Place) -> Int {
 }
 
 expect Shape.all.map(shape => shape.keys().size) == [47, 48, 49]
+expect Shape.ansi.strokes().size == 47 * 4 + 2
 expect Shape.ansi.keys_around(:e)[..5] == [Key.e, :w, :r, :d, :digit_3]

@@ -68,6 +68,15 @@ pub fn Typing.press(edit self, keymap: Keymap, stroke: Stroke) {
   }
 }
 
+// What one stroke types after those that are waiting, and what waits then.
+pub fn effect_of(keymap: Keymap, waiting: [Stroke], stroke: Stroke) -> Typing {
+  claim result.typed() == after_stroke(keymap, Typed { characters: [], waiting }, stroke)
+
+  var typing = Typing { waiting }
+  typing.press(keymap, stroke)
+  typing
+}
+
 pub fn Typing.press_all(edit self, keymap: Keymap, strokes: [Stroke]) {
   claim @typed() == after_strokes(keymap, old @typed(), strokes)
   claim every binding in keymap.bindings {
