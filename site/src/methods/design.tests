@@ -142,17 +142,17 @@ test "every method fits every language on every keyboard" {
 // keyboards have in one case, and whose base is on a shifted key, a dead key or none.
 const awkward_letters = "áàâäãåāăąǎȧạảấǘéèêëēėęěẽəćçčċĉşșšśŝẞßſıİǅǆĳŉłøœæðþŋµμςσαβάϊжяёйѐאبあ字ᄀ€£¿¡«»„’–…°º§´¨΅≠≮😀".char_list()
 
-type Pick = Int where 0 <= it < 120
+pub type Pick = Int where 0 <= it < 120
 
 // Every keyboard has room for this many. The tests of whole alphabets go further.
-type Picks = List<Pick> where it.size <= 26
+pub type Picks = List<Pick> where it.size <= 26
 
-fn pasted(picks: [Pick]) -> Text {
+pub fn pasted(picks: [Pick]) -> Text {
   picks.map(pick => "{awkward_letters[pick % awkward_letters.size]}").join(" ")
 }
 
 // Pins each of the first few letters, and its accent, and the compose key.
-fn pins_for(letters: [Letter], strokes: [Stroke]) -> List<Placement> {
+pub fn pins_for(letters: [Letter], strokes: [Stroke]) -> List<Placement> {
   subjects = letters.flat_map(letter => [Subject.letter(letter.small), :accent(letter.accent)])
   List.filled_by(min(subjects.size, strokes.size), i => Placement {
     subject: subjects[i],
@@ -204,8 +204,8 @@ test "any character that can be pasted gets a key" (
   expect_just_these_added(chart_for(keyboard, "{character}", method), letters_in("{character}"))
 }
 
-const russian = "абвгдеёжзийклмнопрстуфхцчшщъыьэюя"
-const greek = "αβγδεζηθικλμνξοπρσςτυφχψωάέήίόύώ"
+pub const russian = "абвгдеёжзийклмнопрстуфхцчшщъыьэюя"
+pub const greek = "αβγδεζηθικλμνξοπρσςτυφχψωάέήίόύώ"
 
 fn left_without_key(key_chart: Chart, alphabet: Str) -> Text {
   text_of(key_chart.follow(letters_in(alphabet).flat_map(letter => letter.cases())).missing)
