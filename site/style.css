@@ -5,6 +5,7 @@
 @import "./styles/sample.css";
 @import "./styles/practice.css";
 @import "./styles/chart.css";
+@import "./styles/install.css";
 
 @palette { color: #0f6f62; gray: warm }
 

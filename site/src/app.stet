@@ -8,6 +8,7 @@ import ./state/links
 import ./state/panels { Panel }
 import ./state/printing { BrowserPrinter, Printer }
 import ./views/board { ColorKey }
+import ./views/install { Install }
 import ./views/key_chart { KeyChart }
 import ./views/live_board { LiveBoard }
 import ./views/method_picker { MethodPicker }
@@ -42,7 +43,7 @@ view Page() {
       <Mover/>
       <Panels/>
       <p class="footnote">
-        "The new keys work in the practice box. Nothing is installed, and nothing leaves your browser."
+        "The new keys work in the practice box, and in every program once you install them. Nothing leaves your browser."
       </p>
     </main>
     <div class="print-only"><KeyChart/></div>
@@ -89,6 +90,7 @@ view Panels() {
       :sample => <Sample/>
       :practice => <Practice/>
       :chart => <KeyChart/>
+      :install => <Install/>
     }
   </tabs.Panel>
 }

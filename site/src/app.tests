@@ -288,7 +288,7 @@ FakePrinter is Printer {
 
 test "Print the chart opens the print dialog once, from any panel" with Printer = FakePrinter {} {
   tab = open_tab("/")
-  tab.click(each("Sample text", "Practice", "Key chart"))
+  tab.click(each("Sample text", "Practice", "Key chart", "Install"))
   expect Printer.print_page.calls.size == 0
   tab.click("Print the chart")
   expect Printer.print_page.calls.size == 1
@@ -298,7 +298,7 @@ test "every panel fits a phone" {
   tab = open_tab("/")
   tab.resize(360, 740)
   tab.click("Compose key")
-  for panel in ["Sample text", "Practice", "Key chart"] {
+  for panel in ["Sample text", "Practice", "Install", "Key chart"] {
     tab.click(panel)
     expect not tab.overflows_horizontally(css("html"))
   }

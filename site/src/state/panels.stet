@@ -4,6 +4,7 @@ pub table Panel | label: Str {
   sample        | "Sample text"
   practice      | "Practice"
   chart         | "Key chart"
+  install       | "Install"
 }
 
 pub var open = Panel.sample

@@ -193,7 +193,7 @@ test "whichever panel is open, the chart is all that's printed, with every row" 
   tab = open_tab("/")
   tab.type("Letters you need", "Czech")
   tab.click("Keys of their own")
-  tab.click(each("Sample text", "Key chart"))
+  tab.click(each("Sample text", "Key chart", "Install"))
   tab.set_printing(true)
   expect tab.texts(css("h1, h2")) == ["Czech letters on your keyboard"]
   expect tab.texts(css("[data-key=backquote]")) == ["~ á `"]
