@@ -9,3 +9,9 @@
 .refusal h3 { font-size: 1rem }
 .characters { color: var(--harm-ink); font: 700 1.15rem/1.5 var(--font-keys); word-spacing: 0.2em }
 .refusal .characters { display: block; text-align: left }
+
+.instructions { display: grid; gap: 0.3rem; padding-top: 0.6rem; border-top: 1px solid var(--border) }
+.instructions h3 { font-size: 1rem }
+.instructions ol { margin: 0; padding-inline-start: 1.4rem }
+.instructions li { margin: 0.15rem 0 }
+.instructions b { font-weight: 600 }

@@ -4,6 +4,7 @@ import ../install/files { System, takes_right_alt }
 import ../install/obstacles { Cause, Obstacle }
 import ../state/installing
 import ../state/setup
+import ./install_steps { MacSteps, WindowsSteps }
 
 pub view Install() {
   live in_the_way = installing.system.obstacles(setup.current)
@@ -45,6 +46,10 @@ view Download() {
     <p class="notice right-alt">
       "With this layout, the right Alt key becomes AltGr. Use the left one for Alt shortcuts."
     </p>
+  }
+  match installing.system {
+    :windows => <WindowsSteps name={installing.name}/>
+    :mac => <MacSteps name={installing.name}/>
   }
 }
 

@@ -89,3 +89,31 @@ test "the pick is kept in the browser, and no link or lesson carries it or chang
   student.click("Install")
   expect student.value("Letters you need") == "german" and student.is_visible("Download for Mac")
 }
+
+test "each system has its own numbered steps, which name the layout" {
+  tab = open_install("US (QWERTY)", "French", "Dead keys")
+  system = each(System.all)
+  tab.click(system.label)
+  expect tab.texts(css(".instructions:has(ol) h3"))
+    == ["Install it", "Switch to it and back", "Remove it"]
+  steps = tab.texts(css(".instructions ol li")).join("\n")
+  expect steps.contains("French on US (QWERTY), dead keys")
+  expect steps.contains("Keyboard Layout Creator 1.4") == (system == :windows)
+  expect steps.contains("~/Library/Keyboard Layouts") == (system == :mac)
+}
+
+test "the tab fits a small phone, with a file or without one, and isn't printed" {
+  tab = open_install("Swedish and Finnish", "Portuguese", each("Keys of their own", "Compose key"))
+  tab.paste("Other letters", russian)
+  tab.resize(320, 640)
+  for system in System.all {
+    tab.click(system.label)
+    expect not tab.overflows_horizontally(css("html"))
+    expect not tab.overflows_horizontally(css(".panel"))
+    expect not tab.overflows_horizontally(css("[role=tablist]"))
+  }
+
+  expect tab.texts(css(".layout-name, .instructions")).size == 4
+  tab.set_printing(true)
+  expect tab.texts(css(".layout-name, .instructions")) == []
+}
