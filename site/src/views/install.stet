@@ -85,5 +85,11 @@ view Refusal(in_the_way: [Obstacle]) {
 }
 
 view Characters(characters: [Char]) {
-  <bdi class="characters">{characters.map(character => "{character}").join(" ")}</bdi>
+  <bdi class="characters">{characters.map(shown).join(" ")}</bdi>
+}
+
+// Few fonts have the characters above U+FFFF, so those are given their numbers too.
+fn shown(character: Char) -> Text {
+  if character <= '\u{ffff}' { return "{character}" }
+  "{character} (U+{u32(character).hex(5).upper_ascii()})"
 }

@@ -1,5 +1,10 @@
 import test_tabs { BrowserTab, TestFile, css, open_tab }
-import ../methods/design { russian }
+import ../catalog/keyboards { Keyboard }
+import ../install/mac_reader { MacFile, MacPress, code_on_mac }
+import ../install/windows_reader { WindowsFile, WindowsPress, code_on_windows }
+import ../methods/design { greek, russian }
+import ../rules/keys { Key }
+import ../rules/starting { key_name, starting_keymap }
 
 with test_tabs
 
@@ -49,8 +54,8 @@ test "a refusal gives each of its reasons, and suggests no method that would fai
   tab = open_install("German (QWERTZ)", "German", "Compose key")
   tab.paste("Other letters", "µ😀")
   expect refusal(tab) == [
-    "These take three strokes, and a Windows layout allows only two: Μ 😀 Choose another method.",
-    "These are above U+FFFF in Unicode, which is too high for a Windows layout: 😀 Take them out of your other letters.",
+    "These take three strokes, and a Windows layout allows only two: Μ 😀 (U+1F600) Choose another method.",
+    "These are above U+FFFF in Unicode, which is too high for a Windows layout: 😀 (U+1F600) Take them out of your other letters.",
   ]
 
   tab.type("Other letters", "µ")
@@ -116,4 +121,171 @@ test "the tab fits a small phone, with a file or without one, and isn't printed"
   expect tab.texts(css(".layout-name, .instructions")).size == 4
   tab.set_printing(true)
   expect tab.texts(css(".layout-name, .instructions")) == []
+}
+
+data Downloaded { system: System, keyboard: Keyboard, bytes: List<u8> }
+
+fn downloaded(tab: BrowserTab, system: System) -> Downloaded {
+  keyboard = Keyboard.from_name(tab.value("Your keyboard")) else panic("that's no keyboard")
+  Downloaded { system, keyboard, bytes: download(tab, system).body }
+}
+
+// Strokes are written as in "/ Shift+,", with the keys named as on the old keyboard.
+fn Downloaded.types(self, strokes: Str, caps: Bool = false) -> Text {
+  start = starting_keymap(@keyboard)
+  var on_windows = List<WindowsPress>(), on_mac = List<MacPress>()
+  for written in strokes.words() {
+    name = written.replace("AltGr+", "").replace("Shift+", "")
+    key = Key.all.first_where(key => key_name(start, key) == name) else panic("there's no {name}")
+    (shift, alt_gr) = (written.contains("Shift+"), written.contains("AltGr+"))
+    on_windows.push(WindowsPress { code: code_on_windows(key), shift, alt_gr, caps })
+
+    var held = List<Text>()
+    if shift { held.push("anyShift") }
+    if alt_gr { held.push("anyOption") }
+    if caps { held.push("caps") }
+    on_mac.push(MacPress { code: code_on_mac(@keyboard.shape, key), held })
+  }
+
+  (text, is_waiting) = match @system {
+    :windows => WindowsFile.read(@bytes).types(on_windows)
+    :mac => MacFile.read(@bytes).types(on_mac)
+  }
+
+  expect not is_waiting
+  text
+}
+
+test "case 1: French on a US keyboard, with dead keys" {
+  tab = open_install("US (QWERTY)", "French", "Dead keys")
+  file = downloaded(tab, each(System.all))
+  expect file.types("' E") == "é" and file.types("' Space") == "'" and file.types("' T") == "'t"
+  expect file.types("' ' E") == "''e" and file.types("/ Shift+,") == "«"
+  expect file.types("Shift+7") == "&" and file.types("Shift+,") == "<"
+  expect file.types("' E", caps: true) == "É" and file.types("1", caps: true) == "1"
+
+  title = "French on US (QWERTY), dead keys"
+  if file.system == :mac {
+    expect MacFile.read(file.bytes).name == title
+  } else {
+    expect WindowsFile.read(file.bytes).name == title
+    expect not WindowsFile.read(file.bytes).has_alt_gr() and tab.texts(css(".notice")) == []
+  }
+}
+
+test "case 2: Polish on a Spanish keyboard, with a held modifier" {
+  file = downloaded(open_install("Spanish", "Polish", "Held modifier"), each(System.all))
+  expect file.types("AltGr+E AltGr+< º AltGr+W AltGr+5 ´ O") == "ężº€€ó"
+  expect file.types("AltGr+E AltGr+Shift+E W AltGr+W", caps: true) == "ĘęW€"
+}
+
+test "case 3: a key that œ has taken is still the shortcut for Z" {
+  tab = open_install("German (QWERTZ)", "French", "Keys of their own")
+  tab.click("Move œ")
+  tab.click("Z key")
+  file = downloaded(tab, each(System.all))
+  expect file.types("Z AltGr+Z") == "œz" and file.types("Z", caps: true) == "Œ"
+
+  // A German keyboard's Z is where a US one has Y.
+  if file.system == :mac {
+    expect MacFile.read(file.bytes).types([MacPress { code: 16, held: ["command"] }]).0 == "z"
+  } else {
+    row = WindowsFile.read(file.bytes).rows.get(0x15) else panic("the key is missing")
+    expect row.virtual_key == "Z" and row.entries[2] is none
+  }
+}
+
+test "case 4: only a Mac takes the compose key, unless it adds nothing" {
+  tab = open_install("US (QWERTY)", "French", "Compose key")
+  expect refusal(tab) == [
+    "These take three strokes, and a Windows layout allows only two: é É è È ê Ê ë Ë à À â Â î Î ï Ï ô Ô ù Ù û Û ç Ç œ Œ « » Choose another method.",
+    "Another method would work: held modifier, or dead keys, or keys of their own.",
+  ]
+  file = downloaded(tab, :mac)
+  expect file.types("` ' E") == "é" and file.types("` ` A") == "à" and file.types("` ' T") == "`'t"
+
+  tab.type("Your keyboard", "Spanish")
+  tab.type("Letters you need", "Spanish")
+  for system in System.all { expect downloaded(tab, system).types("Ñ ´ A") == "ñá" }
+}
+
+test "case 5: a dead key behind AltGr" {
+  tab = open_install("US (QWERTY)", "French", "Dead keys")
+  tab.click("Move the acute")
+  tab.press("alt+'")
+  file = downloaded(tab, each(System.all))
+  expect file.types("AltGr+' E") == "é" and file.types("AltGr+' C") == "ç"
+  expect file.types("' E") == "'e"
+  expect tab.count(css(".right-alt")) == if file.system == :windows { 1 } else { 0 }
+}
+
+test "case 6: only a Mac takes a letter above U+FFFF" {
+  tab = open_install("US (QWERTY)", "German", "Held modifier")
+  tab.paste("Other letters", "𐐨")
+  expect refusal(tab) == [
+    "These are above U+FFFF in Unicode, which is too high for a Windows layout: 𐐨 (U+10428) 𐐀 (U+10400) Take them out of your other letters.",
+  ]
+  expect downloaded(tab, :mac).types("AltGr+G") == "𐐨"
+
+  tab.type("Other letters", "")
+  for system in System.all { expect downloaded(tab, system).types("AltGr+S") == "ß" }
+}
+
+test "case 7: letters that have no key stop nothing, and Caps Lock keeps Turkish i and ı apart" {
+  tab = open_install("Turkish (Q)", "German", "Held modifier")
+  tab.paste("Other letters", russian)
+  file = downloaded(tab, each(System.all))
+  expect tab.texts(css(".keyless"))
+    == ["These have no key, so the file doesn't type them: щ Щ ъ Ъ ы Ы ь Ь э Э ю Ю я Я"]
+  expect file.types("İ I \"") == "iı\"" and file.types("İ I \"", caps: true) == "İI\""
+}
+
+test "case 8: a student's sample and writing change no byte, and a link leaves their pick" {
+  system = each(System.all)
+  tab = open_tab("/")
+  tab.click("Install")
+  first = download(tab, system)
+  tab.click("Sample text")
+  tab.click("Edit the text")
+  tab.type("Your own text", "Ma vie privée, ø")
+  tab.click("Practice")
+  tab.click("Type freely")
+  tab.press("q")
+  expect tab.texts(css(".typed")) == ["q"]
+  tab.reload()
+  tab.click("Install")
+  tab.click("Download for {system.label}")
+  expect tab.downloads().size == 2 and tab.downloads()[1] == first
+
+  tutor = open_tab("/", browser: "tutor")
+  tutor.click("Held modifier")
+  tutor.click("Copy a link")
+  tab.visit("/#{tutor.copied()?.cut('#').1 else ""}")
+  tab.click("Use the link's")
+  tab.click("Install")
+  expect tab.is_checked("Held modifier")
+  expect tab.texts(css(".segmented [aria-pressed=true]")) == [system.label]
+}
+
+test "the order in which keys were moved changes no byte" {
+  system = each(System.all)
+  var files = List<TestFile>()
+  for accents in [["acute", "grave"], ["grave", "acute"]] {
+    tab = open_tab("/", browser: accents[0])
+    tab.click("Install")
+    for accent in accents {
+      tab.click("Move the {accent}")
+      tab.press(if accent == "acute" { "alt+q" } else { "alt+w" })
+    }
+
+    files.push(download(tab, system))
+  }
+
+  expect files[0] == files[1]
+}
+
+test "the keyboard with the most keys downloads with 60 pasted letters" {
+  tab = open_install("Brazilian (ABNT2)", "Czech", "Dead keys")
+  tab.paste("Other letters", (russian + greek).first_chars(60))
+  expect downloaded(tab, each(System.all)).types("/ G Shift+/ ´ A") == "а?á"
 }
