@@ -3,18 +3,61 @@ import ../rules/keys { Key }
 import ../rules/shapes { Shape }
 import ./keyboards { Keyboard }
 
-// Where there's a key beside the left Shift, it has the number of the one that's before 1 in the US.
+// Where there's a key beside the left Shift, it has the number of the one that's before 1 in the
+// US.
 pub fn mac_code(shape: Shape, key: Key) -> Int {
   match key {
     :backquote => if shape == :ansi { 50 } else { 10 }
-    :digit_1 => 18; :digit_2 => 19; :digit_3 => 20; :digit_4 => 21; :digit_5 => 23; :digit_6 => 22
-    :digit_7 => 26; :digit_8 => 28; :digit_9 => 25; :digit_0 => 29; :minus => 27; :equal => 24
-    :q => 12; :w => 13; :e => 14; :r => 15; :t => 17; :y => 16; :u => 32; :i => 34; :o => 31
-    :p => 35; :bracket_left => 33; :bracket_right => 30; :backslash => 42
-    :a => 0; :s => 1; :d => 2; :f => 3; :g => 5; :h => 4; :j => 38; :k => 40; :l => 37
-    :semicolon => 41; :quote => 39; :enter => 36
-    :left_extra => 50; :z => 6; :x => 7; :c => 8; :v => 9; :b => 11; :n => 45; :m => 46
-    :comma => 43; :period => 47; :slash => 44; :right_extra => 94; :space => 49
+    :digit_1 => 18
+    :digit_2 => 19
+    :digit_3 => 20
+    :digit_4 => 21
+    :digit_5 => 23
+    :digit_6 => 22
+    :digit_7 => 26
+    :digit_8 => 28
+    :digit_9 => 25
+    :digit_0 => 29
+    :minus => 27
+    :equal => 24
+    :q => 12
+    :w => 13
+    :e => 14
+    :r => 15
+    :t => 17
+    :y => 16
+    :u => 32
+    :i => 34
+    :o => 31
+    :p => 35
+    :bracket_left => 33
+    :bracket_right => 30
+    :backslash => 42
+    :a => 0
+    :s => 1
+    :d => 2
+    :f => 3
+    :g => 5
+    :h => 4
+    :j => 38
+    :k => 40
+    :l => 37
+    :semicolon => 41
+    :quote => 39
+    :enter => 36
+    :left_extra => 50
+    :z => 6
+    :x => 7
+    :c => 8
+    :v => 9
+    :b => 11
+    :n => 45
+    :m => 46
+    :comma => 43
+    :period => 47
+    :slash => 44
+    :right_extra => 94
+    :space => 49
   }
 }
 

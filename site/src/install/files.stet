@@ -22,8 +22,9 @@ pub fn System.obstacles(self, made: Design) -> List<Obstacle> {
   if self == :windows and judge_for_windows(made) is :blocked(found) { found } else { [] }
 }
 
-// It's none if there are obstacles.
 pub fn System.file(self, name: Name, made: Design) -> List<u8>? {
+  claim (result is none) == not @obstacles(made).is_empty()
+
   if self == :mac { return keylayout(name, made.chart.layout) }
   :ready(tables) = judge_for_windows(made) else return none
   klc(name, made.chart.layout.keymap, tables)

@@ -24,12 +24,17 @@ pub fn promised_by(key_chart: Chart) -> List<Binding> {
   cells = key_chart.letters.map(row => row.small) + key_chart.letters.filter_map(row => row.capital)
   cells.filter_map(cell => cell.way.map(strokes => Binding { strokes, character: cell.character }))
     + key_chart.moved.map(move => Binding { strokes: move.after, character: move.character })
-    + key_chart.layout.start.bindings.filter(was => not key_chart.moved.any(move => move.before == was.strokes))
+    + key_chart.layout.start.bindings.filter(
+      was => not key_chart.moved.any(move => move.before == was.strokes)
+    )
 }
 
 pub fn in_practice_box(keymap: Keymap, strokes: [Stroke]) -> Typing {
   var typing = Typing {}
-  typing.press_all(keymap, strokes.map(stroke => stroke.key.pressed_with(stroke.shift, stroke.alt_gr)))
+  typing.press_all(
+    keymap,
+    strokes.map(stroke => stroke.key.pressed_with(stroke.shift, stroke.alt_gr)),
+  )
   typing
 }
 

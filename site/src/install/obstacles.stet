@@ -10,7 +10,46 @@ pub data Obstacle { cause: Cause, characters: List<Char> }
 
 pub type Verdict = ready(Tables) | blocked(List<Obstacle>)
 
+spec fn Verdict.names(self, cause: Cause, character: Char) -> Bool {
+  self is :blocked(obstacles)
+    and obstacles.any(obstacle => obstacle.cause == cause and obstacle.characters.has(character))
+}
+
 pub fn judge_for_windows(made: Design) -> Verdict {
+  // Each sequence, old or new, gives its character alone, and that character fits in the file.
+  claim if result is :ready(tables) {
+    every binding in made.chart.layout.keymap.bindings {
+      tables.gives(binding.strokes, binding.character) and binding.character <= '\u{ffff}'
+    }
+  }
+
+  // Every original character stays typeable.
+  claim if result is :ready(tables) {
+    every original in made.chart.layout.start.bindings {
+      any binding in made.chart.layout.keymap.bindings {
+        tables.gives(binding.strokes, original.character)
+      }
+    }
+  }
+
+  // Three strokes, or a character above U+FFFF, always stop the file, and just those characters are
+  // named for it.
+  claim every character: Char {
+    result.names(:three_strokes, character) == made.chart.layout.keymap.bindings.any(binding => {
+      binding.character == character and binding.strokes.size >= 3
+    })
+  }
+
+  claim every character: Char {
+    result.names(:above_ffff, character)
+      == (character > '\u{ffff}' and made.chart.layout.keymap.can_type(character))
+  }
+
+  // A refusal always names something.
+  claim if result is :blocked(obstacles) {
+    not obstacles.is_empty() and every obstacle in obstacles { not obstacle.characters.is_empty() }
+  }
+
   tables = Tables(made)
   obstacles = obstacles_to(made.chart.layout.keymap, tables)
   if obstacles.is_empty() { :ready(tables) } else { :blocked(obstacles) }

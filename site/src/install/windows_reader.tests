@@ -21,12 +21,17 @@ fn character_in(field: Str) -> Char {
 
 fn entry_in(field: Str) -> Entry? {
   if field == "-1" { return none }
-  Entry { character: character_in(field.strip_suffix("@") else field), is_dead: field.ends_with("@") }
+  Entry {
+    character: character_in(field.strip_suffix("@") else field),
+    is_dead: field.ends_with("@"),
+  }
 }
 
 pub fn klc_text(bytes: [u8]) -> Text {
   expect bytes.starts_with([0xff, 0xfe]) and bytes.size % 2 == 0
-  Text.from_utf16(List.filled_by(bytes.size / 2 - 1, i => u16(bytes[2 * i + 3]) * 256 + bytes[2 * i + 2]))
+  Text.from_utf16(
+    List.filled_by(bytes.size / 2 - 1, i => u16(bytes[2 * i + 3]) * 256 + bytes[2 * i + 2])
+  )
 }
 
 const headings = "KBD COPYRIGHT COMPANY LOCALENAME LOCALEID VERSION ATTRIBUTES SHIFTSTATE LAYOUT DEADKEY KEYNAME KEYNAME_EXT KEYNAME_DEAD DESCRIPTIONS LANGUAGENAMES ENDKBD"
@@ -41,7 +46,10 @@ pub fn WindowsFile.read(bytes: [u8]) -> WindowsFile {
     if order.find(fields[0]) is some(place) {
       seen.push(place)
       heading = fields[0]
-      if heading == "KBD" { (file.id, file.name) = (fields[1], fields[2].replace("\"", "")) }
+      if heading == "KBD" {
+        (file.id, file.name) = (fields[1], fields[2].replace("\"", ""))
+      }
+
       if heading == "DEADKEY" {
         dead = character_in(fields[1])
         expect not file.dead_keys.has(dead)
@@ -78,7 +86,8 @@ fn WindowsFile.read_row(edit self, heading: Str, dead: Char, fields: [Str]) {
       pairs[character_in(fields[0])] = character_in(fields[1])
     }
     "DESCRIPTIONS" => expect fields == ["0409", @name]
-    else => expect fields.size == 2 and (heading.starts_with("KEYNAME") or heading == "LANGUAGENAMES")
+    else =>
+      expect fields.size == 2 and (heading.starts_with("KEYNAME") or heading == "LANGUAGENAMES")
   }
 }
 
@@ -87,10 +96,10 @@ pub fn WindowsFile.has_alt_gr(self) -> Bool { @shift_states.any(state => state >
 
 // The keys in the order of their scan codes, from 2.
 const keys_by_code: List<Key?> = [
-  :digit_1, :digit_2, :digit_3, :digit_4, :digit_5, :digit_6, :digit_7, :digit_8, :digit_9, :digit_0,
-  :minus, :equal, none, none, :q, :w, :e, :r, :t, :y, :u, :i, :o, :p, :bracket_left, :bracket_right,
-  :enter, none, :a, :s, :d, :f, :g, :h, :j, :k, :l, :semicolon, :quote, :backquote, none, :backslash,
-  :z, :x, :c, :v, :b, :n, :m, :comma, :period, :slash, none, none, none, :space,
+  :digit_1, :digit_2, :digit_3, :digit_4, :digit_5, :digit_6, :digit_7, :digit_8, :digit_9,
+  :digit_0, :minus, :equal, none, none, :q, :w, :e, :r, :t, :y, :u, :i, :o, :p, :bracket_left,
+  :bracket_right, :enter, none, :a, :s, :d, :f, :g, :h, :j, :k, :l, :semicolon, :quote, :backquote,
+  none, :backslash, :z, :x, :c, :v, :b, :n, :m, :comma, :period, :slash, none, none, none, :space,
 ]
 
 pub fn code_on_windows(key: Key) -> Int {
@@ -110,7 +119,8 @@ pub data WindowsPress {
 fn WindowsFile.entry_for(self, press: WindowsPress) -> Entry? {
   if press.code == code_on_windows(:enter) { return Entry { character: '\r', is_dead: false } }
   row = @rows.get(press.code) else panic("key {press.code} is missing")
-  is_reversed = press.caps and not press.ctrl and (row.caps & (if press.alt_gr { 4 } else { 1 })) != 0
+  is_reversed =
+    press.caps and not press.ctrl and (row.caps & (if press.alt_gr { 4 } else { 1 })) != 0
   state = (if press.shift != is_reversed { 1 } else { 0 })
     + (if press.alt_gr { 6 } else if press.ctrl { 2 } else { 0 })
   row.entries[try @shift_states.find(state)]

@@ -77,11 +77,20 @@ pub fn Shape.strokes(self) -> List<Stroke> {
   claim every stroke: Stroke { result.has(stroke) == @can_make(stroke) }
 
   keys = @keys()
-  keys.map(key => Stroke { key })
-    + keys.map(key => Stroke { key, shift: true })
-    + keys.map(key => Stroke { key, alt_gr: true })
-    + keys.map(key => Stroke { key, shift: true, alt_gr: true })
+  layer_of(keys, false, false)
+    + layer_of(keys, true, false)
+    + layer_of(keys, false, true)
+    + layer_of(keys, true, true)
     + [enter_key, space_bar]
+}
+
+fn layer_of(keys: [Key], shift: Bool, alt_gr: Bool) -> List<Stroke> {
+  claim every stroke: Stroke {
+    result.has(stroke)
+      == (keys.has(stroke.key) and stroke.shift == shift and stroke.alt_gr == alt_gr)
+  }
+
+  keys.map(key => Stroke { key, shift, alt_gr })
 }
 
 pub fn Shape.can_make_all(self, strokes: [Stroke]) -> Bool {

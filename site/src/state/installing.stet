@@ -8,7 +8,12 @@ import ./setup
 live picked = storage.slot("accent-keyboard-system", System.windows)
 
 pub live system = @picked.value
-pub live name = Name { keyboard: setup.keyboard, language: setup.chosen.language, method: setup.method }
+
+pub live name = Name {
+  keyboard: setup.keyboard,
+  language: setup.chosen.language,
+  method: setup.method,
+}
 
 pub fn pick(choice: System) { @picked.set(choice) }
 
