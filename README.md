@@ -34,7 +34,8 @@ In a browser with no choices of its own, a link just sets them all. Otherwise it
 ## The layout files
 
 Windows gets a `.klc`, for Microsoft Keyboard Layout Creator 1.4 to build, and a Mac gets a
-`.keylayout`. Each holds the whole keyboard as it's drawn. Three rules must always hold:
+`.keylayout`. Each holds the whole keyboard as it's drawn. **Neither has been tried on a real system**
+(see "How the files were checked"). Three rules must always hold:
 
 - A file, read as its system reads it, types just what the chart says.
 - Every original character stays typeable with the file.
@@ -44,7 +45,8 @@ The rest are these:
 
 - **Names.** The system lists a layout as, say, "French on US (QWERTY), dead keys". Each keyboard,
   language and method has its own file name and identifier. Other letters and moved keys don't change
-  those, so the old layout has to be removed before such a change is installed.
+  those, so the old layout has to be removed before such a change is installed. Windows lists it
+  under the old keyboard's language.
 - **Caps Lock** reverses Shift just where a key types a small letter alone and a capital with Shift,
   and the pair behind AltGr is judged separately. The capital needn't be the letter's own. A stroke in
   a sequence goes by what its key types alone, so with Caps Lock, `/` then S gives `/S` and not ß.
@@ -52,12 +54,14 @@ The rest are these:
 - **Shortcuts** with Ctrl or Command stay where the old keyboard had them.
 - **AltGr.** On Windows, right Alt stays plain Alt unless some stroke needs AltGr, and the tab warns
   if the old keyboard had none. On a Mac it's either Option key, and Apple's Option signs are gone.
+- **The number pad's decimal sign** is the one that the system has for the old keyboard.
 - A letter that has no key stops nothing, and is named beside the download.
 
 ### When there's no file
 
 A Mac always has one. Windows has none if any of these is on the chart, and the tab then names the
-characters in the way, and says what would help.
+characters in the way, and says what would help. It suggests only those methods that have a file, and
+keys for those characters.
 
 1. **A sequence of three strokes**, which is every letter that the compose key adds.
 2. **A character above U+FFFF**, such as 𐐨.
@@ -70,17 +74,36 @@ Only pasted letters or moved keys can cause the last two.
 
 ### Giving up a sequence
 
-A Mac types what the practice box does. So does Windows, apart from these:
+A Mac types what the practice box does, and Backspace and Escape call the sequence off. Windows types
+it too, apart from these:
 
 - **A dead key with no sign of its own**, such as one on an empty AltGr stroke, has to be given a
   stand-in. That's the symbol that's drawn on it, or a shape such as ◆ if the keyboard has that
-  symbol already. It comes out before Enter or Tab, and twice over if two such dead keys meet.
+  symbol already. It comes out before Enter or Tab, or if two such dead keys meet.
 - **If two dead keys have the same sign**, the second has a stand-in too, which comes out in place of
   its sign when it's given up, or gives up another. With Space, it still types its sign.
 - **Two strokes that type the same character** do the same after a dead key. So on a Turkish keyboard,
   either < ends the sequence for «. That goes for the number pad too.
 - **A stroke that types nothing** leaves a dead key waiting.
-- **Escape** may let a dead key's sign out, where the practice box drops it.
+- **Escape and Backspace** are left to Windows, which may let a dead key's sign out. The practice box
+  drops it.
+
+### How the files were checked
+
+There was no Windows, Layout Creator or Mac to try them on, and none of their documentation at hand.
+So the formats, the ways that the two systems type, and the menus in the steps are all from memory.
+Install one file on each system before a class relies on them.
+
+The tests have a reader for each format, which shares no code with the writer, and types by a file's
+bytes as its system should. They read the file for every keyboard, language and method, and for
+generated letters and moved keys, and compare it with the chart and the practice box. Others press
+the download button, and read what comes. But a reader and a writer could share a wrong belief.
+
+By hand, a Mac's numbers for the drawn keys were compared with xkeyboard-config's. That has the two
+keys before 1 and Z the other way round on an ISO keyboard, where macOS is known to swap them, and it
+lacks Brazil's extra key. One `.keylayout` was also parsed by expat, with its control characters
+replaced. Windows's virtual keys for the signs, the control characters on them, the locales and the
+decimal signs have no second source.
 
 ## Its limits
 
@@ -91,7 +114,7 @@ A Mac types what the practice box does. So does Windows, apart from these:
 - **A separate mark can't have a key.** So Yoruba's ẹ́ and Hindi's vowel signs can't be typed, and the
   page names those marks by number.
 - **Losing the right Alt key isn't counted as a disturbance.** On a US keyboard it becomes AltGr, and
-  the held modifier still says "Disturbs nothing".
+  the held modifier still says "Disturbs nothing". Only the Install tab warns of it.
 - **Caps Lock and Tab don't type in the practice box.** Caps Lock does nothing, and Tab leaves the
   box, so a tab in the sample is listed as missing, as U+0009.
 
@@ -136,6 +159,17 @@ These hold for any keyboard, letters, method, moved keys and text.
 - **Taking a lesson, or undoing that, never changes a student's keyboard, method or moved keys**, and
   sets the language, letters and sample to just the lesson's (`state/choices.stet`). That the button
   does just this, and leaves their writing alone, is only tested.
+- **A Mac's actions type what the practice box does**, for any strokes on the keyboard, including
+  those that give up a sequence (`install/mac_machine.stet`). So they type what the chart says, and
+  every original character.
+- **Windows is offered a file only if its tables type each sequence's character alone**, so every
+  original character stays typeable (`install/obstacles.stet`). That holds because the tables are
+  checked on every call. The characters that are named for three strokes, or for being above U+FFFF,
+  are just those. That no file is refused needlessly is only tested.
+
+Those last two go by our own account of how each system types, and end at its actions or tables.
+Writing those out as a file is only tested. The compiler checks that no code sends a request, or loads
+from or links to an address (package.stet).
 
 The proofs begin at a keymap, a list of letters and a list of characters, and end at the values that
 the views are given. They say nothing about a call that panics. They use Stet's Unicode tables as
@@ -154,6 +188,9 @@ they are, for what's a capital and what's white space.
   Greek letters on top of a language's own.
 - **That a student's work isn't lost.** Their sample, moved keys and writing are each tried against a
   reload, a second tab, a link and Undo, and their moved keys and writing against a lesson.
+- **The layout files' bytes**, with their names, Caps Lock, shortcuts, the keys that aren't drawn, and
+  how Windows gives up a sequence. So is that a sample, writing or reload changes no byte, and that
+  no link changes the pick of Windows or Mac.
 - **All that's drawn and printed**, including the keys' names, reading the real keys, saving and
   links. One test reads the tables off the page and types by them, for every keyboard and method, with
   pasted letters and a moved key. Another presses "Print the chart", with a fake in the place of the
@@ -196,8 +233,9 @@ It's in site/src, with the styles in site/styles.
 - `rules/` has keymaps, typing, layouts and the chart, with their claims.
 - `methods/` has the four ways to place letters, the proof that they find room, and what each key
   then shows.
-- `catalog/` has the keyboards and the languages. scripts/x11_keyboards.py writes the table of Linux's
-  keyboards that the tests compare with.
+- `install/` has the keyboard as each system runs it, the two file formats, and the tests' readers.
+- `catalog/` has the keyboards, the languages, and each system's numbers for the keys.
+  scripts/x11_keyboards.py writes the table of Linux's keyboards that the tests compare with.
 - `state/` has the choices and the page's vars, and `views/` draws them.
 
 The page uses Stet's look, icons, dialog, tabs, toasts, tooltips and data_table. It leaves out these parts:
