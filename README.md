@@ -168,7 +168,7 @@ These hold for any keyboard, letters, method, moved keys and text.
   are just those. That no file is refused needlessly is only tested.
 
 Those last two go by our own account of how each system types, and end at its actions or tables.
-Writing those out as a file is only tested. The compiler checks that no code sends a request, or loads
+Writing those out as a file is only tested. The compiler checks that no code uses HTTP, or loads
 from or links to an address (package.stet).
 
 The proofs begin at a keymap, a list of letters and a list of characters, and end at the values that
