@@ -31,6 +31,25 @@ In a browser with no choices of its own, a link just sets them all. Otherwise it
 - **Use the link's** replaces all of your choices, and has an Undo.
 - **Keep mine** replaces nothing. It has the focus, so that a stray Enter loses no work.
 
+## The compose key
+
+When a letter is the only one that the compose key adds on its base, it's typed as the compose key and
+then that base, with Shift for its capital. So for German on a US keyboard, `` ` `` A gives ä. Any other
+letter takes three strokes: the compose key, its accent, and its base or a key near that.
+
+- The base is the plain character that a letter is most like, such as a for ä, s for ß and ? for ¿.
+  Signs count as letters.
+- Pasted letters count. Those that the student leaves out don't, and nor do those that the old keyboard
+  types in both cases. If it lacks just one case, the letter counts, and only that case is added.
+  A letter that there's no room for still counts, since it was asked for.
+- A letter keeps its three strokes if the old keyboard can't type its base in one, as with ж.
+- **It also keeps them, in both cases, if another character's sequence is in the way of either.** The
+  ticket doesn't name this exception, but no sequence may give two characters or begin a longer one.
+  With French, a pasted ’ can't be `` ` `` `'`, which is how é begins, so it stays `` ` `` `/` `'`. And if
+  the compose key is moved onto an old dead key, that key's own letters keep their sequences.
+- A letter that keeps three strokes has the same three that it would if none skipped its accent. The
+  sequences that this frees go only to letters that had no room.
+
 ## The layout files
 
 Windows gets a `.klc`, for Microsoft Keyboard Layout Creator 1.4 to build, and a Mac gets a
@@ -63,19 +82,19 @@ A Mac always has one. Windows has none if any of these is on the chart, and the 
 characters in the way, and says what would help. It suggests only those methods that have a file, and
 keys for those characters.
 
-1. **A sequence of three strokes**, which is every letter that the compose key adds.
+1. **A sequence of three strokes**, which is each letter that needs its accent after the compose key.
 2. **A character above U+FFFF**, such as 𐐨.
 3. **A sequence whose second stroke has no character of its own.** Windows knows that stroke only by
    what it types alone. So it mustn't be an empty stroke, or type the same as one that ends another of
-   that dead key's sequences. On a German keyboard, a dead key puts the capital of µ on
-   AltGr + Shift + M, which is empty.
+   that dead key's sequences. On a German keyboard, a dead key or the compose key puts the capital of µ
+   on AltGr + Shift + M, which is empty.
 
 Only pasted letters or moved keys can cause the last two.
 
 ### Giving up a sequence
 
-A Mac types what the practice box does, and Backspace and Escape call the sequence off. Windows types
-it too, apart from these:
+A Mac types what the practice box does, and Backspace and Escape call the sequence off. Windows, where
+the compose key is one more dead key, types it too, apart from these:
 
 - **A dead key with no sign of its own**, such as one on an empty AltGr stroke, has to be given a
   stand-in. That's the symbol that's drawn on it, or a shape such as ◆ if the keyboard has that
