@@ -70,6 +70,22 @@ pub fn Keymap.rebind(edit self, index: Size, strokes: [Stroke]) {
   @bindings[index].strokes = strokes
 }
 
+// Gives these characters these strokes, in place of any that they had. They change all at once, so
+// one may take what another gives up. Returns false, and changes nothing, if any would clash.
+pub fn Keymap.reassign(edit self, wanted: [Binding]) -> Bool {
+  bindings = @bindings.map(
+    was => wanted.first_where(new => new.character == was.character) else was
+  ) + wanted.filter(new => not @can_type(new.character))
+  is_clear = every i, a in bindings {
+    not wanted.has(a)
+      or (not a.strokes.is_empty()
+        and every j, b in bindings { i == j or not clash(a.strokes, b.strokes) })
+  }
+
+  if is_clear { @bindings = bindings }
+  is_clear
+}
+
 // The character that these strokes type, if they're a finished sequence.
 pub fn Keymap.character_for(self, strokes: [Stroke]) -> Char? {
   // No sequence gives two different characters.

@@ -27,6 +27,32 @@ test "a character can move behind its own key, but not onto another's" {
   expect keymap.way_to('e') == [e, space_bar]
 }
 
+const t = Stroke { key: :t }
+
+test "characters are reassigned all at once, and keep their places in the list" {
+  var keymap = with_dead_quote()
+  expect keymap.add(Binding { strokes: [quote, t, e], character: 'æ' })
+  expect keymap.reassign([
+    Binding { strokes: [t], character: 'þ' },
+    Binding { strokes: [quote, e], character: 'æ' },
+    Binding { strokes: [quote, t], character: 'é' },
+  ])
+  expect keymap.bindings.map(binding => binding.character) == ['e', '\'', 'é', 'æ', 'þ']
+  expect keymap.bindings[2..].map(binding => binding.strokes) == [[quote, t], [quote, e], [t]]
+}
+
+test "no character is reassigned if one would clash, with a bystander or with another of them" {
+  var keymap = with_dead_quote()
+  clashing: List<List<Stroke>> = [[e], [e, t], [quote], [t], [t, e], []]
+  for strokes in clashing {
+    expect not keymap.reassign([
+      Binding { strokes: [t], character: 'é' },
+      Binding { strokes, character: 'É' },
+    ])
+    expect keymap == with_dead_quote()
+  }
+}
+
 test "a dead key types nothing alone, and stands for its sign" {
   keymap = with_dead_quote()
   expect keymap.character_for([quote]) is none

@@ -53,6 +53,13 @@ pub fn Layout.add(edit self, character: Char, strokes: [Stroke]) {
   if not @keymap.can_type(character) { _ = @keymap.add(Binding { strokes, character }) }
 }
 
+// Gives new characters these strokes, in place of any that they had. Returns false, and changes
+// nothing, if one is an original character, or its strokes would clash or can't be made.
+pub fn Layout.reassign(edit self, wanted: [Binding]) -> Bool {
+  wanted.all(new => not @start.can_type(new.character) and @shape.can_make_all(new.strokes))
+    and @keymap.reassign(wanted)
+}
+
 // Each sequence that began with `from` begins with `to` instead, unless that would clash or
 // can't be made.
 pub fn Layout.move(edit self, from: Stroke, to: [Stroke]) {
