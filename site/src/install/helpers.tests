@@ -5,7 +5,7 @@ import ../methods/draft { Placement }
 import ../rules/chart { Chart }
 import ../rules/keymap { Binding, Keymap }
 import ../rules/keys { Stroke }
-import ../rules/letters { letters_in }
+import ../rules/letters { Letter, letters_in }
 import ../rules/typing { Typing }
 import ./names { Name }
 
@@ -17,6 +17,13 @@ pub fn made_for(name: Name, others: Str = "", pins: [Placement] = []) -> Design 
 pub fn made_awkwardly(name: Name, picks: Picks, strokes: [Stroke]) -> Design {
   letters = letters_in("{pasted(picks)} {name.language.letters}")
   made_for(name, pasted(picks), pins_for(letters, strokes))
+}
+
+// Of a language's own letters, these are the ones that need their accents after the compose key.
+pub fn added_on_shared_bases(key_chart: Chart) -> List<Char> {
+  added = key_chart.added.map(binding => binding.character)
+  letters = Set.of(added.map(character => Letter.of(character))).keys()
+  added.filter(character => letters.count(other => other.base == Letter.of(character).base) > 1)
 }
 
 // Each sequence in the chart's two tables, and each old one that they don't change.

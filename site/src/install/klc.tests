@@ -4,7 +4,8 @@ import ../methods/draft { Placement }
 import ../rules/keys { Stroke, enter_key, space_bar }
 import ../rules/letters { Accent }
 import ./helpers {
-  in_practice_box, made_awkwardly, made_for, promised_by, starts_in, under_caps_lock,
+  added_on_shared_bases, in_practice_box, made_awkwardly, made_for, promised_by, starts_in,
+  under_caps_lock,
 }
 import ./obstacles { judge_for_windows }
 import ./windows_reader { WindowsFile, WindowsPress, code_on_windows, klc_text }
@@ -72,7 +73,7 @@ test "Windows's file types what the chart says, for every keyboard, language and
   for language in Language.all {
     name = Name { keyboard, language, method }
     made = made_for(name)
-    if method == :compose and not made.chart.added.is_empty() { continue }
+    if method == :compose and not added_on_shared_bases(made.chart).is_empty() { continue }
     file = offered_file(name)
     expect file.name == name.title() and file.id == name.windows_id()
     expect_as_charted(file, made)

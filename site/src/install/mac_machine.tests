@@ -2,9 +2,9 @@ import ../methods/design { Brief, Method, design }
 import ../rules/starting { describe }
 import ../rules/typing { text_of }
 
-// What's written for a stroke on a US keyboard that has é and à.
+// What's written for a stroke on a US keyboard that has é, à and á.
 fn written_for(method: Method, stroke: Stroke) -> List<Text> {
-  layout = design(Brief(:us, "éà"), method, []).chart.layout
+  layout = design(Brief(:us, "éàá"), method, []).chart.layout
   action = Machine(layout).actions.first_where(action => action.stroke == stroke)
     else panic("every stroke has an action")
   action.whens.map(when => {
@@ -15,7 +15,8 @@ fn written_for(method: Method, stroke: Stroke) -> List<Text> {
 
 test "a letter's action lists only the states that it goes on from" {
   expect written_for(:dead_keys, Stroke { key: :e }) == ["': é"]
-  expect written_for(:compose, Stroke { key: :a }) == ["` then `: à"]
+  expect written_for(:compose, Stroke { key: :e }) == ["`: é"]
+  expect written_for(:compose, Stroke { key: :a }) == ["` then `: à", "` then ': á"]
   expect written_for(each(Method.all), Stroke { key: :t }) == []
 }
 
@@ -25,6 +26,6 @@ test "a dead key and an empty stroke say how they give up each sequence" {
 }
 
 test "a state's terminator has the signs of all its strokes" {
-  machine = Machine(design(Brief(:us, "éà"), :compose, []).chart.layout)
+  machine = Machine(design(Brief(:us, "éàá"), :compose, []).chart.layout)
   expect machine.terminators.map(ending => text_of(ending.characters)) == ["`", "``", "`'"]
 }

@@ -4,7 +4,7 @@ import ../methods/design { Brief, Method, Picks, design }
 import ../rules/chart { Chart }
 import ../rules/keys { Stroke }
 import ../rules/typing { text_of }
-import ./helpers { made_awkwardly, made_for }
+import ./helpers { added_on_shared_bases, made_awkwardly, made_for }
 import ./names { Name }
 
 fn listed(obstacles: [Obstacle]) -> List<Text> {
@@ -20,14 +20,15 @@ fn in_the_way_of(keyboard: Keyboard, letters: Str, method: Method) -> List<Text>
 }
 
 test "Windows has no file for three strokes, or for a character above U+FFFF" {
-  expect in_the_way_of(:us, "éß", :compose) == ["three_strokes: éÉß"]
+  expect in_the_way_of(:us, "éñšß", :compose) == ["three_strokes: šŠß"]
+  expect in_the_way_of(:us, "éß", :compose) == []
   expect in_the_way_of(:us, "é𐐨", each(Method.held, :dead_keys, :own_keys)) == ["above_ffff: 𐐨𐐀"]
-  expect in_the_way_of(:us, "é😀", :compose) == ["three_strokes: éÉ😀", "above_ffff: 😀"]
+  expect in_the_way_of(:us, "é😀", :compose) == ["three_strokes: 😀", "above_ffff: 😀"]
   expect in_the_way_of(:us, "\u{fffd}", :held) == []
 }
 
 test "Windows has no file for a sequence that ends with an empty stroke" {
-  expect in_the_way_of(:german, "µ", :dead_keys) == ["unknown_ending: Μ"]
+  expect in_the_way_of(:german, "µ", each(Method.dead_keys, :compose)) == ["unknown_ending: Μ"]
   expect in_the_way_of(:german, "µ", :held) == []
 }
 
@@ -42,9 +43,9 @@ test "Windows has no file if two strokes with one character end different sequen
 
 fn expect_only_three_strokes(keyboard: Keyboard, letters: Str, method: Method) {
   made = design(Brief(keyboard, letters), method, [])
-  added = text_of(made.chart.added.map(binding => binding.character))
-  is_stopped = method == :compose and not added.is_empty()
-  expect in_the_way(made).join("") == if is_stopped { "three_strokes: {added}" } else { "" }
+  sharing = text_of(added_on_shared_bases(made.chart))
+  is_stopped = method == :compose and not sharing.is_empty()
+  expect in_the_way(made).join("") == if is_stopped { "three_strokes: {sharing}" } else { "" }
 }
 
 test "with no pasted letters or moved keys, only three strokes stop a file" {
@@ -55,7 +56,7 @@ test "with no pasted letters or moved keys, only three strokes stop a file" {
   }
 }
 
-test "leaving letters out never stops a file" (name: Name, is_kept: [Bool; 15]) {
+test "leaving letters out never stops a file for another reason" (name: Name, is_kept: [Bool; 15]) {
   letters = name.language.letters.char_list()
   kept = List.filled_by(letters.size, i => if is_kept[i] { "{letters[i]}" } else { "" })
   expect_only_three_strokes(name.keyboard, kept.join(""), name.method)

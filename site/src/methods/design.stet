@@ -14,7 +14,7 @@ import ./sequences
 pub table Method | label: Str          | summary: Str {
   held           | "Held modifier"     | "Hold AltGr, the right Alt key, and press a letter."
   dead_keys      | "Dead keys"         | "An accent's key waits, and marks the next letter."
-  compose        | "Compose key"       | "Press one special key, then an accent, then a letter."
+  compose        | "Compose key"       | "Press one special key, then a letter. Some need an accent in between, as when two are on the same letter."
   own_keys       | "Keys of their own" | "The letters take over the keys that you use least."
 }
 

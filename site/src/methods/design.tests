@@ -107,10 +107,11 @@ test "a dead key can be pinned behind AltGr, where it disturbs nothing" {
 }
 
 test "the compose key disturbs one sign, and can be its own accent" {
-  key_chart = chart_for(:us, "çè", :compose)
+  key_chart = chart_for(:us, "çèę", :compose)
   expect additions(key_chart) == [
-    "ç: ` then , then C", "Ç: ` then , then Shift + C",
+    "ç: ` then C", "Ç: ` then Shift + C",
     "è: ` then ` then E", "È: ` then ` then Shift + E",
+    "ę: ` then ; then E", "Ę: ` then ; then Shift + E",
   ]
   expect moves(key_chart) == ["`: ` then Space"]
 }

@@ -32,14 +32,19 @@ pub fn Draft.home_of(self, letter: Letter) -> Stroke {
   Stroke { key: :g }
 }
 
-// What a letter would add at this stroke, after `prefix`. Its capital goes there too, with Shift.
-pub fn Draft.bindings_for(self, letter: Letter, prefix: [Stroke], last: Stroke) -> List<Binding> {
+// A letter at this stroke, after `prefix`. Its capital goes there too, with Shift.
+pub fn both_cases(letter: Letter, prefix: [Stroke], last: Stroke) -> List<Binding> {
   var bindings: List<Binding> = [Binding { strokes: prefix + [last], character: letter.small }]
   if letter.capital is some(character) {
     bindings.push(Binding { strokes: prefix + [last.shifted()], character })
   }
 
-  bindings.filter(binding => not @layout.keymap.can_type(binding.character))
+  bindings
+}
+
+// What a letter would add there.
+pub fn Draft.bindings_for(self, letter: Letter, prefix: [Stroke], last: Stroke) -> List<Binding> {
+  both_cases(letter, prefix, last).filter(binding => not @layout.keymap.can_type(binding.character))
 }
 
 pub fn Draft.has_room_for(self, bindings: [Binding]) -> Bool {

@@ -6,6 +6,7 @@ import ./room {
   compose_prefix, extends, is_compose_key_full, is_dead_key_full, is_full, is_typeable, is_vacant,
   waits,
 }
+import ./short_ways { skip_accents }
 
 // The strokes that come before a letter's own.
 data Route { letter: Letter, prefix: List<Stroke> }
@@ -46,20 +47,17 @@ pub fn place_after_compose_key(edit draft: Draft, letters: [Letter]) {
       or is_compose_key_full(draft.layout, draft.placements, letter)
   }
 
-  var routes = List<Route>()
-  for done, letter in letters {
-    invariant routes.size == done
-    invariant every i, route in routes {
-      route.letter == letters[i]
-        and begins_at(draft, :compose_key, route)
-        and route.prefix == compose_prefix(draft.layout.start, route.prefix[0], route.letter)
-    }
+  if letters.is_empty() { return }
+  compose_key = make_wait(edit draft, :compose_key, least_used(draft))
+  routes = letters.map(letter => Route {
+    letter,
+    prefix: [compose_key, draft.stroke_of(letter.accent.sign) else compose_key],
+  })
 
-    compose_key = make_wait(edit draft, :compose_key, least_used(draft))
-    sign = draft.stroke_of(letter.accent.sign) else compose_key
-    routes.push(Route { letter, prefix: [compose_key, sign] })
-  }
-
+  // Every letter is given three strokes first, so those that keep them don't depend on which skip
+  // their accents. What the others give up then goes to any letter that had no room.
+  finish(edit draft, routes)
+  skip_accents(edit draft.layout, compose_key, letters)
   finish(edit draft, routes)
 }
 

@@ -51,9 +51,14 @@ test "extra presses count modifiers, dead keys and the spaces after them" {
   text = "É'é ü ñ"
   expect extra(:us, :held, text) == 3
   expect extra(:us, :dead_keys, text) == 5
-  expect extra(:us, :compose, text) == 7
+  expect extra(:us, :compose, text) == 3
   expect extra(:us, :own_keys, text) == 0
   expect extra(:german, :dead_keys, text) == 0
+}
+
+test "after the compose key, an accent costs its presses where it's still needed" {
+  key_chart = design.design(Brief(:us, "éëü"), :compose, []).chart
+  expect ['É', 'ë', 'ü'].map(letter => try_text(key_chart, [letter]).extra_presses()) == [2, 3, 1]
 }
 
 // The old keyboard's single strokes for a character, simplest first and then in reading order.

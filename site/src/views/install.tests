@@ -54,8 +54,9 @@ test "a refusal gives each of its reasons, and suggests no method that would fai
   tab = open_install("German (QWERTZ)", "German", "Compose key")
   tab.paste("Other letters", "µ😀")
   expect refusal(tab) == [
-    "These take three strokes, and a Windows layout allows only two: Μ 😀 (U+1F600) Choose another method.",
+    "These take three strokes, and a Windows layout allows only two: 😀 (U+1F600) Choose another method.",
     "These are above U+FFFF in Unicode, which is too high for a Windows layout: 😀 (U+1F600) Take them out of your other letters.",
+    "These end with a stroke that has no character of its own, which Windows can't follow after a dead key: Μ Take those letters out, or choose another method.",
   ]
 
   tab.type("Other letters", "µ")
@@ -195,10 +196,10 @@ test "case 3: a key that œ has taken is still the shortcut for Z" {
   }
 }
 
-test "case 4: only a Mac takes the compose key, unless it adds nothing" {
+test "case 4: only a Mac takes three strokes after the compose key" {
   tab = open_install("US (QWERTY)", "French", "Compose key")
   expect refusal(tab) == [
-    "These take three strokes, and a Windows layout allows only two: é É è È ê Ê ë Ë à À â Â î Î ï Ï ô Ô ù Ù û Û ç Ç œ Œ « » Choose another method.",
+    "These take three strokes, and a Windows layout allows only two: é É è È ê Ê ë Ë à À â Â î Î ï Ï ô Ô ù Ù û Û œ Œ Choose another method.",
     "Another method would work: held modifier, or dead keys, or keys of their own.",
   ]
   file = downloaded(tab, :mac)

@@ -25,13 +25,17 @@ test "while a dead key waits, the keys show what they would make" {
   expect tab.texts(css(".live .next .added")) == ["È", "Ù", "À"]
 }
 
-test "after the compose key, the keys show the accents and then the letters" {
+test "after the compose key, the keys show the lone letters and the accents, and then the rest" {
   tab = open_tab("/")
   tab.click("Compose key")
   tab.click("` key")
-  expect tab.texts(css(".live .next .dead")) == ["`", "'", ",", "/"]
-  tab.click(", key")
-  expect tab.texts(css(".live .next .legend")) == ["ç"]
+  expect tab.texts(css(".live .next .dead")) == ["`", "'", "/"]
+  expect tab.texts(css(".live .next .legend:not(.dead)")) == ["ç"]
+  tab.click(css(left_shift))
+  expect tab.texts(css(".live .next .legend:not(.dead)")) == ["Ç", "«", "»"]
+  tab.click(css(left_shift))
+  tab.click("/ key")
+  expect tab.texts(css(".live .next .legend")) == ["œ"]
 }
 
 test "the next key is lit, with its modifiers, and Backspace after a mistake" {

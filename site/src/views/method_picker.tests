@@ -6,7 +6,7 @@ test "each method shows an example, and the characters that it would disturb" {
   tab = open_tab("/")
   tab.type("Letters you need", "German")
   expect tab.texts(css(".method .example"))
-    == ["AltGr + A → ä", "Shift + ' then A → ä", "` then Shift + ' then A → ä", "` → ä"]
+    == ["AltGr + A → ä", "Shift + ' then A → ä", "` then A → ä", "` → ä"]
   expect tab.texts(css(".method .disturbs"))
     == ["Disturbs nothing", "Disturbs / \"", "Disturbs `", "Disturbs ` [ ] \\ ~ \{ |"]
 }
@@ -18,7 +18,7 @@ test "each method counts its extra presses and accidents" {
   expect tab.texts(css(".method .figures")) == [
     "11 extra presses · 0 accidents",
     "24 extra presses · 1 accident",
-    "31 extra presses · 0 accidents",
+    "11 extra presses · 0 accidents",
     "0 extra presses · 0 accidents",
   ]
 }
