@@ -1,5 +1,5 @@
 import ../catalog/languages { Language }
-import ../methods/design { Design, Method, Picks, greek, russian }
+import ../methods/design { Brief, Design, Method, Picks, design, greek, russian }
 import ../methods/draft { Placement }
 import ../rules/keys { Stroke, enter_key, space_bar }
 import ../rules/letters { Accent }
@@ -112,6 +112,25 @@ test "a crowded keyboard's file types as the practice box does" {
   file = file_for(name, made) else panic("there's no file")
   expect_as_charted(file, made)
   expect_as_in_practice_box(file, made)
+}
+
+test "wherever the compose key is moved, even onto a base, Windows types as the practice box does" {
+  set_time_limit(120s)
+  name = Name { keyboard: each(Keyboard.us, :turkish), language: :polish, method: :compose }
+  for stroke in name.keyboard.shape.strokes() {
+    made =
+      design(Brief(name.keyboard, "łń«¿"), :compose, [Placement { subject: :compose_key, stroke }])
+
+    // N after the Turkish keyboard's dead tilde is ñ already, so there ń keeps its three strokes.
+    if name.keyboard == :turkish and stroke == Stroke { key: :bracket_right, alt_gr: true } {
+      expect file_for(name, made) is none and made.chart.way_to('ń')?.size == 3
+      continue
+    }
+
+    file = file_for(name, made) else panic("there's no file")
+    expect_as_charted(file, made)
+    expect_as_in_practice_box(file, made)
+  }
 }
 
 fn accent_on(accent: Accent, stroke: Stroke) -> Placement {

@@ -1,9 +1,9 @@
 import test_tabs { BrowserTab, TestFile, css, open_tab }
-import ../catalog/keyboards { Keyboard }
+import ../catalog/keyboards { Keyboard, x11_legend }
 import ../install/mac_reader { MacFile, MacPress, code_on_mac }
 import ../install/windows_reader { WindowsFile, WindowsPress, code_on_windows }
 import ../methods/design { greek, russian }
-import ../rules/keys { Key }
+import ../rules/keys { Key, Stroke }
 import ../rules/starting { key_name, starting_keymap }
 
 with test_tabs
@@ -126,19 +126,28 @@ test "the tab fits a small phone, with a file or without one, and isn't printed"
 
 data Downloaded { system: System, keyboard: Keyboard, bytes: List<u8> }
 
+fn keyboard_in(tab: BrowserTab) -> Keyboard {
+  Keyboard.from_name(tab.value("Your keyboard")) else panic("that's no keyboard")
+}
+
 fn downloaded(tab: BrowserTab, system: System) -> Downloaded {
-  keyboard = Keyboard.from_name(tab.value("Your keyboard")) else panic("that's no keyboard")
-  Downloaded { system, keyboard, bytes: download(tab, system).body }
+  Downloaded { system, keyboard: keyboard_in(tab), bytes: download(tab, system).body }
 }
 
 // Strokes are written as in "/ Shift+,", with the keys named as on the old keyboard.
-fn Downloaded.types(self, strokes: Str, caps: Bool = false) -> Text {
-  start = starting_keymap(@keyboard)
-  var on_windows = List<WindowsPress>(), on_mac = List<MacPress>()
-  for written in strokes.words() {
+fn read_strokes(keyboard: Keyboard, strokes: Str) -> List<Stroke> {
+  start = starting_keymap(keyboard)
+  strokes.words().list().map(written => {
     name = written.replace("AltGr+", "").replace("Shift+", "")
     key = Key.all.first_where(key => key_name(start, key) == name) else panic("there's no {name}")
-    (shift, alt_gr) = (written.contains("Shift+"), written.contains("AltGr+"))
+    Stroke { key, shift: written.contains("Shift+"), alt_gr: written.contains("AltGr+") }
+  })
+}
+
+fn Downloaded.types(self, strokes: Str, caps: Bool = false) -> Text {
+  var on_windows = List<WindowsPress>(), on_mac = List<MacPress>()
+  for stroke in read_strokes(@keyboard, strokes) {
+    (key, shift, alt_gr) = (stroke.key, stroke.shift, stroke.alt_gr)
     on_windows.push(WindowsPress { code: code_on_windows(key), shift, alt_gr, caps })
 
     var held = List<Text>()
@@ -289,4 +298,100 @@ test "the keyboard with the most keys downloads with 60 pasted letters" {
   tab = open_install("Brazilian (ABNT2)", "Czech", "Dead keys")
   tab.paste("Other letters", (russian + greek).first_chars(60))
   expect downloaded(tab, each(System.all)).types("/ G Shift+/ ´ A") == "а?á"
+}
+
+// The practice box types this for these strokes, and so does the file of each system that's listed.
+// The other system has no file.
+fn expect_typed(tab: BrowserTab, systems: [System], strokes: Str, text: Str) {
+  tab.click("Practice")
+  tab.click("Type freely")
+  before = tab.texts(css(".typed")).join("")
+  for stroke in read_strokes(keyboard_in(tab), strokes) {
+    name = if stroke.key == :space { "space" } else { x11_legend(:us, Stroke { key: stroke.key }) }
+    tab.press(if stroke.shift { "shift+{name}" } else { name })
+  }
+
+  expect tab.texts(css(".typed")) == [before + text]
+  tab.click("Install")
+  for system in System.all {
+    tab.click(system.label)
+    expect refusal(tab).is_empty() == systems.has(system)
+    if systems.has(system) { expect downloaded(tab, system).types(strokes) == text }
+  }
+}
+
+fn charted(tab: BrowserTab) -> List<Text> {
+  tab.click("Key chart")
+  tab.texts(css(".letter-table tbody td")).filter(cell => not cell.is_empty())
+}
+
+fn compose_figures(tab: BrowserTab) -> Text {
+  tab.texts(css("[data-method=compose] .figures")).join("")
+}
+
+fn named_for_windows(tab: BrowserTab) -> List<Text> {
+  tab.click("Install")
+  tab.click("Windows")
+  tab.texts(css(".refusal .characters"))
+}
+
+test "skipping the accent, case 1: all of German takes two strokes, and both systems have files" {
+  tab = open_install("US (QWERTY)", "German", "Compose key")
+  expect_typed(tab, System.all, "` A ` Shift+O ` S ` Space ` T ` Shift+' A", "äÖß``t`\"a")
+  for system in System.all {
+    file = downloaded(tab, system)
+    expect file.types("` U") == "ü" and file.types("` U", caps: true) == "Ü"
+  }
+
+  expect compose_figures(tab) == "11 extra presses · 0 accidents"
+  expect tab.texts(css(".live .gains")) == ["U ü", "O ö", "A ä", "S ß"]
+  expect charted(tab) == [
+    "ä ` then A", "Ä ` then Shift + A", "ö ` then O", "Ö ` then Shift + O",
+    "ü ` then U", "Ü ` then Shift + U", "ß ` then S",
+  ]
+  expect tab.texts(css(".panel .chart hgroup p")) == [
+    "US (QWERTY) · Compose key. Press one special key, then a letter. Some need an accent in between, as when two are on the same letter.",
+  ]
+}
+
+test "skipping the accent, case 2: in French, just ç, « and » do" {
+  tab = open_install("US (QWERTY)", "French", "Compose key")
+  expect_typed(tab, [:mac], "` C ` Shift+, ` ' E ` / O", "ç«éœ")
+  expect compose_figures(tab) == "50 extra presses · 0 accidents"
+  expect named_for_windows(tab) == ["é É è È ê Ê ë Ë à À â Â î Î ï Ï ô Ô ù Ù û Û œ Œ"]
+  expect charted(tab).filter(cell => cell.split_text(" then ").list().size == 2)
+    == ["ç ` then C", "Ç ` then Shift + C", "« ` then Shift + ,", "» ` then Shift + ."]
+}
+
+test "skipping the accent, case 3: Polish gets a Windows file once ź is left out" {
+  tab = open_install("US (QWERTY)", "Polish", "Compose key")
+  expect_typed(tab, [:mac], "` L ` ' Z ` . Z", "łźż")
+  expect named_for_windows(tab) == ["ź Ź ż Ż"]
+  tab.click("ź")
+  expect_typed(tab, System.all, "` Z", "ż")
+}
+
+test "skipping the accent, case 4: pasted letters count, and ж has no base to go by" {
+  tab = open_install("US (QWERTY)", "German", "Compose key")
+  tab.paste("Other letters", "åж")
+  expect_typed(tab, [:mac], "` O ` Shift+' A ` Shift+8 A ` / G", "öäåж")
+}
+
+test "skipping the accent, case 5: only what the old keyboard lacks counts, or is added" {
+  tab = open_install("French (AZERTY)", "Swedish", "Compose key")
+  expect_typed(tab, System.all, "² A Shift+^ A ² Shift+E é ² E", "åäÉé²e")
+  expect charted(tab).filter(cell => cell.contains("²"))
+    == ["å ² then A", "Å ² then Shift + A", "É ² then Shift + E"]
+}
+
+test "skipping the accent, case 6: the compose key can swallow a letter, until it's moved" {
+  tab = open_install("US (QWERTY)", "German", "Compose key")
+  tab.click("Sample text")
+  tab.click("Edit the text")
+  tab.type("Your own text", "`a `t")
+  expect tab.texts(css(".accidents li")) == ["`a → ä"]
+  tab.click("Move the compose key")
+  tab.click("; key")
+  expect tab.is_visible("No accidents")
+  expect_typed(tab, System.all, "; A ` A", "ä`a")
 }
