@@ -10,6 +10,7 @@ import ./draft { Draft, Placement }
 import ./one_stroke
 import ./room { are_seats, is_compose_key_full, is_dead_key_full, is_out_of_keys, is_typeable }
 import ./sequences
+import ./short_ways { known_letters_dont_count, skips_if_lone, skips_only_if_lone }
 
 pub table Method | label: Str          | summary: Str {
   held           | "Held modifier"     | "Hold AltGr, the right Alt key, and press a letter."
@@ -53,6 +54,16 @@ pub fn design(brief: Brief, method: Method, pins: [Placement]) -> Design {
     }
   }
 
+  // After the compose key, just the lone letters skip their accents.
+  claim if method == :compose
+      and not brief.letters.all(letter => is_typeable(brief.start, letter)) {
+    any placed in result.placements {
+      placed.subject == :compose_key
+        and skips_if_lone(result.chart.layout, placed.stroke, brief.letters)
+        and skips_only_if_lone(result.chart.layout, placed.stroke, brief.letters)
+    }
+  }
+
   // No key is kept for a letter that wasn't asked for.
   claim if method is :held | :own_keys { are_seats(result.placements, brief.shape, brief.letters) }
 
@@ -66,7 +77,12 @@ pub fn design(brief: Brief, method: Method, pins: [Placement]) -> Design {
   match method {
     :held => one_stroke.place_behind_alt_gr(edit draft, needed)
     :dead_keys => sequences.place_after_dead_keys(edit draft, needed)
-    :compose => sequences.place_after_compose_key(edit draft, needed)
+    :compose => {
+      sequences.place_after_compose_key(edit draft, needed)
+      proof if draft.placements.first() is some(placed) {
+        known_letters_dont_count(draft.layout, placed.stroke, needed, brief.letters)
+      }
+    }
     :own_keys => one_stroke.place_on_own_keys(edit draft, needed)
   }
 

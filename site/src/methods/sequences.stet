@@ -6,7 +6,7 @@ import ./room {
   compose_prefix, extends, is_compose_key_full, is_dead_key_full, is_full, is_typeable, is_vacant,
   waits,
 }
-import ./short_ways { skip_accents }
+import ./short_ways { skip_accents, skips_if_lone, skips_only_if_lone }
 
 // The strokes that come before a letter's own.
 data Route { letter: Letter, prefix: List<Stroke> }
@@ -42,6 +42,16 @@ pub fn place_after_dead_keys(edit draft: Draft, letters: [Letter]) {
 }
 
 pub fn place_after_compose_key(edit draft: Draft, letters: [Letter]) {
+  proved require draft.layout.keymap == draft.layout.start and draft.placements.is_empty()
+  proved require every letter in letters { not is_typeable(draft.layout.start, letter) }
+  claim draft.layout.start == old draft.layout.start
+  claim letters.is_empty() == draft.placements.is_empty()
+  claim every placed in draft.placements {
+    placed.subject == :compose_key
+      and skips_if_lone(draft.layout, placed.stroke, letters)
+      and skips_only_if_lone(draft.layout, placed.stroke, letters)
+  }
+
   claim every letter in letters {
     is_typeable(draft.layout.keymap, letter)
       or is_compose_key_full(draft.layout, draft.placements, letter)
@@ -89,6 +99,14 @@ fn make_wait(edit draft: Draft, subject: Subject, usual: Stroke) -> Stroke {
   claim draft.layout.shape.can_make(result) and waits(draft.layout.keymap, result)
   claim draft.placements.has(Placement { subject, stroke: result })
   claim every placed in old draft.placements { draft.placements.has(placed) }
+  claim every placed in draft.placements {
+    old draft.placements.has(placed) or placed == Placement { subject, stroke: result }
+  }
+
+  claim every now in draft.layout.keymap.bindings {
+    old draft.layout.keymap.can_type(now.character)
+  }
+
   claim every other: Stroke {
     if waits(old draft.layout.keymap, other) { waits(draft.layout.keymap, other) }
   }
@@ -119,6 +137,11 @@ fn finish(edit draft: Draft, routes: [Route]) {
     is_typeable(draft.layout.keymap, route.letter) or is_full(draft.layout, route.prefix)
   }
 
+  claim every now in draft.layout.keymap.bindings {
+    old draft.layout.keymap.bindings.has(now)
+      or routes.any(route => now.strokes.size == route.prefix.size + 1)
+  }
+
   for route in routes { end_with(edit draft, route, [draft.home_of(route.letter)]) }
   for done, route in routes {
     invariant every earlier in routes[..done] {
@@ -138,6 +161,10 @@ fn end_with(edit draft: Draft, route: Route, choices: [Stroke]) {
   claim extends(old draft.layout, draft.layout) and draft.placements == old draft.placements
   claim every other: Stroke {
     if waits(old draft.layout.keymap, other) { waits(draft.layout.keymap, other) }
+  }
+
+  claim every now in draft.layout.keymap.bindings {
+    old draft.layout.keymap.bindings.has(now) or now.strokes.size == route.prefix.size + 1
   }
 
   claim if every last in choices {

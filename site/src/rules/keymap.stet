@@ -70,20 +70,87 @@ pub fn Keymap.rebind(edit self, index: Size, strokes: [Stroke]) {
   @bindings[index].strokes = strokes
 }
 
+pub spec fn names(bindings: [Binding], character: Char) -> Bool {
+  any binding in bindings { binding.character == character }
+}
+
+// Each has strokes and a character of its own, and none is the start of another.
+pub spec fn are_apart(bindings: [Binding]) -> Bool {
+  every i, a in bindings {
+    a.strokes.size > 0 and every j, b in bindings {
+      i == j or (a.character != b.character and not begins_with(a.strokes, b.strokes))
+    }
+  }
+}
+
+// Some other character's sequence is one of these, or begins with one, or is how one begins.
+pub spec fn Keymap.stands_in_way_of(self, wanted: [Binding]) -> Bool {
+  any other in @bindings {
+    not names(wanted, other.character) and any new in wanted { clash(other.strokes, new.strokes) }
+  }
+}
+
+// No two sequences type the same one of these characters.
+pub spec fn Keymap.has_one_way_at_most(self, wanted: [Binding]) -> Bool {
+  every i, a in @bindings {
+    every j, b in @bindings {
+      i == j or a.character != b.character or not names(wanted, a.character)
+    }
+  }
+}
+
 // Gives these characters these strokes, in place of any that they had. They change all at once, so
 // one may take what another gives up. Returns false, and changes nothing, if any would clash.
 pub fn Keymap.reassign(edit self, wanted: [Binding]) -> Bool {
-  bindings = @bindings.map(
-    was => wanted.first_where(new => new.character == was.character) else was
-  ) + wanted.filter(new => not @can_type(new.character))
-  is_clear = every i, a in bindings {
-    not wanted.has(a)
-      or (not a.strokes.is_empty()
-        and every j, b in bindings { i == j or not clash(a.strokes, b.strokes) })
+  claim if result { @bindings == old @reassigned(wanted) } else { self == old self }
+  claim if are_apart(wanted) and old @has_one_way_at_most(wanted) {
+    result or old @stands_in_way_of(wanted)
   }
 
-  if is_clear { @bindings = bindings }
-  is_clear
+  bindings = @reassigned(wanted)
+  prove every i, now in bindings {
+    wanted.has(now) or (i < @bindings.size and @bindings[i] == now)
+  }
+
+  if any i, now in bindings { wanted.has(now) and not is_clear(bindings, i) } { return false }
+  prove every i, a in bindings {
+    every j, b in bindings { i == j or not begins_with(a.strokes, b.strokes) }
+  } by {
+    prove if wanted.has(a) { is_clear(bindings, i) }
+  }
+
+  @bindings = bindings
+  true
+}
+
+// Whether the binding at `index` has strokes, and they clash with no other's.
+fn is_clear(bindings: [Binding], index: Size) -> Bool {
+  strokes = bindings[index].strokes
+  not strokes.is_empty()
+    and every i, other in bindings { i == index or not clash(other.strokes, strokes) }
+}
+
+// Each character keeps its place in the list, and those that had none come last.
+pub fn Keymap.reassigned(self, wanted: [Binding]) -> List<Binding> {
+  claim @bindings.size <= result.size
+  claim every i, was in @bindings {
+    result[i].character == was.character
+      and if names(wanted, was.character) { wanted.has(result[i]) } else { result[i] == was }
+  }
+
+  claim every i in @bindings.size..result.size {
+    wanted.has(result[i]) and every j in 0..i { result[j].character != result[i].character }
+  }
+
+  claim every new in wanted { names(result, new.character) }
+
+  var bindings =
+    @bindings.map(was => wanted.first_where(new => new.character == was.character) else was)
+  for new in wanted {
+    if not bindings.any(binding => binding.character == new.character) { bindings.push(new) }
+  }
+
+  bindings
 }
 
 // The character that these strokes type, if they're a finished sequence.

@@ -1,6 +1,6 @@
 // A student's keyboard with changes made to it. These are the only changes that there are, so no
 // method of adding letters can lose a character, however it's written.
-import ./keymap { Binding, Keymap }
+import ./keymap { Binding, Keymap, are_apart, names }
 import ./keys { Stroke }
 import ./shapes { Shape }
 
@@ -14,6 +14,12 @@ pub type Layout {
   // The original bindings keep their places in the list, so it's easy to see which have moved.
   claim @start.bindings.size <= @keymap.bindings.size
   claim every i, original in @start.bindings { @keymap.bindings[i].character == original.character }
+  // A new character has just one sequence.
+  claim every i in @start.bindings.size..@keymap.bindings.size {
+    every j in 0..i {
+      @keymap.bindings[j].character != @keymap.bindings[i].character
+    }
+  }
   // Every stroke, old or new, can be made on the student's keyboard.
   claim @start.fits(@shape) and @keymap.fits(@shape)
   // No change can forget what the keyboard was.
@@ -56,6 +62,24 @@ pub fn Layout.add(edit self, character: Char, strokes: [Stroke]) {
 // Gives new characters these strokes, in place of any that they had. Returns false, and changes
 // nothing, if one is an original character, or its strokes would clash or can't be made.
 pub fn Layout.reassign(edit self, wanted: [Binding]) -> Bool {
+  claim if not result { self == old self }
+  claim if result and are_apart(wanted) {
+    every new in wanted { @keymap.bindings.has(new) }
+  }
+
+  claim if are_apart(wanted) and every new in wanted {
+    not @start.can_type(new.character) and @shape.can_make_all(new.strokes)
+  } {
+    result or @keymap.stands_in_way_of(wanted)
+  }
+
+  // No character loses its key, and no other sequence comes or goes.
+  claim every was in old @keymap.bindings {
+    @keymap.can_type(was.character) and (names(wanted, was.character) or @keymap.bindings.has(was))
+  }
+
+  claim every now in @keymap.bindings { old @keymap.bindings.has(now) or wanted.has(now) }
+
   wanted.all(new => not @start.can_type(new.character) and @shape.can_make_all(new.strokes))
     and @keymap.reassign(wanted)
 }
