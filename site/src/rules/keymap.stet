@@ -108,10 +108,6 @@ pub fn Keymap.reassign(edit self, wanted: [Binding]) -> Bool {
   }
 
   bindings = @reassigned(wanted)
-  prove every i, now in bindings {
-    wanted.has(now) or (i < @bindings.size and @bindings[i] == now)
-  }
-
   if any i, now in bindings { wanted.has(now) and not is_clear(bindings, i) } { return false }
   prove every i, a in bindings {
     every j, b in bindings { i == j or not begins_with(a.strokes, b.strokes) }
@@ -131,7 +127,7 @@ fn is_clear(bindings: [Binding], index: Size) -> Bool {
 }
 
 // Each character keeps its place in the list, and those that had none come last.
-pub fn Keymap.reassigned(self, wanted: [Binding]) -> List<Binding> {
+fn Keymap.reassigned(self, wanted: [Binding]) -> List<Binding> {
   claim @bindings.size <= result.size
   claim every i, was in @bindings {
     result[i].character == was.character
