@@ -30,6 +30,11 @@ test "a base may need Shift or AltGr, but not a dead key" {
   expect chart_for(:spanish, "΅").way_to('΅')?.size == 3
 }
 
+test "a capital that two letters share skips its accent if either is lone" {
+  expect ways(chart_for(:german, each("µμ", "μµ")), "μΜ")
+    == ["< then Shift + 7 then G", "< then AltGr + Shift + M"]
+}
+
 test "a sign keeps its three strokes if its base is an accent that another letter still needs" {
   for letters in ["’éè", "éè’"] {
     expect ways(chart_for(:us, letters), "’é") == ["` then / then '", "` then ' then E"]
