@@ -49,6 +49,7 @@ letter takes three strokes: the compose key, its accent, and its base or a key n
   the compose key is moved onto an old dead key, that key's own letters keep their sequences.
 - A letter that keeps three strokes has the same three that it would if none skipped its accent. The
   sequences that this frees go only to letters that had no room.
+- A capital that two letters share, as µ and μ do, skips its accent if either letter does.
 
 ## The layout files
 
@@ -165,6 +166,12 @@ These hold for any keyboard, letters, method, moved keys and text.
   aside for one of the letters, or has something behind AltGr. For dead keys or the compose key, each
   key is then in use after the strokes for that letter's accent. The proof doesn't count keys, so how
   many letters fit, and which go without, are only tested.
+- **After the compose key, a letter that's alone on its base skips its accent**, unless another
+  character's sequence is in the way, and **every other new character takes three strokes**
+  (`methods/design.stet` and `methods/short_ways.stet`). The step that shortens them costs no character
+  its key, and changes no other's strokes. A new character has just one sequence (`rules/layout.stet`).
+  The proof that a letter does skip leaves out one that shares a case with another, or whose two cases
+  couldn't have a stroke each. A shared case, and finding a letter's base, are only tested.
 - **The disturbed characters are just those that an old sequence no longer types**, each listed once
   (`methods/outcome.stet`).
 - **The extra presses and the accidents are as they're defined below** (`rules/trial.stet`), down to
@@ -204,7 +211,8 @@ they are, for what's a capital and what's white space.
 - **How many letters fit, and where they go**, including that a moved key goes where it's told if
   there's room, that nothing else is added, and that no character is disturbed needlessly. The tests
   use every language on every keyboard, generated letters with moved keys, and up to 60 Russian and
-  Greek letters on top of a language's own.
+  Greek letters on top of a language's own. Which letters skip their accents is also compared with a
+  model, with the compose key on every stroke of every keyboard.
 - **That a student's work isn't lost.** Their sample, moved keys and writing are each tried against a
   reload, a second tab, a link and Undo, and their moved keys and writing against a lesson.
 - **The layout files' bytes**, with their names, Caps Lock, shortcuts, the keys that aren't drawn, and
@@ -250,8 +258,8 @@ That a keyboard's own keys don't clash is also checked each time that it's loade
 It's in site/src, with the styles in site/styles.
 
 - `rules/` has keymaps, typing, layouts and the chart, with their claims.
-- `methods/` has the four ways to place letters, the proof that they find room, and what each key
-  then shows.
+- `methods/` has the four ways to place letters, the proof that they find room, the skipping of
+  accents after the compose key, and what each key then shows.
 - `install/` has the keyboard as each system runs it, the two file formats, and the tests' readers.
 - `catalog/` has the keyboards, the languages, and each system's numbers for the keys.
   scripts/x11_keyboards.py writes the table of Linux's keyboards that the tests compare with.
