@@ -142,64 +142,83 @@ decimal signs have no second source.
 
 ### Proved
 
-These hold for any keyboard, letters, method, moved keys and text.
+These hold for any keyboard, letters, method, moved keys and text. The files named have the claims.
+
+**The keys**
 
 - **No key sequence gives two different characters, and no finished sequence is the start of a
   longer one** (`rules/keymap.stet`).
-- **Every original character stays typeable** (`rules/layout.stet` and `methods/design.stet`).
-- **Following the chart reproduces a text exactly, or lists the missing letters**
-  (`rules/chart.stet`). The student in the proof knows only their old keyboard and the rows of the
-  two printed tables. What comes out is the text, in order, less only the listed characters, and a
-  character is listed only if no sequence types it. The proof is about the same code that takes the
-  practice box's strokes.
-- **The chart's tables are complete and true** (`rules/chart.stet`). Each letter that was asked for
-  and each added character is in Letters, with a sequence that types it, or with "has no key" if none
-  does. An original sequence is in the list of changes just when it no longer types what it did. A
-  method is said to have no room for just those characters in Letters that have no key.
-- **Letters is in the order asked for, with each letter beside its own capital**, whether or not it
-  has a key (`rules/chart.stet` and `methods/design.stet`). Turkish ı has two rows, ı/I and i/İ.
-  Finding a letter's capital is only tested.
-- **Every stroke on the chart can be made** (`rules/layout.stet` and `rules/shapes.stet`). Its key is
-  on the chosen keyboard, and it's never Space or Enter with a modifier.
+- **Every original character stays typeable**, though its strokes may change, and **a new character
+  has just one sequence** (`rules/layout.stet` and `methods/design.stet`).
+- **Every stroke on the chart can be made.** Its key is on the chosen keyboard, and it's never Space or
+  Enter with a modifier (`rules/layout.stet` and `rules/shapes.stet`).
 - **A letter is left without a key only if the method has run out of room** (`methods/design.stet`
-  and `methods/room.stet`). For a held modifier or keys of their own, each key then has been set
-  aside for one of the letters, or has something behind AltGr. For dead keys or the compose key, each
-  key is then in use after the strokes for that letter's accent. The proof doesn't count keys, so how
-  many letters fit, and which go without, are only tested.
-- **After the compose key, a letter that's alone on its base skips its accent**, unless another
-  character's sequence is in the way, and **every other new character takes three strokes**
-  (`methods/design.stet` and `methods/short_ways.stet`). The step that shortens them costs no character
-  its key, and changes no other's strokes. A new character has just one sequence (`rules/layout.stet`).
-  The proof that a letter does skip leaves out one that shares a case with another, or whose two cases
-  couldn't have a stroke each. A shared case, and finding a letter's base, are only tested.
-- **The disturbed characters are just those that an old sequence no longer types**, each listed once
+  and `methods/room.stet`). That can happen while many strokes are empty, since one character is
+  enough to use up a key. How many letters fit, and which go without, are only tested.
+  - With a held modifier or keys of their own, it means that every key is set aside for a letter, or
+    has something behind AltGr.
+  - With dead keys or the compose key, it means that after that letter's accent, every key is taken,
+    either alone or with Shift.
+- **After the compose key, a letter that's alone on its base skips its accent**, if the old keyboard
+  types that base in one stroke and no other character's sequence is in the way. **Every other new
+  character takes three strokes.** Skipping costs no character its key, and changes no other's strokes
+  (`methods/design.stet` and `methods/short_ways.stet`). These parts are only tested:
+  - which three strokes a letter takes
+  - that nothing is in the way with just a language's own letters and an unmoved compose key
+  - that a letter skips if it shares a capital with another, as µ does with μ
+
+**The chart**
+
+- **Following the chart reproduces a text exactly, or lists the missing letters** (`rules/chart.stet`).
+  A student who knows only their old keyboard and the two printed tables gets the text in the practice
+  box, less the listed characters. A character is listed only if no sequence types it.
+- **The Letters table is complete and true** (`rules/chart.stet` and `methods/design.stet`). It has the
+  letters in the order asked for, each beside its capital, and anything else that was added. Each has
+  a sequence that types it, or "has no key" if none does. Those with no key are just the ones that the
+  method is said to have no room for. Turkish ı has two rows, ı/I and i/İ.
+- **An old sequence is listed as changed just when it no longer types what it did**
+  (`rules/chart.stet`). Those sequences' characters are the disturbed ones, each named once
   (`methods/outcome.stet`).
-- **The extra presses and the accidents are as they're defined below** (`rules/trial.stet`), down to
-  what a dead key gives when it's given up (`rules/typing.stet`). An old character that isn't
-  disturbed costs nothing extra, and a word with no disturbed character is never an accident. That
-  a keyboard lists a character's ways simplest first, and then in reading order, is only tested.
+
+**The sample and the practice box**
+
+- **Extra presses and accidents are counted as "What the brief left open" defines them**
+  (`rules/trial.stet` and `rules/typing.stet`). An old character that isn't disturbed costs nothing
+  extra, and a word with no disturbed character is never an accident. Where a character has several
+  ways, picking the simplest is only tested.
 - **A stroke that gives up a waiting sequence never begins another** (`rules/typing.stet`).
-- **The coach names a sequence that types the next character**, to anyone who is right so far, and
+- **The coach names a sequence that types the next character**, to anyone who is right so far. It
   says "Well done" just when the text has been copied exactly, less any missing letters
   (`rules/coach.stet`).
+
+**Lessons**
+
 - **Taking a lesson, or undoing that, never changes a student's keyboard, method or moved keys**, and
   sets the language, letters and sample to just the lesson's (`state/choices.stet`). That the button
   does just this, and leaves their writing alone, is only tested.
-- **A Mac's actions type what the practice box does**, for any strokes on the keyboard, including
-  those that give up a sequence (`install/mac_machine.stet`). So they type what the chart says, and
-  every original character.
-- **Windows is offered a file only if its tables type each sequence's character alone**, so every
-  original character stays typeable (`install/obstacles.stet`). That holds because the tables are
-  checked on every call. The characters that are named for three strokes, or for being above U+FFFF,
-  are just those. That no file is refused needlessly is only tested.
 
-Those last two go by our own account of how each system types, and end at its actions or tables.
-Writing those out as a file is only tested. The compiler checks that no code uses HTTP, or loads
-from or links to an address (package.stet).
+**The layout files**
 
-The proofs begin at a keymap, a list of letters and a list of characters, and end at the values that
-the views are given. They say nothing about a call that panics. They use Stet's Unicode tables as
-they are, for what's a capital and what's white space.
+These two are about the tables that a file is written from, and go by our own account of how each
+system types, with Caps Lock off. Writing the file is only tested.
+
+- **A Mac types what the practice box does**, for any strokes on the keyboard, including those that
+  give up a sequence (`install/mac_machine.stet`). So it types what the chart says, and every original
+  character.
+- **Windows is offered a file only if every sequence, old or new, types just its character**
+  (`install/obstacles.stet`). That holds because it's checked on every call. A refusal names just the
+  characters that take three strokes, and just those above U+FFFF, for those two reasons. That no file
+  is refused needlessly is only tested.
+
+**What all of the proofs leave out**
+
+They begin once the keyboard, the letters and the sample have been read, and end before anything is
+drawn. So finding a letter's capital, base and accent is only tested, as is all that's listed below.
+They say nothing about a call that panics, and they trust Stet's Unicode tables for what's a capital
+and what's white space.
+
+Apart from the proofs, the compiler checks that no code uses HTTP, or loads from or links to an
+address (package.stet).
 
 ### Only tested
 
