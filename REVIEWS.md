@@ -1,5 +1,78 @@
 # Reviews
 
+## 2027-01-09, second review, at 1b72555
+
+Two small bugs, both in what's shown. Neither loses work, and nothing was found wrong in a chart or a
+layout file. No code has changed since the review below, so its bug is still open, and is worse than
+these.
+
+### Bug: on a short screen, tapping a drawn key scrolls the keys out of reach
+
+In a fresh browser, on a touch screen of 844 × 390, which is a phone on its side, scroll until the
+whole keyboard shows, and tap E. Scroll back, and tap it again.
+
+**The right answer:** the keys stay in reach for the next tap. README.md offers the drawn keys for
+practice, and on a phone they're the only ones, since the box isn't a text field. The project's own
+rule, in practice.css, is that the keys and the caret have to fit on a phone's screen together.
+
+**What it did:** the first tap scrolled the whole keyboard off the screen. Each later one hid the digit
+row, the Q row and half of the A row, so the student has to scroll back between letters.
+
+- Upright, each tap hides the top row at 375 × 553, and nearly two rows at 360 × 560. The top row has
+  the compose key, and French's grave and circumflex. At 390 × 664 the keys stay, once they've been
+  scrolled to the top of the screen.
+- In a laptop's window of 1366 × 625, the first click moves the keyboard up a row under the pointer. So
+  two clicks on E, without moving the mouse, type `ed`.
+
+### Bug: the marked sample shows numbers backwards in Hebrew and Arabic
+
+With US and French, choose Keys of their own. Edit the sample to `שלום 2027`, and press "Add them".
+
+**The right answer:** the number reads 2027, as it does in the editor just above, in the accident just
+below, and on the chart.
+
+**What it did:** the marked sample shows **7202**. It happens where digits cost an extra press. With
+dead keys, `مرحبا بكم ٢٠٢٧` has its Arabic digits reversed too.
+
+### For the owner to decide
+
+Each of these was seen.
+
+- **With keys of their own, moving one letter can move all the others.** On US with French, moving é to
+  `;` gives each of the other 14 a different key. Pointing at `;` shows only the cost.
+- **With the Italian keyboard and Portuguese, ã is typed on S.** With dead keys, `\` O gives õ, but `\` A
+  gives `\a`, and ã is `\` S. The compose key also ends it on S. The chart is true, but this is the only
+  one of the languages' own letters, on any keyboard, whose sequence doesn't end on its base.
+- **Moving the acute also moves the cedilla, even in a language with no acute.** Move it to `;` under
+  Spanish, on US with dead keys, and Turkish's ç and ş follow, so a printed Turkish chart goes out of date.
+- **Leaving a letter out deletes it from the other letters for good.** Paste `é€` under German. Under
+  French, click é twice, to leave it out and bring it back. German now has only €, with no Undo.
+- **A long paste is cut at 2,000 characters with no warning,** beyond the limit that's always shown. A
+  letter that comes only after the cut isn't listed as missing, and the chart says that it types the
+  text exactly.
+- **On the French keyboard, the Windows file's Caps Lock doesn't give digits.** That follows README.md's
+  rule. But from memory, Windows's own French layout does give them, and the page lists no such change.
+- **The real Shift isn't always heard with a drawn key.** Hold it down on the Sample text tab, and
+  click A and B. That types `ab`.
+- **"Type freely" can only be changed at its end.** The arrow keys and the number pad do nothing, and
+  Backspace after selecting everything deletes one character.
+
+### What was tried
+
+All on the released site, in Chromium. Phones were emulated.
+
+- 600 random steps in one tab, comparing the page after each with a fresh load of the same choices. In
+  the 246 moves among them, the cost shown by pointing at a key was the cost after the move.
+- The charts for all 660 keyboards, languages and methods, searched for letters in odd places. Three
+  were printed to PDF, including one of three pages and one from dark mode.
+- 264 Mac files and the 231 Windows files offered with them, about half with pasted letters or
+  moved keys. Every stroke, and every stroke after a dead key, was typed through both files, with Caps
+  Lock on and off, by new readers with their own table of key numbers. Caps Lock kept to README.md's
+  rule, and the two systems differed only as it says. This is still no real Windows or Mac.
+- Storage that's full, blocked or cut short. Going Back to a cached page, and waking a frozen tab, after
+  another tab had written more. Links that were cut short, had a full stop added, or had a query.
+- The sample's editor with an input method, Ctrl + Z, and an emoji across the limit.
+
 ## 2027-01-09, at 35484ec
 
 One bug, which loses moved keys. None was found in how letters are typed.
