@@ -17,7 +17,7 @@ fn open_install(keyboard: Str, language: Str, method: Str) -> BrowserTab {
   tab
 }
 
-fn download(tab: BrowserTab, system: System) -> TestFile {
+pub fn download(tab: BrowserTab, system: System) -> TestFile {
   before = tab.downloads().size
   tab.click(system.label)
   tab.click("Download for {system.label}")
@@ -320,7 +320,7 @@ fn expect_typed(tab: BrowserTab, systems: [System], strokes: Str, text: Str) {
   }
 }
 
-fn charted(tab: BrowserTab) -> List<Text> {
+pub fn charted(tab: BrowserTab) -> List<Text> {
   tab.click("Key chart")
   tab.texts(css(".letter-table tbody td")).filter(cell => not cell.is_empty())
 }

@@ -1,4 +1,6 @@
 import test_tabs { BrowserTab, css, open_tab }
+import ../install/files { System }
+import ./install { charted, download }
 
 with test_tabs
 
@@ -86,4 +88,77 @@ test "a move that's interrupted by another method is given up" {
   expect tab.count(css(".prompt")) == 0
   tab.click("Q key")
   expect tab.texts(css(".mistyped")) == ["q"]
+}
+
+// Moves are written as in "é ;, è [".
+fn move_under(tab: BrowserTab, language: Str, moves: Str) {
+  tab.type("Letters you need", language)
+  for move in moves.split_text(", ") {
+    [letter, key] = move.words().list() else panic("a move has a letter and a key")
+    tab.click("Move {letter}")
+    tab.click("{key} key")
+  }
+}
+
+// What these real keys type in the practice box.
+fn typed_under(tab: BrowserTab, language: Str, keys: Str) -> Text {
+  tab.type("Letters you need", language)
+  tab.click("Practice")
+  tab.click("Type freely")
+  before = tab.texts(css(".typed")).join("")
+  for key in keys.words() { tab.press(key) }
+  tab.texts(css(".typed")).join("")[before.size..]
+}
+
+fn open_with_french_moves() -> BrowserTab {
+  tab = open_tab("/")
+  tab.click("Keys of their own")
+  move_under(tab, "French", "é ;, è [, à '")
+  tab
+}
+
+fn chart_and_files(tab: BrowserTab) -> (List<Text>, List<List<u8>>) {
+  cells = charted(tab) + tab.texts(css(".move-table td"))
+  tab.click("Install")
+  (cells, System.all.map(system => download(tab, system).body))
+}
+
+test "two languages keep their own letters on the same keys, also after a reload" {
+  tab = open_with_french_moves()
+  before = chart_and_files(tab)
+  move_under(tab, "German", "ö ;, ü [, ä '")
+  if each(false, true) { tab.reload() }
+  expect typed_under(tab, "German", "; [ '") == "öüä"
+  expect typed_under(tab, "French", "; [ '") == "éèà"
+  expect chart_and_files(tab) == before
+}
+
+test "two languages keep their own letters on the same key behind AltGr" {
+  tab = open_tab("/")
+  tab.click("Held modifier")
+  move_under(tab, "French", "é Q")
+  move_under(tab, "German", "ä Q")
+  expect typed_under(tab, "French", "alt+q") == "é" and typed_under(tab, "German", "alt+q") == "ä"
+}
+
+test "when two letters on one key meet, the newer move has it until they're apart" {
+  tab = open_with_french_moves()
+  move_under(tab, "German", "ö ;, ü [, ä '")
+  expect typed_under(tab, "Hungarian", "; [ ` \\") == "öüáé"
+  expect typed_under(tab, "French", ";") == "é"
+}
+
+test "a move replaces the letter that has the key, but not one that's waiting to have it back" {
+  tab = open_with_french_moves()
+  move_under(tab, "German", "ö ;")
+  move_under(tab, "Hungarian", "á ;")
+  expect typed_under(tab, "Hungarian", ";") == "á" and typed_under(tab, "German", ";") == ";"
+  expect typed_under(tab, "French", ";") == "é"
+}
+
+test "a move that was replaced in plain sight doesn't come back" {
+  tab = open_tab("/")
+  tab.click("Keys of their own")
+  move_under(tab, "French", "é ;, è ;, è '")
+  expect typed_under(tab, "French", "` '") == "éè"
 }
