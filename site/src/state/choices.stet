@@ -119,6 +119,20 @@ pub fn Choices.placements(self, method: Method) -> List<Placement> {
 
 // Dead keys can share a stroke, but a letter needs a key to itself, and the newest pin gets it.
 pub fn Choices.pin(edit self, placement: Placement) {
+  claim @pins.last() == Pin { keyboard: @keyboard, method: @method, placement }
+
+  // The only other moves that it can replace are those of letters that are asked for, to that key.
+  claim every was in old @pins {
+    @pins.has(was)
+      or (was.keyboard == @keyboard
+        and was.method == @method
+        and (was.placement.subject == placement.subject
+          or (was.placement.stroke.key == placement.stroke.key
+            and any letter in letters_in(old @wanted_text()) {
+              was.placement.subject == :letter(letter.small)
+            })))
+  }
+
   is_letter = placement.subject is :letter(_)
   others = @placements(@method).filter(other => {
     other.subject != placement.subject

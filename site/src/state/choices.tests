@@ -1,3 +1,6 @@
+import ../methods/design { Brief, Design, design }
+import ../rules/keys { Key, Stroke }
+
 test "any choices can be read back from their link" (chosen: Choices) {
   expect Choices.from_code(chosen.code()) == chosen
 }
@@ -40,4 +43,73 @@ test "missing letters are added up to the limit, and one that was left out alway
   var chosen = Choices { language: :german, left_out: ['ß'], other_letters: pasted }
   chosen.ask_for(['À', 'Ж', 'я', 'ß'])
   expect chosen.other_letters == pasted + "ж" and chosen.left_out == []
+}
+
+// Few keys, and languages that share some letters, so that moves often meet.
+type Few = Int where 0 <= it < 3
+type Pick = Int where 0 <= it < 9
+type Step = choose_language(Few) | toggle(Pick) | paste(Few) | move(Pick, Few)
+
+const few_languages: List<Language> = [:french, :german, :hungarian]
+const few_pastes: List<Text> = ["", "É", "äè"]
+const few_keys: List<Key> = [:semicolon, :q, :e]
+
+fn Choices.designed(self, pins: [Placement]) -> Design {
+  design(Brief(@keyboard, @wanted_text()), @method, pins)
+}
+
+// `moves` has each letter's key, oldest first. Of the letters that need keys, the newest on each
+// has it.
+fn in_force(chosen: Choices, moves: [Placement]) -> List<Placement> {
+  shown = chosen.designed([]).placements.map(placed => placed.subject)
+  var holding = List<Placement>()
+  for move in reverse moves {
+    if shown.has(move.subject) and holding.all(newer => newer.stroke != move.stroke) {
+      holding.push(move)
+    }
+  }
+
+  holding
+}
+
+test "whatever is asked for in between, a move lasts until the student sees it replaced" (
+  keyboard: Keyboard,
+  is_held: Bool,
+  steps: [Step; 24],
+) {
+  var chosen = Choices { keyboard, method: if is_held { :held } else { :own_keys } }
+  var moves = List<Placement>()
+  for step in steps {
+    match step {
+      :choose_language(index) => chosen.language = few_languages[index]
+      :toggle(pick) => {
+        letters = letters_in(chosen.language.letters)
+        chosen.toggle(letters[pick % letters.size])
+      }
+      :paste(index) => chosen.other_letters = few_pastes[index]
+      :move(pick, index) => {
+        movable = chosen.designed([]).placements
+        if movable.is_empty() { continue }
+        move = Placement {
+          subject: movable[pick % movable.size].subject,
+          stroke: Stroke { key: few_keys[index] },
+        }
+
+        replaced = in_force(chosen, moves).filter(other => other.stroke == move.stroke)
+        moves.retain(other => other.subject != move.subject and not replaced.has(other))
+        moves.push(move)
+        chosen.pin(move)
+      }
+    }
+
+    holding = in_force(chosen, moves)
+    made = chosen.designed(chosen.placements(chosen.method))
+    expect made.placements == chosen.designed(holding).placements
+    for move in holding {
+      expect made.placements.has(Placement {
+        ..move,
+        stroke: Stroke { ..move.stroke, alt_gr: is_held },
+      })
+    }
+  }
 }
