@@ -31,6 +31,17 @@ In a browser with no choices of its own, a link just sets them all. Otherwise it
 - **Use the link's** replaces all of your choices, and has an Undo.
 - **Keep mine** replaces nothing. It has the focus, so that a stray Enter loses no work.
 
+## Moved keys
+
+A move belongs to one keyboard and one method, and applies in every language that has its letter or
+accent. "Put them back" takes back all of that keyboard's and method's moves, and has an Undo.
+
+- Moving a letter replaces its own earlier move, and that of the letter that has the key just then.
+  The moves of letters that aren't asked for are kept, so French's é and German's ö can both be on `;`.
+- If two letters that were moved to one key are asked for together, the newer move gets it. The other
+  letter is placed as if it hadn't been moved, and has its key back once they're apart. A third letter
+  that's moved there doesn't replace that waiting move, since the student can't see it.
+
 ## The compose key
 
 When a letter is the only one that the compose key adds on its base, it's typed as the compose key and

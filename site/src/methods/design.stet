@@ -33,6 +33,11 @@ pub fn Brief.new(keyboard: Keyboard, wanted: Str) -> Brief {
   Brief { start: starting_keymap(keyboard), shape: keyboard.shape, letters: letters_in(wanted) }
 }
 
+// The letters that the student's keyboard lacks in one case or both.
+pub fn Brief.needed(self) -> List<Letter> {
+  @letters.filter(letter => not letter.cases().all(case => @start.can_type(case)))
+}
+
 pub data Design { chart: Chart, placements: List<Placement> }
 
 pub fn design(brief: Brief, method: Method, pins: [Placement]) -> Design {
@@ -71,8 +76,7 @@ pub fn design(brief: Brief, method: Method, pins: [Placement]) -> Design {
   claim every letter in brief.letters { has_cells(result.chart.letters, letter) }
   claim lists_in_order(result.chart.letters, brief.letters)
 
-  needed =
-    brief.letters.filter(letter => not letter.cases().all(case => brief.start.can_type(case)))
+  needed = brief.needed()
   var draft = Draft { layout: Layout(brief.shape, brief.start), pins }
   match method {
     :held => one_stroke.place_behind_alt_gr(edit draft, needed)

@@ -12,6 +12,13 @@ pub type Subject = letter(Char) | accent(Accent) | compose_key
 
 pub data Placement { subject: Subject, stroke: Stroke }
 
+// Of these letters' pins on a key, the newest has it.
+pub fn pin_holding(key: Key, pins: [Placement], letters: [Letter]) -> Placement? {
+  pins.last_where(pin => {
+    pin.stroke.key == key and letters.any(letter => pin.subject == :letter(letter.small))
+  })
+}
+
 // `pins` are the student's own placements, and `placements` are where things have ended up.
 pub data Draft { layout: Layout, pins: List<Placement>, placements: List<Placement> = [] }
 

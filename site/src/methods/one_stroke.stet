@@ -3,7 +3,7 @@ import unicode
 import ../rules/keymap { Binding }
 import ../rules/keys { Key, Stroke }
 import ../rules/letters { Letter, are_distinct }
-import ./draft { Draft, Placement, can_all_go }
+import ./draft { Draft, Placement, can_all_go, pin_holding }
 import ./room {
   are_seats, is_clear_behind_alt_gr, is_given_out, is_out_of_keys, is_typeable, is_unused,
 }
@@ -83,7 +83,9 @@ fn seat_pinned(edit draft: Draft, letters: [Letter], alt_gr: Bool) {
 
   for letter in letters {
     pin = draft.pinned(:letter(letter.small)) else continue
-    seat(edit draft, letter, [Stroke { key: pin.key, alt_gr }])
+    if pin_holding(pin.key, draft.pins, letters)?.subject == :letter(letter.small) {
+      seat(edit draft, letter, [Stroke { key: pin.key, alt_gr }])
+    }
   }
 }
 

@@ -4,8 +4,8 @@ import json { Json }
 import unicode
 import ../catalog/keyboards { Keyboard }
 import ../catalog/languages { Language }
-import ../methods/design { Method }
-import ../methods/draft { Placement }
+import ../methods/design { Brief, Method }
+import ../methods/draft { Placement, pin_holding }
 import ../rules/letters { Letter, is_addable, letters_in }
 import ../rules/typing { text_of }
 
@@ -15,7 +15,8 @@ pub const max_sample_size = 2_000
 // That's more than most methods have keys for.
 pub const max_other_letters = 60
 
-// A key that suits one keyboard or method may not suit another, so each has its own pins.
+// A key that suits one keyboard or method may not suit another, so each has its own pins. They're
+// kept in the order that they were made.
 pub data Pin { keyboard: Keyboard, method: Method, placement: Placement }
 
 // `left_out` are letters of the language that the student can do without, and `other_letters` are
@@ -117,7 +118,8 @@ pub fn Choices.placements(self, method: Method) -> List<Placement> {
   @pins.filter(pin => pin.keyboard == @keyboard and pin.method == method).map(pin => pin.placement)
 }
 
-// Dead keys can share a stroke, but a letter needs a key to itself, and the newest pin gets it.
+// Dead keys can share a stroke, but a letter needs a key to itself. So it replaces the pin that has
+// that key now, which the student can see. Any others on that key are kept for other languages.
 pub fn Choices.pin(edit self, placement: Placement) {
   claim @pins.last() == Pin { keyboard: @keyboard, method: @method, placement }
 
@@ -133,13 +135,15 @@ pub fn Choices.pin(edit self, placement: Placement) {
             })))
   }
 
-  is_letter = placement.subject is :letter(_)
-  others = @placements(@method).filter(other => {
-    other.subject != placement.subject
-      and not (is_letter and other.stroke.key == placement.stroke.key)
+  (keyboard, method) = (@keyboard, @method)
+  needed = Brief(keyboard, @wanted_text()).needed()
+  holder = pin_holding(placement.stroke.key, @placements(method), needed)
+  @pins.retain(pin => {
+    is_replaced = pin.placement.subject == placement.subject or pin.placement == holder
+    pin.keyboard != keyboard or pin.method != method or not is_replaced
   })
 
-  _ = @swap_placements(@keyboard, @method, others + [placement])
+  @pins.push(Pin { keyboard, method, placement })
 }
 
 // Returns the placements that were there before.

@@ -1,4 +1,4 @@
-import ../methods/design { Brief, Design, design }
+import ../methods/design { Design, design }
 import ../rules/keys { Key, Stroke }
 
 test "any choices can be read back from their link" (chosen: Choices) {
