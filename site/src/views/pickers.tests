@@ -1,4 +1,4 @@
-import test_tabs { css, open_tab }
+import test_tabs { BrowserTab, css, open_tab }
 
 with test_tabs
 
@@ -93,4 +93,47 @@ test "a pasted mark that can't have a key is named" {
   tab.paste("Other letters", "ẹ\u{301}")
   expect tab.texts(css(".refused"))
     == ["A separate mark or an invisible character can't have a key: U+0301"]
+}
+
+fn open_french_with(others: Str) -> BrowserTab {
+  tab = open_tab("/")
+  tab.type("Letters you need", "German")
+  tab.paste("Other letters", others)
+  tab.type("Letters you need", "French")
+  tab
+}
+
+test "leaving out a pasted letter says so, and its Undo changes nothing but the letters" {
+  tab = open_french_with("é€")
+  tab.click("é")
+  expect tab.attribute("é", "aria-pressed") == "false" and tab.value("Other letters") == "€"
+  expect tab.is_visible("Leaving out é also took it from your other letters.")
+
+  tab.click("Compose key")
+  tab.click("Undo")
+  expect tab.attribute("é", "aria-pressed") == "true" and tab.value("Other letters") == "é€"
+  expect tab.is_checked("Compose key")
+
+  tab.click("è")
+  expect tab.attribute("è", "aria-pressed") == "false" and tab.count(css(".toast")) == 0
+}
+
+test "a pasted letter can still be had back once it has been clicked twice" {
+  tab = open_french_with("é€")
+  tab.click("é")
+  tab.click("é")
+  tab.click("Undo")
+  tab.type("Letters you need", "German")
+  expect tab.value("Other letters") == "é€"
+}
+
+test "letters that were pasted since, even in another tab, aren't lost to that Undo" {
+  tab = open_french_with("é€")
+  tab.click("é")
+  other = if each(false, true) { open_tab("/") } else { tab }
+  other.type("Other letters", "€ñ")
+  tab.click("Undo")
+  expect tab.value("Other letters") == "é€"
+  tab.click("Undo")
+  expect tab.value("Other letters") == "€ñ" and tab.attribute("é", "aria-pressed") == "false"
 }
