@@ -1,4 +1,8 @@
 import test_tabs { BrowserTab, css, open_blank_tab, open_tab, role, wait }
+import unicode
+import ./catalog/languages { Language }
+import ./methods/design { Method }
+import ./state/choices { Choices }
 
 with test_tabs
 
@@ -278,6 +282,44 @@ test "whatever is discarded can be brought back, without losing what was made si
   expect work.read(tab) == work.first
   tab.click("Undo")
   expect work.read(tab) == work.second
+}
+
+type Pasting = not_pasted | small | capital | separate_accent
+
+fn Pasting.write(self, small: Char) -> Text {
+  match self {
+    :not_pasted => ""
+    :small => "{small}"
+    :capital => "{unicode.upper_char(small)}, "
+    :separate_accent => unicode.nfd("{small}")
+  }
+}
+
+test "a click loses pasted letters only with an Undo, and offers none if it loses nothing" (
+  language: Language,
+  pastings: [Pasting; 15],
+  picks: [u8; 6],
+) {
+  set_time_limit(120s)
+  letters = language.letters.char_list()
+  other_letters =
+    List.filled_by(letters.size, i => pastings[i].write(letters[i])).join("") + "€n\u{303}"
+  tab = open_tab("/#choices={Choices { language, other_letters }.code()}")
+  for pick in picks {
+    controls = tab.texts(css(".steps button, .missing-letters button"))
+      + Method.all.map(method => "{method.label}")
+    (saved, before) = (stored_choices(tab), tab.value("Other letters"))
+    tab.click(controls[pick % controls.size])
+
+    after = unicode.nfc(tab.value("Other letters"))
+    has_lost =
+      unicode.nfc(before).char_list().any(character => not after.char_list().has(character))
+    expect tab.count(css(".toast")) == if has_lost { 1 } else { 0 }
+    if has_lost {
+      tab.click("Undo")
+      expect stored_choices(tab) == saved
+    }
+  }
 }
 
 type FakePrinter {}
