@@ -19,6 +19,9 @@ in Stet, whose pages are experimental, and it has only been tried in Chromium.
 4. Try it in the practice box, with your real keys or the drawn ones, and then print the chart.
 5. To have the keys in every program, download a layout file for Windows or a Mac, under Install.
 
+Leaving a letter out also takes it from the other letters, if it was pasted there. The page then says
+so, and its Undo puts back just the left-out letters and the other letters.
+
 Your choices are kept in the browser, and so is what you write under "Type freely". "Copy a link"
 puts the choices in a link, with the sample text, for a tutor to send out. Your pick of Windows or Mac
 is kept too, but it's in no link, and no link or lesson changes it.
@@ -300,5 +303,5 @@ The page uses Stet's look, icons, dialog, tabs, toasts, tooltips and data_table.
 - combobox and MultiSelect, since the lists are short, and a student can't type the letters to search for
 - diff_view, which compares lines or paragraphs, where an accident is one word
 - shortcuts, which runs commands by named keys, where the practice box needs each key's physical place
-- undo, since the five steps that discard a student's work each have an Undo on their toast
+- undo, since the six steps that discard a student's work each have an Undo on their toast
   (`state/discarding.stet`)

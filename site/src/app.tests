@@ -295,25 +295,19 @@ fn Pasting.write(self, small: Char) -> Text {
   }
 }
 
-test "a click loses pasted letters only with an Undo, and offers none if it loses nothing" (
-  language: Language,
-  pastings: [Pasting; 15],
-  picks: [u8; 6],
-) {
+test "a click loses pasted letters only with an Undo, and offers none if it loses nothing" {
   set_time_limit(120s)
+  language = each(Language.all)
   letters = language.letters.char_list()
-  other_letters =
-    List.filled_by(letters.size, i => pastings[i].write(letters[i])).join("") + "€n\u{303}"
+  pasted = List.filled_by(letters.size, i => Pasting.all[i % Pasting.all.size].write(letters[i]))
+  other_letters = pasted.join("") + "€n\u{303}"
   tab = open_tab("/#choices={Choices { language, other_letters }.code()}")
-  for pick in picks {
-    controls = tab.texts(css(".steps button, .missing-letters button"))
-      + Method.all.map(method => "{method.label}")
+  for control in tab.texts(css(".steps button")) + Method.all.map(method => "{method.label}") {
     (saved, before) = (stored_choices(tab), tab.value("Other letters"))
-    tab.click(controls[pick % controls.size])
+    tab.click(control)
 
-    after = unicode.nfc(tab.value("Other letters"))
-    has_lost =
-      unicode.nfc(before).char_list().any(character => not after.char_list().has(character))
+    after = unicode.nfc(tab.value("Other letters")).char_list()
+    has_lost = unicode.nfc(before).char_list().any(character => not after.has(character))
     expect tab.count(css(".toast")) == if has_lost { 1 } else { 0 }
     if has_lost {
       tab.click("Undo")

@@ -83,7 +83,26 @@ pub fn Choices.wanted_text(self) -> Text {
 
 pub fn Choices.wants(self, letter: Letter) -> Bool { letters_in(@wanted_text()).has(letter) }
 
-// Leaves out one of the language's letters, or brings it back.
+// The student's changes to the language's letters.
+pub data OwnLetters { left_out: List<Char>, other_letters: Text }
+
+pub fn Choices.own_letters(self) -> OwnLetters {
+  OwnLetters { left_out: @left_out, other_letters: @other_letters }
+}
+
+// Returns those that were there before.
+pub fn Choices.swap_own_letters(edit self, own: OwnLetters) -> OwnLetters {
+  claim result == OwnLetters { left_out: old @left_out, other_letters: old @other_letters }
+  claim self == Choices { ..old self, left_out: own.left_out, other_letters: own.other_letters }
+
+  replaced = @own_letters()
+  @left_out = own.left_out
+  @other_letters = own.other_letters
+  replaced
+}
+
+// Leaves out one of the language's letters, or brings it back. The other letters change only if
+// they had it too.
 pub fn Choices.toggle(edit self, letter: Letter) {
   if not @wants(letter) {
     @left_out.retain(small => small != letter.small)
@@ -92,7 +111,8 @@ pub fn Choices.toggle(edit self, letter: Letter) {
 
   @left_out.push(letter.small)
   others = unicode.nfc(@other_letters).char_list()
-  @other_letters = text_of(others.filter(other => not letter.cases().has(other)))
+  kept = others.filter(other => not letter.cases().has(other))
+  if kept != others { @other_letters = text_of(kept) }
 }
 
 // Asks for each of these characters that could have a key, as far as the limit allows.

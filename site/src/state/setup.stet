@@ -7,7 +7,7 @@ import ../methods/draft { Placement }
 import ../methods/outcome { Outcome }
 import ../rules/letters { Letter }
 import ./choices { Choices, Lesson, max_other_letters }
-import ./discarding { replace_with_undo }
+import ./discarding { offer_undo, replace_with_undo }
 
 live saved = storage.slot("accent-keyboard", Choices {})
 
@@ -48,7 +48,19 @@ pub fn choose_language(choice: Language) { @saved.change(it => it.language = cho
 
 pub fn choose_method(choice: Method) { @saved.change(it => it.method = choice) }
 
-pub fn toggle_letter(letter: Letter) { @saved.change(it => it.toggle(letter)) }
+pub action toggle_letter(letter: Letter) {
+  overlap if running
+
+  (before, after) = @saved.change(it => {
+    own = it.own_letters()
+    it.toggle(letter)
+    (own, it.own_letters())
+  })
+
+  if after.other_letters == before.other_letters { return }
+  notice = "Leaving out {letter.small} also took it from your other letters."
+  await offer_undo(notice, before, after, own => @saved.change(it => it.swap_own_letters(own)))
+}
 
 pub fn write_other_letters(text: Str) { @saved.change(it => it.other_letters = text) }
 
