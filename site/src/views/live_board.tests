@@ -1,4 +1,4 @@
-import test_tabs { BrowserTab, css, open_tab }
+import test_tabs { BoundingBox, BrowserTab, css, open_blank_tab, open_tab, wait }
 
 with test_tabs
 
@@ -100,4 +100,51 @@ test "a tutor with a US keyboard and no mouse can press Brazil's question mark" 
   press_by_tabbing(tab, ".live .shift + .shift")
   press_by_tabbing(tab, ".live [data-key=right_extra]")
   expect tab.texts(css(".typed")) == ["?"] and tab.is_focused("Practice box")
+}
+
+table Screen   | width: Int | height: Int | is_touched: Bool {
+  sideways     | 844        | 390         | true
+  small_phone  | 375        | 553         | true
+  narrow_phone | 360        | 560         | true
+  laptop       | 1366       | 625         | false
+}
+
+fn Screen.open(self) -> BrowserTab {
+  tab = open_blank_tab()
+  if @is_touched { tab.add_touch_screen() }
+  tab.resize(@width, @height)
+  tab.visit("/")
+  tab
+}
+
+// Scrolls the keyboard's top as near to `y` as the page allows.
+fn scroll_keys_to(tab: BrowserTab, y: F64) {
+  tab.hover("Space")
+  tab.scroll_by("Space", 0.0, tab.bounding_box(css(".live")).y - y)
+}
+
+// A key that has been pressed takes a moment to come back up.
+fn key_boxes(tab: BrowserTab) -> List<BoundingBox> {
+  wait(300ms)
+  tab.bounding_boxes(css(".live .key"))
+}
+
+fn Screen.press(self, tab: BrowserTab, key: Str) {
+  if @is_touched { tab.tap(key) } else { tab.click(key) }
+}
+
+test "on a short screen, E stays where it is for a second tap" {
+  set_time_limit(120s)
+  screen = each(Screen.all)
+  tab = screen.open()
+  board = tab.bounding_box(css(".live"))
+  scroll_keys_to(tab, each(0.0, (F64(screen.height) - board.height).floor()))
+  before = key_boxes(tab)
+  expect before.all(key => key.y >= 0.0 and key.y + key.height <= F64(screen.height))
+  for _ in 0..2 {
+    screen.press(tab, "E key")
+    expect key_boxes(tab) == before
+  }
+
+  expect tab.texts(css(".mistyped")) == ["ee"]
 }
