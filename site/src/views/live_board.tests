@@ -1,4 +1,6 @@
 import test_tabs { BoundingBox, BrowserTab, css, open_blank_tab, open_tab, wait }
+import ../state/panels { Panel }
+import ./board { is_inside }
 
 with test_tabs
 
@@ -107,6 +109,8 @@ table Screen   | width: Int | height: Int | is_touched: Bool {
   small_phone  | 375        | 553         | true
   narrow_phone | 360        | 560         | true
   laptop       | 1366       | 625         | false
+  tall_phone   | 390        | 844         | true
+  desktop      | 1280       | 900         | false
 }
 
 fn Screen.open(self) -> BrowserTab {
@@ -135,7 +139,7 @@ fn Screen.press(self, tab: BrowserTab, key: Str) {
 
 test "on a short screen, E stays where it is for a second tap" {
   set_time_limit(120s)
-  screen = each(Screen.all)
+  screen = each(Screen.sideways, Screen.small_phone, Screen.narrow_phone, Screen.laptop)
   tab = screen.open()
   board = tab.bounding_box(css(".live"))
   scroll_keys_to(tab, each(0.0, (F64(screen.height) - board.height).floor()))
@@ -147,4 +151,31 @@ test "on a short screen, E stays where it is for a second tap" {
   }
 
   expect tab.texts(css(".mistyped")) == ["ee"]
+}
+
+// These wait, make mistakes, and fill the box until it scrolls, and then empty it again. So the box
+// and the coach's line grow and shrink, as the whole page does when the Practice tab opens.
+fn busy_typing() -> List<Str> {
+  ["Space", "' key", "AltGr", "Z key"] + List.filled(6, "Enter") + List.filled(8, "Backspace")
+}
+
+test "typing moves no drawn key, from any tab, on any screen, however far the page is scrolled" {
+  set_time_limit(120s)
+  (screen, panel) = (each(Screen.all), each(Panel.all))
+  tab = screen.open()
+  tab.click("Practice")
+  tab.click(if panel == :chart { "Type freely" } else { "Copy the sample" })
+  (board, height) = (tab.bounding_box(css(".live")), F64(screen.height))
+  for y in [height - board.height, 0.0, board.height * -0.6] {
+    tab.click(panel.label)
+    scroll_keys_to(tab, y.floor())
+    before = key_boxes(tab)
+    for key in busy_typing() {
+      place = tab.bounding_box(key)
+      if place.y < 0.0 or place.y + place.height > height { continue }
+      screen.press(tab, key)
+      expect key_boxes(tab) == before
+      expect is_inside(tab.bounding_box(css("#caret")), tab.bounding_box("Practice box"))
+    }
+  }
 }
