@@ -278,6 +278,9 @@ That a keyboard's own keys don't clash is also checked each time that it's loade
 - Turkish ı and İ share a key, since other keyboards lack just those. The chart pairs them with I and i.
 - A drawn key shows all of its letters. Those that don't fit go on to another line, and that row of
   keys grows taller if it has to.
+- Typing by a drawn key never moves the drawn keys on the screen, even when it opens the Practice tab.
+  The box scrolls within itself to its caret, but may be out of sight. If the tab that was open was
+  taller, blank space keeps its place until another is picked. The real keys scroll the page to the caret.
 - Either Alt key acts as AltGr in the practice box. Tab stops at the drawn keys that a US keyboard
   lacks, and at the modifiers for them.
 - Copying the sample begins again after a reload, or when the text to copy changes.

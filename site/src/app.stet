@@ -37,7 +37,7 @@ view Page() {
       <LetterPicker/>
       <MethodPicker/>
     </aside>
-    <main class="workbench">
+    <main class="workbench" style.min-height="{panels.held_height}px">
       <LiveBoard/>
       <ColorKey/>
       <Mover/>

@@ -1,6 +1,11 @@
 /* The page's frame: the masthead, the choices down the side, and the workbench. */
 html, body { background: var(--desk) }
 
+/* A scroll bar that came as the practice box grew would push the drawn keys aside. */
+@media screen {
+  html { scrollbar-gutter: stable }
+}
+
 .app {
   display: grid;
   grid-template-columns: 21rem minmax(0, 1fr);
@@ -47,7 +52,7 @@ html, body { background: var(--desk) }
   font: 600 0.75rem/1 var(--font-sans);
 }
 
-.workbench { display: grid; grid-template-columns: minmax(0, 1fr); gap: 0.75rem; container-type: inline-size }
+.workbench { display: grid; grid-template-columns: minmax(0, 1fr); gap: 0.75rem; align-content: start; container-type: inline-size }
 
 @media (max-width: 62rem) {
   .app { grid-template-columns: minmax(0, 1fr); padding: 1rem 0.75rem 2rem }

@@ -37,7 +37,7 @@
 .coach { min-height: 1.9rem; font-size: 1.1rem }
 .coach .muted { font-size: 0.9rem }
 
-/* The drawn keys and the caret have to fit on a phone's screen together. */
+/* This lets the drawn keys and the caret fit on most phones' screens together. */
 @media (max-width: 32rem) {
   .practice-box { max-height: 7.5rem }
 }

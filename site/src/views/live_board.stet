@@ -10,6 +10,7 @@ import ../state/panels
 import ../state/practice
 import ../state/setup
 import ./board { Control, ControlKey, Corners, Printed, control_keys }
+import ./practice_box
 
 live is_moving = moving.subject is not none
 live is_practicing = panels.open == :practice and not @is_moving
@@ -128,8 +129,8 @@ fn tap_control(control: Control) {
   }
 }
 
+// The drawn keys stay under the finger, even if the box is then out of sight.
 fn open_practice() {
-  panels.show(:practice)
-  Window.focus("practice-box")
-  Window.scroll_into_view("caret")
+  panels.show_in_place(:practice)
+  practice_box.focus_in_place()
 }

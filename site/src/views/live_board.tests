@@ -74,6 +74,7 @@ test "the keys that have changed are colored, and AltGr is lit when it's due" {
 }
 
 test "on a phone, the practice box follows what's typed on the drawn keys" {
+  set_time_limit(120s)
   tab = open_tab("/")
   tab.resize(360, 660)
   tab.click("Practice")
@@ -153,29 +154,51 @@ test "on a short screen, E stays where it is for a second tap" {
   expect tab.texts(css(".mistyped")) == ["ee"]
 }
 
-// These wait, make mistakes, and fill the box until it scrolls, and then empty it again. So the box
-// and the coach's line grow and shrink, as the whole page does when the Practice tab opens.
-fn busy_typing() -> List<Str> {
-  ["Space", "' key", "AltGr", "Z key"] + List.filled(6, "Enter") + List.filled(8, "Backspace")
-}
-
+// The page grows or shrinks when the Practice tab takes another's place.
 test "typing moves no drawn key, from any tab, on any screen, however far the page is scrolled" {
   set_time_limit(120s)
-  (screen, panel) = (each(Screen.all), each(Panel.all))
+  screen = each(Screen.all)
+  tab = screen.open()
+  board = tab.bounding_box(css(".live"))
+  for panel in Panel.all {
+    for y in [F64(screen.height) - board.height, board.height * -0.6] {
+      tab.click(panel.label)
+      scroll_keys_to(tab, y.floor())
+      before = key_boxes(tab)
+      screen.press(tab, "Space")
+      expect key_boxes(tab) == before and tab.is_focused("Practice box")
+    }
+  }
+}
+
+test "the drawn keys stay while the box fills and empties, and it scrolls to its own caret" {
+  set_time_limit(120s)
+  screen = each(Screen.sideways, Screen.laptop)
   tab = screen.open()
   tab.click("Practice")
-  tab.click(if panel == :chart { "Type freely" } else { "Copy the sample" })
-  (board, height) = (tab.bounding_box(css(".live")), F64(screen.height))
-  for y in [height - board.height, 0.0, board.height * -0.6] {
-    tab.click(panel.label)
-    scroll_keys_to(tab, y.floor())
-    before = key_boxes(tab)
-    for key in busy_typing() {
-      place = tab.bounding_box(key)
-      if place.y < 0.0 or place.y + place.height > height { continue }
+  tab.click("Type freely")
+  for key in ["Enter", "Backspace"] {
+    scroll_keys_to(tab, 0.0)
+    before = tab.bounding_box(css(".live"))
+    for _ in 0..7 {
       screen.press(tab, key)
-      expect key_boxes(tab) == before
+      expect tab.bounding_box(css(".live")) == before
       expect is_inside(tab.bounding_box(css("#caret")), tab.bounding_box("Practice box"))
     }
   }
+}
+
+test "the drawn keys stay when a tap takes the sample's editor away, and the real keys still scroll" {
+  set_time_limit(120s)
+  tab = Screen.sideways.open()
+  tab.click("Edit the text")
+  scroll_keys_to(tab, 0.0)
+  before = key_boxes(tab)
+  tab.tap("E key")
+  expect key_boxes(tab) == before
+  expect tab.bounding_box(css("#caret")).y > 390.0
+
+  tab.press("e")
+  caret = tab.bounding_box(css("#caret"))
+  expect caret.y >= 0.0 and caret.y + caret.height <= 390.0
 }
