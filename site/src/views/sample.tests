@@ -93,3 +93,30 @@ test "an accident's arrow points at what comes out, in a right-to-left alphabet 
   expect tab.texts(css(".accidents li")) == ["אב` → אבא"]
   expect tab.bounding_box(css(".accidents li .muted")).x < tab.bounding_box(css(".accidents b")).x
 }
+
+// The texts of what matches, in the order that they stand on a sample of one line.
+fn left_to_right(tab: BrowserTab, selector: Str) -> Text {
+  (texts, boxes) = (tab.texts(css(selector)), tab.bounding_boxes(css(selector)))
+  List
+    .filled_by(texts.size, i => (boxes[i].x, texts[i]))
+    .sorted_by(((x, _)) => x)
+    .map(((_, text)) => text)
+    .join("")
+}
+
+test "a marked number after a Hebrew word reads from left to right" {
+  set_time_limit(120s)
+  tab = open_with_text("שלום 2027")
+  tab.click("Keys of their own")
+  tab.click("Add them")
+  expect left_to_right(tab, ".costly[data-extra='+1']") == "2027"
+  word = tab.bounding_box(css(".word:first-child"))
+  expect tab.bounding_boxes(css(".costly")).all(digit => digit.x < word.x)
+}
+
+test "so does a marked Arabic number" {
+  set_time_limit(120s)
+  tab = open_with_text("مرحبا بكم ٢٠٢٧")
+  tab.click("Add them")
+  expect left_to_right(tab, ".costly") == "٢٠٢٧" + "مكب" + "ابحرم"
+}
