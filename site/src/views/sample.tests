@@ -1,4 +1,6 @@
+import random
 import test_tabs { BrowserTab, css, open_tab }
+import ../state/choices { Choices }
 
 with test_tabs
 
@@ -119,4 +121,46 @@ test "so does a marked Arabic number" {
   tab = open_with_text("مرحبا بكم ٢٠٢٧")
   tab.click("Add them")
   expect left_to_right(tab, ".costly") == "٢٠٢٧" + "مكب" + "ابحرم"
+}
+
+// Each kind of character that the direction of text turns on, none of which a US keyboard has:
+// letters of three directions, two kinds of digit, the signs that join numbers, and brackets.
+const directed_letters = "אבمبж"
+const directed_digits = "٢٧۳۴"
+const directed_signs = "€−،¿⟨⟩"
+
+// For each line, its characters' places in the text, from left to right.
+fn drawn_order(tab: BrowserTab, lines: [Text]) -> List<List<Int>> {
+  boxes = tab.bounding_boxes(css(".specimen :is(.costly, .missing)"))
+  var orders = List<List<Int>>(), done = 0
+  for line in lines {
+    count = line.char_list().count(character => character != ' ')
+    orders.push(List.filled_by(count, i => done + i).sorted_by(at => boxes[at].x))
+    done += count
+  }
+
+  expect done == boxes.size
+  orders
+}
+
+// A test can only measure an element. So the text to compare with is one that can't be typed at
+// all, where each character has a color and nothing else.
+test "whichever characters are marked, the longest sample keeps the order that it has without" {
+  set_time_limit(120s)
+  pool = "{directed_letters}{directed_digits}{directed_digits}{directed_signs}  ".char_list()
+  var draws = random.new(1), lines = List<Text>()
+  for _ in 0..200 {
+    var line = ""
+    for _ in 0..9 { line.push_char(pool[draws.below(pool.size)]) }
+    lines.push(line)
+  }
+
+  tab = open_tab("/#choices={Choices { own_sample: lines.join("\n") }.code()}")
+  expect tab.count(css(".costly")) == 0
+  unmarked = drawn_order(tab, lines)
+  for asked in [directed_digits, directed_signs, directed_letters] {
+    tab.paste("Other letters", asked)
+    expect tab.count(css(".costly")) > 0
+    expect drawn_order(tab, lines) == unmarked
+  }
 }
