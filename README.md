@@ -149,6 +149,8 @@ decimal signs have no second source.
   page names those marks by number.
 - **Losing the right Alt key isn't counted as a disturbance.** On a US keyboard it becomes AltGr, and
   the held modifier still says "Disturbs nothing". Only the Install tab warns of it.
+- **The marked sample needs CSS anchor positioning** to read in the same order as the plain text. In a
+  browser without it, marked digits in Hebrew or Arabic may be shown backwards.
 - **Caps Lock and Tab don't type in the practice box.** Caps Lock does nothing, and Tab leaves the
   box, so a tab in the sample is listed as missing, as U+0009.
 

@@ -16,17 +16,27 @@
 
 .specimen { font: 1.35rem/1.85 var(--font-heading); white-space: pre-wrap; overflow-wrap: anywhere }
 .word.accident { text-decoration: underline wavy var(--harm-ink) 1.5px; text-underline-offset: 0.28em }
-.costly { position: relative; padding: 0 0.1em; border-radius: 0.2em; background: var(--wait-tint) }
+.costly { padding: 0 0.1em; border-radius: 0.2em; background: var(--wait-tint) }
 
-.costly::before {
-  content: attr(data-extra) / "";
+.marked { position: relative }
+
+.extra, .costly::before {
   position: absolute;
-  top: -1.1em;
-  left: 50%;
+  margin-top: -1.1em;
   translate: -50%;
   color: var(--wait-ink);
   font: 700 0.6rem/1 var(--font-sans);
   white-space: nowrap;
+}
+
+.extra { top: anchor(top); left: anchor(center) }
+.extra::before { content: attr(data-label) / "" }
+
+/* An older browser can only have the labels inside the text. */
+@supports not (anchor-name: --cost) {
+  .extra { display: none }
+  .costly { position: relative }
+  .costly::before { content: attr(data-extra) / ""; top: 0; left: 50% }
 }
 
 .specimen .missing { padding: 0 0.1em; border-radius: 0.2em; background: var(--harm-ink); color: var(--sheet) }

@@ -32,9 +32,7 @@ pub view Sample() {
   if setup.sample.is_empty() {
     <p class="muted">"The sample is empty. Paste in something that you'd really write."</p>
   } else {
-    <p class="specimen">
-      for i, word in setup.tried.words key i { <MarkedWord word={word}/> }
-    </p>
+    <MarkedText words={setup.tried.words}/>
     <Accidents words={setup.tried.accidents()}/>
   }
 }
@@ -55,19 +53,43 @@ view Editor() {
   </label>
 }
 
-view MarkedWord(word: Word) {
+// The "+1"s come after the text, and each is anchored to its character. Inside the text, a browser
+// would take one for a character, which splits a number, and so reverses it in Hebrew or Arabic.
+view MarkedText(words: [Word]) {
+  <div class="marked">
+    <p class="specimen">
+      for i, word in words key i { <MarkedWord word={word} index={i}/> }
+    </p>
+    for i, word in words key i { <Extras word={word} index={i}/> }
+  </div>
+}
+
+view MarkedWord(word: Word, index: Int) {
   <span class="word" class.accident={word.is_accident()}>
-    for i, cost in word.costs key i { <MarkedCharacter cost={cost}/> }
+    for i, cost in word.costs key i {
+      match cost.extra_presses {
+        some(0) => "{cost.character}"
+        some(extra) => <span
+          class="costly"
+          data-extra="+{extra}"
+          data-tip={way_text(cost.character)}
+          style.anchor-name="--cost-{index}-{i}"
+        >
+          "{cost.character}"
+        </span>
+        none => <span class="missing" data-tip="This keyboard can't type it">
+          "{cost.character}"
+        </span>
+      }
+    }
   </span>
 }
 
-view MarkedCharacter(cost: Cost) {
-  match cost.extra_presses {
-    some(0) => "{cost.character}"
-    some(extra) => <span class="costly" data-extra="+{extra}" data-tip={way_text(cost.character)}>
-      "{cost.character}"
-    </span>
-    none => <span class="missing" data-tip="This keyboard can't type it">"{cost.character}"</span>
+view Extras(word: Word, index: Int) {
+  extras = List.filled_by(word.costs.size, i => (i, word.costs[i].extra_presses else 0))
+
+  for (i, extra) in extras.filter(((_, presses)) => presses > 0) key i {
+    <span class="extra" data-label="+{extra}" style.position-anchor="--cost-{index}-{i}"></span>
   }
 }
 

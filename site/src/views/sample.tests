@@ -1,5 +1,5 @@
 import random
-import test_tabs { BrowserTab, css, open_tab }
+import test_tabs { BrowserTab, becomes_true, css, open_tab }
 import ../state/choices { Choices }
 
 with test_tabs
@@ -88,6 +88,7 @@ test "an empty sample says so" {
 }
 
 test "an accident's arrow points at what comes out, in a right-to-left alphabet too" {
+  set_time_limit(120s)
   tab = open_with_text("אב`")
   tab.paste("Other letters", "אב")
   for letter in tab.texts(css("button.letter")) { tab.click(letter) }
@@ -106,12 +107,35 @@ fn left_to_right(tab: BrowserTab, selector: Str) -> Text {
     .join("")
 }
 
+fn expect_labels_in_place(tab: BrowserTab) {
+  (characters, labels) = (tab.bounding_boxes(css(".costly")), tab.bounding_boxes(css(".extra")))
+  expect labels.size == characters.size
+  for i, label in labels {
+    character = characters[i]
+    expect (label.x + label.width / 2.0 - character.x - character.width / 2.0).abs() < 1.0
+    expect 0.0 <= character.y - label.y - label.height < 2.0
+  }
+}
+
+test "each label is over its own character, after a resize and under a tooltip too" {
+  set_time_limit(120s)
+  tab = open_with_text("Où? C'est l'hiver, et c'est bientôt Noël")
+  expect tab.count(css(".extra[data-label='+1']")) == 4
+  expect tab.count(css(".extra[data-label='+2']")) == 2
+  expect_labels_in_place(tab)
+  tab.resize(320, 640)
+  tab.hover(css(".costly", text: "ë"))
+  expect becomes_true(2s, () => tab.is_visible("Shift + ' then E"))
+  expect_labels_in_place(tab)
+}
+
 test "a marked number after a Hebrew word reads from left to right" {
   set_time_limit(120s)
   tab = open_with_text("שלום 2027")
   tab.click("Keys of their own")
   tab.click("Add them")
   expect left_to_right(tab, ".costly[data-extra='+1']") == "2027"
+  expect_labels_in_place(tab)
   word = tab.bounding_box(css(".word:first-child"))
   expect tab.bounding_boxes(css(".costly")).all(digit => digit.x < word.x)
 }
@@ -162,5 +186,6 @@ test "whichever characters are marked, the longest sample keeps the order that i
     tab.paste("Other letters", asked)
     expect tab.count(css(".costly")) > 0
     expect drawn_order(tab, lines) == unmarked
+    expect_labels_in_place(tab)
   }
 }
