@@ -308,7 +308,8 @@ fn expect_typed(tab: BrowserTab, systems: [System], strokes: Str, text: Str) {
   before = tab.texts(css(".typed")).join("")
   for stroke in read_strokes(keyboard_in(tab), strokes) {
     name = if stroke.key == :space { "space" } else { x11_legend(:us, Stroke { key: stroke.key }) }
-    tab.press(if stroke.shift { "shift+{name}" } else { name })
+    held = (if stroke.alt_gr { "alt+" } else { "" }) + (if stroke.shift { "shift+" } else { "" })
+    tab.press(held + name)
   }
 
   expect tab.texts(css(".typed")) == [before + text]
@@ -394,4 +395,59 @@ test "skipping the accent, case 6: the compose key can swallow a letter, until i
   tab.click("; key")
   expect tab.is_visible("No accidents")
   expect_typed(tab, System.all, "; A ` A", "ä`a")
+}
+
+fn as_strokes(charted_way: Str) -> Text { charted_way.replace(" + ", "+").replace(" then ", " ") }
+
+test "ẞ is the capital of ß by every method, on the chart, in the practice box and in both files" {
+  (method, small, capital) = each(
+    ("Held modifier", "AltGr + S", "AltGr + Shift + S"),
+    ("Dead keys", "/ then S", "/ then Shift + S"),
+    ("Keys of their own", "]", "Shift + ]"),
+    ("Compose key", "` then S", "` then Shift + S"),
+  )
+
+  tab = open_install("US (QWERTY)", "German", method)
+  expect charted(tab)[6..] == ["ß {small}"]
+  tab.click("Install")
+  for system in System.all {
+    expect not downloaded(tab, system).types(as_strokes(capital)).contains("ẞ")
+  }
+
+  tab.paste("Other letters", "ẞ")
+  expect charted(tab)[6..] == ["ß {small}", "ẞ {capital}"]
+  expect tab.count(css(".panel .letter-table tbody tr")) == 4
+  expect_typed(tab, System.all, as_strokes("{small} {capital}"), "ßẞ")
+}
+
+test "a missing ẞ is added as the capital of ß" {
+  tab = open_install("US (QWERTY)", "German", "Compose key")
+  tab.click("Sample text")
+  tab.click("Edit the text")
+  tab.type("Your own text", "STRAẞE")
+  expect tab.texts(css(".missing-letters b")) == ["ẞ"]
+  tab.click("Add them")
+  expect tab.count(css(".missing-letters")) == 0
+  expect_typed(tab, System.all, "` Shift+S", "ẞ")
+}
+
+test "ẞ brings ß with it to a language that has neither" {
+  tab = open_install("US (QWERTY)", "Italian", "Held modifier")
+  tab.paste("Other letters", "ẞ")
+  expect_typed(tab, System.all, "AltGr+S AltGr+Shift+S", "ßẞ")
+}
+
+test "ß and ẞ are drawn, moved and left out as one letter" {
+  tab = open_install("US (QWERTY)", "German", "Held modifier")
+  tab.paste("Other letters", "ẞ€")
+  expect tab.attribute("ß", "aria-pressed") == "true"
+  expect tab.texts(css(".live [data-key=s]")) == ["S ß"]
+  tab.click("Move ß")
+  tab.press("q")
+  expect_typed(tab, System.all, "AltGr+Q AltGr+Shift+Q", "ßẞ")
+
+  tab.click("ß")
+  expect tab.value("Other letters") == "€" and charted(tab)[6..] == ["€ AltGr + E"]
+  tab.click("Undo")
+  expect charted(tab)[6..8] == ["ß AltGr + Q", "ẞ AltGr + Shift + Q"]
 }
