@@ -113,3 +113,33 @@ test "whatever is asked for in between, a move lasts until the student sees it r
     }
   }
 }
+
+// Each capital in Unicode, apart from those whose small letter has another, as θ has Θ and not ϴ.
+fn small_and_capital_pairs() -> List<(Char, Char)> {
+  var pairs = List<(Char, Char)>()
+  for number in 0..0x20000 {
+    capital = Char.of(u32(number)) else continue
+    small = unicode.lower_char(capital)
+    if small != capital
+        and [small, capital].has(unicode.upper_char(small))
+        and unicode.nfc("{capital}") == "{capital}" {
+      pairs.push((small, capital))
+    }
+  }
+
+  pairs
+}
+
+test "any capital, pasted or added, is one letter with its small case, whichever comes first" {
+  set_time_limit(120s)
+  for (small, capital) in small_and_capital_pairs() {
+    var added = Choices { language: :german, other_letters: "{small}" }
+    added.ask_for([capital])
+    for others in ["{capital}", "{capital}{small}", added.other_letters] {
+      chosen = Choices { language: :german, other_letters: others }
+      cases = letters_in(chosen.wanted_text()).map(letter => letter.cases())
+      expect cases.filter(it => it.has(small) or it.has(capital)) == [[small, capital]]
+      expect chosen.pasted().size == 1
+    }
+  }
+}
