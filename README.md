@@ -207,8 +207,13 @@ These hold for any keyboard, letters, method, moved keys and text. The files nam
   says "Well done" just when the text has been copied exactly, less any missing letters
   (`rules/coach.stet`).
 
-**Lessons**
+**Moves and lessons**
 
+- **A move is saved, and replaces no others but its own earlier one and those of letters that are asked
+  for and were moved to that key** (`state/choices.stet`). Working out which letters are asked for, and
+  which move then has a key, is only tested.
+- **Undoing a left-out letter sets the left-out and other letters, and changes no other choice**
+  (`state/choices.stet`). That it's offered, and is given the letters as they were, is only tested.
 - **Taking a lesson, or undoing that, never changes a student's keyboard, method or moved keys**, and
   sets the language, letters and sample to just the lesson's (`state/choices.stet`). That the button
   does just this, and leaves their writing alone, is only tested.
@@ -249,7 +254,9 @@ address (package.stet).
   Greek letters on top of a language's own. Which letters skip their accents is also compared with a
   model, with the compose key on every stroke of every keyboard.
 - **That a student's work isn't lost.** Their sample, moved keys and writing are each tried against a
-  reload, a second tab, a link and Undo, and their moved keys and writing against a lesson.
+  reload, a second tab, a link and Undo, and their moved keys and writing against a lesson. Moves
+  are compared with a model as the letters change, and each letter of each language is left out, to
+  see that a pasted one goes only with an Undo.
 - **The layout files' bytes**, with their names, Caps Lock, shortcuts, the keys that aren't drawn, and
   how Windows gives up a sequence. So is that a sample, writing or reload changes no byte, and that
   no link changes the pick of Windows or Mac.
@@ -257,7 +264,8 @@ address (package.stet).
   links. One test reads the tables off the page and types by them, for every keyboard and method, with
   pasted letters and a moved key. Another presses "Print the chart", with a fake in the place of the
   browser's dialog. That nothing on a drawn key overlaps is measured in Chromium, on every keyboard
-  with 60 pasted letters, at three widths and with the print styles.
+  with 60 pasted letters, at three widths and with the print styles. So is that the drawn keys stay
+  put, on six screens, and that marks don't reorder the sample.
 
 That a keyboard's own keys don't clash is also checked each time that it's loaded.
 
@@ -278,6 +286,8 @@ That a keyboard's own keys don't clash is also checked each time that it's loade
 - Keys of their own go to the moved letters first, then to the language's, and then to pasted ones in
   order, for as long as there's room behind AltGr for what they displace.
 - Turkish ı and İ share a key, since other keyboards lack just those. The chart pairs them with I and i.
+- ß has a capital only where ẞ is asked for. They're then one letter, which is moved, left out and
+  counted as one. A saved move of ẞ alone moves both, unless ß has a move of its own.
 - A drawn key shows all of its letters. Those that don't fit go on to another line, and that row of
   keys grows taller if it has to.
 - Typing by a drawn key never moves the drawn keys on the screen, even when it opens the Practice tab.

@@ -193,7 +193,8 @@ test "each capital on the chart belongs to the small letter beside it" (
   for row in chart_for(keyboard, "{language.letters} {pasted(picks)}", :dead_keys).letters {
     (small, capital) = (row.small.character, row.capital?.character else continue)
     is_turkish = small == 'i' and capital == 'İ'
-    expect is_turkish or capital == unicode.upper_char(small)
+    is_sharp_s = small == 'ß' and capital == 'ẞ' and pasted(picks).contains("ẞ")
+    expect is_turkish or is_sharp_s or capital == unicode.upper_char(small)
   }
 }
 
@@ -280,4 +281,13 @@ test "keys of their own go to a moved letter first, and then to the others in or
   for added in key_chart.added {
     if is_moved and added.character == moved.small { expect added.strokes == [Stroke { key }] }
   }
+}
+
+test "a saved move of ẞ moves ß with it, unless ß has its own or ẞ isn't asked for" {
+  (capital, small) = (letter_on('ẞ', :q), letter_on('ß', :w))
+  expect additions(chart_for(:us, "ßẞ", :held, [capital]))
+    == ["ß: AltGr + Q", "ẞ: AltGr + Shift + Q"]
+  expect additions(chart_for(:us, "ßẞ", :held, [small, capital]))
+    == ["ß: AltGr + W", "ẞ: AltGr + Shift + W"]
+  expect additions(chart_for(:us, "ß", :held, [capital])) == ["ß: AltGr + S"]
 }

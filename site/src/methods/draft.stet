@@ -12,10 +12,18 @@ pub type Subject = letter(Char) | accent(Accent) | compose_key
 
 pub data Placement { subject: Subject, stroke: Stroke }
 
+// A letter is pinned by its small case. But a saved pin may name ẞ, which was once a letter by
+// itself.
+pub fn pin_of(letter: Letter, pins: [Placement]) -> Placement? {
+  if pins.first_where(pin => pin.subject == :letter(letter.small)) is some(pin) { return pin }
+  capital = try letter.capital
+  pins.first_where(pin => pin.subject == :letter(capital))
+}
+
 // Of these letters' pins on a key, the newest has it.
 pub fn pin_holding(key: Key, pins: [Placement], letters: [Letter]) -> Placement? {
   pins.last_where(pin => {
-    pin.stroke.key == key and letters.any(letter => pin.subject == :letter(letter.small))
+    pin.stroke.key == key and letters.any(letter => pin_of(letter, pins) == pin)
   })
 }
 

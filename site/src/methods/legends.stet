@@ -88,7 +88,9 @@ fn pair_at(made: Design, stroke: Stroke) -> (Legend?, Legend?) {
   if small.origin == :familiar and not stroke.alt_gr { (none, upper) } else { (lower, none) }
 }
 
-fn are_cases(small: Char, capital: Char) -> Bool { unicode.upper_char(small) == capital }
+fn are_cases(small: Char, capital: Char) -> Bool {
+  unicode.upper_char(small) == capital or (small, capital) == ('ß', 'ẞ')
+}
 
 fn endings_on(made: Design, key: Key) -> List<Char> {
   ending = made.chart.added

@@ -3,7 +3,7 @@ import unicode
 import ../rules/keymap { Binding }
 import ../rules/keys { Key, Stroke }
 import ../rules/letters { Letter, are_distinct }
-import ./draft { Draft, Placement, can_all_go, pin_holding }
+import ./draft { Draft, Placement, can_all_go, pin_holding, pin_of }
 import ./room {
   are_seats, is_clear_behind_alt_gr, is_given_out, is_out_of_keys, is_typeable, is_unused,
 }
@@ -82,9 +82,10 @@ fn seat_pinned(edit draft: Draft, letters: [Letter], alt_gr: Bool) {
   claim draft.layout == old draft.layout and is_seating(draft, letters)
 
   for letter in letters {
-    pin = draft.pinned(:letter(letter.small)) else continue
-    if pin_holding(pin.key, draft.pins, letters)?.subject == :letter(letter.small) {
-      seat(edit draft, letter, [Stroke { key: pin.key, alt_gr }])
+    pin = pin_of(letter, draft.pins) else continue
+    key = pin.stroke.key
+    if draft.layout.shape.has(key) and pin_holding(key, draft.pins, letters) == pin {
+      seat(edit draft, letter, [Stroke { key, alt_gr }])
     }
   }
 }

@@ -25,8 +25,13 @@ pub table Accent | label: Str      | mark: Char? | glyph: Char | sign: Char | de
 // The two cases of a letter share a key. A sign such as ¿ counts as a letter with no capital.
 pub data Letter { small: Char, capital: Char?, base: Char, accent: Accent }
 
-// The letter that has this character as one of its cases.
+// The letter that has this character as one of its cases. German is mostly written without ẞ, so
+// ß has that capital only where it's asked for.
 pub fn Letter.of(character: Char) -> Letter {
+  if character == 'ẞ' {
+    return Letter { small: 'ß', capital: 'ẞ', base: 's', accent: :other }
+  }
+
   lower = if character == 'İ' { 'ı' } else { unicode.lower_char(character) }
   small = if capital_of(lower) == character { lower } else { character }
   parts = unicode.nfd("{small}").char_list()
@@ -36,6 +41,16 @@ pub fn Letter.of(character: Char) -> Letter {
 
 pub fn Letter.cases(self) -> List<Char> {
   if @capital is some(capital) { [@small, capital] } else { [@small] }
+}
+
+// The character that asks for this letter, with all of its cases.
+pub fn Letter.spelling(self) -> Char {
+  if @capital == 'ẞ' { 'ẞ' } else { @small }
+}
+
+// Whether one of these is this letter, with every case that it has.
+pub fn Letter.is_among(self, letters: [Letter]) -> Bool {
+  letters.any(other => other.small == @small and (@capital is none or other.capital == @capital))
 }
 
 // The small letters with their true capitals. Turkish ı and İ share a key, but each has its own
@@ -107,19 +122,21 @@ pub spec fn are_distinct(letters: [Letter]) -> Bool {
   }
 }
 
-// The different letters in a text, in the order that they first appear.
+// The different letters in a text, in the order that they first appear. Each has its capital if
+// any of its appearances does.
 pub fn letters_in(text: Str) -> List<Letter> {
   claim are_distinct(result)
 
-  var letters = List<Letter>(), seen = Set<Char>()
+  var letters = Map<Char, Letter>()
   for character in unicode.nfc(text).chars {
-    invariant every known in letters { seen.has(known.small) }
+    invariant every small, known in letters { known.small == small }
 
     if not is_addable(character) { continue }
     letter = Letter.of(character)
-    if not seen.has(letter.small) { letters.push(letter) }
-    seen.add(letter.small)
+    if letter.capital is not none or not letters.has(letter.small) {
+      letters[letter.small] = letter
+    }
   }
 
-  letters
+  letters.values()
 }

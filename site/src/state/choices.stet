@@ -78,10 +78,10 @@ pub fn Choices.wanted_text(self) -> Text {
   kept = @language.letters.char_list().filter(small => not @left_out.has(small))
   var others = @pasted()
   others.truncate(max_other_letters)
-  text_of(kept) + others.map(letter => " {letter.small}").join("")
+  text_of(kept) + others.map(letter => " {letter.spelling()}").join("")
 }
 
-pub fn Choices.wants(self, letter: Letter) -> Bool { letters_in(@wanted_text()).has(letter) }
+pub fn Choices.wants(self, letter: Letter) -> Bool { letter.is_among(letters_in(@wanted_text())) }
 
 // The student's changes to the language's letters.
 pub data OwnLetters { left_out: List<Char>, other_letters: Text }
@@ -111,7 +111,7 @@ pub fn Choices.toggle(edit self, letter: Letter) {
 
   @left_out.push(letter.small)
   others = unicode.nfc(@other_letters).char_list()
-  kept = others.filter(other => not letter.cases().has(other))
+  kept = others.filter(other => Letter.of(other).small != letter.small)
   if kept != others { @other_letters = text_of(kept) }
 }
 
@@ -120,10 +120,17 @@ pub fn Choices.ask_for(edit self, characters: [Char]) {
   asked = letters_in(text_of(characters.filter(is_addable)))
   @left_out.retain(small => not asked.any(letter => letter.small == small))
 
+  // A letter that's pasted already, and lacks only its capital, takes no more room.
   wanted = letters_in(@wanted_text())
-  var lacking = asked.filter(letter => not wanted.has(letter))
-  lacking.truncate(max(max_other_letters - @pasted().size, 0))
-  for letter in lacking { @other_letters.push_char(letter.small) }
+  var counted = @pasted().map(letter => letter.small)
+  counted.truncate(max_other_letters)
+  for letter in asked.filter(it => not it.is_among(wanted)) {
+    if counted.size < max_other_letters and not counted.has(letter.small) {
+      counted.push(letter.small)
+    }
+
+    if counted.has(letter.small) { @other_letters.push_char(letter.spelling()) }
+  }
 }
 
 pub fn Choices.sample_text(self) -> Text { @own_sample else @language.sample() }
@@ -151,7 +158,7 @@ pub fn Choices.pin(edit self, placement: Placement) {
         and (was.placement.subject == placement.subject
           or (was.placement.stroke.key == placement.stroke.key
             and any letter in letters_in(old @wanted_text()) {
-              was.placement.subject == :letter(letter.small)
+              any case in letter.cases() { was.placement.subject == :letter(case) }
             })))
   }
 

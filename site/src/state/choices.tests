@@ -143,3 +143,13 @@ test "any capital, pasted or added, is one letter with its small case, whichever
     }
   }
 }
+
+test "ß and ẞ count as one of the 60 other letters" {
+  pasted = text_of(many_letters[..59])
+  var chosen = Choices { other_letters: pasted + "ß" }
+  chosen.ask_for(['ж', 'ẞ'])
+  expect chosen.other_letters == pasted + "ßẞ" and chosen.wants(Letter.of('ẞ'))
+
+  chosen.ask_for(['ß', 'ẞ'])
+  expect chosen.other_letters == pasted + "ßẞ"
+}

@@ -46,7 +46,7 @@ pub view LetterPicker() {
     }
     if setup.first_over_limit is some(letter) {
       <p class="footnote harm over-limit" role="status">
-        "There can be {max_other_letters} other letters, so {letter.small} and any after it are left out."
+        "There can be {max_other_letters} other letters, so {letter.spelling()} and any after it are left out."
       </p>
     }
     if not setup.unplaced.is_empty() {
@@ -58,10 +58,12 @@ pub view LetterPicker() {
 }
 
 view LetterToggle(letter: Letter) {
-  if letter.cases().all(case => setup.start.can_type(case)) {
+  asked = setup.brief.letters.first_where(other => other.small == letter.small)
+
+  if (asked else letter).cases().all(case => setup.start.can_type(case)) {
     <span class="letter known" data-tip="Your keyboard has this already">"{letter.small}"</span>
   } else {
-    is_wanted = setup.brief.letters.has(letter)
+    is_wanted = asked is not none
     <button
       class="plain letter"
       aria-pressed={is_wanted}

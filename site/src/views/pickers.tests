@@ -137,3 +137,12 @@ test "letters that were pasted since, even in another tab, aren't lost to that U
   tab.click("Undo")
   expect tab.value("Other letters") == "€ñ" and tab.attribute("é", "aria-pressed") == "false"
 }
+
+test "a keyboard's own ß is offered once it lacks the capital that's asked for" {
+  tab = open_tab("/")
+  tab.type("Your keyboard", "German (QWERTZ)")
+  tab.type("Letters you need", "German")
+  expect tab.texts(css("button.letter")) == []
+  tab.paste("Other letters", "ẞ")
+  expect tab.texts(css("button.letter[aria-pressed=true]")) == ["ß"]
+}
