@@ -117,15 +117,16 @@ fn expect_labels_in_place(tab: BrowserTab) {
   }
 }
 
-test "each label is over its own character, after a resize and under a tooltip too" {
+test "each label is over its own character, under a tooltip and after a resize too" {
   set_time_limit(120s)
   tab = open_with_text("Où? C'est l'hiver, et c'est bientôt Noël")
   expect tab.count(css(".extra[data-label='+1']")) == 4
   expect tab.count(css(".extra[data-label='+2']")) == 2
   expect_labels_in_place(tab)
-  tab.resize(320, 640)
   tab.hover(css(".costly", text: "ë"))
   expect becomes_true(2s, () => tab.is_visible("Shift + ' then E"))
+  expect_labels_in_place(tab)
+  tab.resize(320, 640)
   expect_labels_in_place(tab)
 }
 
