@@ -209,11 +209,11 @@ These hold for any keyboard, letters, method, moved keys and text. The files nam
 
 **Moves and lessons**
 
-- **A move is saved, and replaces no others but its own earlier one and those of letters that are asked
-  for and were moved to that key** (`state/choices.stet`). Working out which letters are asked for, and
-  which move then has a key, is only tested.
-- **Undoing a left-out letter sets the left-out and other letters, and changes no other choice**
-  (`state/choices.stet`). That it's offered, and is given the letters as they were, is only tested.
+- **A move becomes the newest of the student's moves. It can replace only the same letter's or accent's
+  earlier move, and moves to that key of letters that are asked for** (`state/choices.stet`). Working
+  out which letters are asked for, and which move then has a key, is only tested.
+- **Putting back the left-out letters and the other letters changes no other choice**
+  (`state/choices.stet`). That Undo is offered, and does just this, is only tested.
 - **Taking a lesson, or undoing that, never changes a student's keyboard, method or moved keys**, and
   sets the language, letters and sample to just the lesson's (`state/choices.stet`). That the button
   does just this, and leaves their writing alone, is only tested.
