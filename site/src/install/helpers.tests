@@ -1,16 +1,17 @@
 // What the tests of both systems' files share.
 import unicode
-import ../methods/design { Brief, Design, Picks, design, pasted, pins_for }
+import ../methods/design { Design }
 import ../methods/draft { Placement }
 import ../rules/chart { Chart }
 import ../rules/keymap { Binding, Keymap }
 import ../rules/keys { Stroke }
 import ../rules/letters { Letter, letters_in }
 import ../rules/typing { Typing }
+import ../testing/fixtures { Picks, design_for, pasted, pins_for }
 import ./names { Name }
 
 pub fn made_for(name: Name, others: Str = "", pins: [Placement] = []) -> Design {
-  design(Brief(name.keyboard, "{name.language.letters} {others}"), name.method, pins)
+  design_for(name.keyboard, "{name.language.letters} {others}", name.method, pins)
 }
 
 // With awkward letters pasted in, and the first few letters and accents moved to these strokes.

@@ -1,7 +1,8 @@
 import ../catalog/keyboards { Keyboard }
 import ../catalog/languages { Language }
-import ../methods/design { Design, Method, Picks, greek, russian }
+import ../methods/design { Design, Method }
 import ../rules/shapes { Shape }
+import ../testing/fixtures { Picks, crowd_of }
 import ./helpers {
   in_practice_box, made_awkwardly, made_for, promised_by, starts_in, under_caps_lock,
 }
@@ -71,7 +72,7 @@ test "on a crowded keyboard, every stroke after every start of a sequence is as 
     method: each(Method.all),
   }
 
-  made = made_for(name, "𐐨" + (russian + greek).first_chars(59))
+  made = made_for(name, "𐐨" + crowd_of(59))
   (file, layout) = (file_for(name, made), made.chart.layout)
   expect_as_charted(file, made)
   for start in starts_in(layout.keymap) {

@@ -1,8 +1,8 @@
 import ../catalog/languages { Language }
-import ../methods/design { Brief, Design, Method, Picks, design, greek, russian }
+import ../methods/design { Design, Method }
 import ../methods/draft { Placement }
 import ../rules/keys { Stroke, enter_key, space_bar }
-import ../rules/letters { Accent }
+import ../testing/fixtures { Picks, accent_on, compose_key_on, crowd_of, design_for }
 import ./helpers {
   added_on_shared_bases, in_practice_box, made_awkwardly, made_for, promised_by, starts_in,
   under_caps_lock,
@@ -108,7 +108,7 @@ test "a crowded keyboard's file types as the practice box does" {
     method: each(Method.held, :dead_keys, :own_keys),
   }
 
-  made = made_for(name, (russian + greek).first_chars(60))
+  made = made_for(name, crowd_of(60))
   file = file_for(name, made) else panic("there's no file")
   expect_as_charted(file, made)
   expect_as_in_practice_box(file, made)
@@ -118,8 +118,7 @@ test "wherever the compose key is moved, even onto a base, Windows types as the 
   set_time_limit(120s)
   name = Name { keyboard: each(Keyboard.us, :turkish), language: :polish, method: :compose }
   for stroke in name.keyboard.shape.strokes() {
-    made =
-      design(Brief(name.keyboard, "łń«¿"), :compose, [Placement { subject: :compose_key, stroke }])
+    made = design_for(name.keyboard, "łń«¿", :compose, [compose_key_on(stroke)])
 
     // N after the Turkish keyboard's dead tilde is ñ already, so there ń keeps its three strokes.
     if name.keyboard == :turkish and stroke == Stroke { key: :bracket_right, alt_gr: true } {
@@ -131,10 +130,6 @@ test "wherever the compose key is moved, even onto a base, Windows types as the 
     expect_as_charted(file, made)
     expect_as_in_practice_box(file, made)
   }
-}
-
-fn accent_on(accent: Accent, stroke: Stroke) -> Placement {
-  Placement { subject: :accent(accent), stroke }
 }
 
 const e = Stroke { key: :e }

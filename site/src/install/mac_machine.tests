@@ -1,10 +1,11 @@
-import ../methods/design { Brief, Method, design }
+import ../methods/design { Method }
 import ../rules/starting { describe }
 import ../rules/typing { text_of }
+import ../testing/fixtures { chart_for }
 
 // What's written for a stroke on a US keyboard that has é, à and á.
 fn written_for(method: Method, stroke: Stroke) -> List<Text> {
-  layout = design(Brief(:us, "éàá"), method, []).chart.layout
+  layout = chart_for(:us, "éàá", method).layout
   action = Machine(layout).actions.first_where(action => action.stroke == stroke)
     else panic("every stroke has an action")
   action.whens.map(when => {
@@ -26,6 +27,6 @@ test "a dead key and an empty stroke say how they give up each sequence" {
 }
 
 test "a state's terminator has the signs of all its strokes" {
-  machine = Machine(design(Brief(:us, "éàá"), :compose, []).chart.layout)
+  machine = Machine(chart_for(:us, "éàá", :compose).layout)
   expect machine.terminators.map(ending => text_of(ending.characters)) == ["`", "``", "`'"]
 }

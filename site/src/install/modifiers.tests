@@ -1,11 +1,12 @@
 import ../catalog/keyboards { Keyboard }
-import ../methods/design { Brief, Method, design }
+import ../methods/design { Method }
 import ../methods/draft { Placement }
 import ../rules/starting { starting_keymap }
 import ../rules/typing { text_of }
+import ../testing/fixtures { accent_on, chart_for, letter_on }
 
 fn keymap_for(keyboard: Keyboard, letters: Str, method: Method, pins: [Placement] = []) -> Keymap {
-  design(Brief(keyboard, letters), method, pins).chart.layout.keymap
+  chart_for(keyboard, letters, method, pins).layout.keymap
 }
 
 // What each key that heeds Caps Lock types alone.
@@ -24,15 +25,14 @@ test "the pair behind AltGr is judged by itself" {
   expect heeding(starting_keymap(:turkish), true) == "æ"
   expect heeding(keymap_for(:us, "éß¿ᾳ", :held), true) == "éᾳ"
 
-  pins: List<Placement> = [Placement { subject: :letter('«'), stroke: Stroke { key: :q } }]
-  expect heeding(keymap_for(:us, "«", :own_keys, pins), false).starts_with("wer")
+  guillemet = keymap_for(:us, "«", :own_keys, [letter_on('«', :q)])
+  expect heeding(guillemet, false).starts_with("wer")
 }
 
 test "a small letter and another letter's capital are a pair, but a dead key is in none" {
-  on_q = Stroke { key: :q }
-  sharp_s = keymap_for(:us, "ß", :own_keys, [Placement { subject: :letter('ß'), stroke: on_q }])
+  sharp_s = keymap_for(:us, "ß", :own_keys, [letter_on('ß', :q)])
   expect heeding(sharp_s, false).starts_with("ßwer")
-  acute = keymap_for(:us, "é", :dead_keys, [Placement { subject: :accent(:acute), stroke: on_q }])
+  acute = keymap_for(:us, "é", :dead_keys, [accent_on(:acute, Stroke { key: :q })])
   expect heeding(acute, false).starts_with("wer")
 }
 

@@ -1,9 +1,10 @@
 import ../catalog/keyboards { Keyboard }
 import ../catalog/languages { Language }
-import ../methods/design { Brief, Method, Picks, design }
+import ../methods/design { Method }
 import ../rules/chart { Chart }
 import ../rules/keys { Stroke }
 import ../rules/typing { text_of }
+import ../testing/fixtures { Picks, chart_for, design_for }
 import ./helpers { added_on_shared_bases, made_awkwardly, made_for }
 import ./names { Name }
 
@@ -16,7 +17,7 @@ fn in_the_way(made: Design) -> List<Text> {
 }
 
 fn in_the_way_of(keyboard: Keyboard, letters: Str, method: Method) -> List<Text> {
-  in_the_way(design(Brief(keyboard, letters), method, []))
+  in_the_way(design_for(keyboard, letters, method))
 }
 
 test "Windows has no file for three strokes, or for a character above U+FFFF" {
@@ -34,7 +35,7 @@ test "Windows has no file for a sequence that ends with an empty stroke" {
 
 // No method does this today, so the keymap is made by hand.
 test "Windows has no file if two strokes with one character end different sequences" {
-  var layout = design(Brief(:turkish, ""), :held, []).chart.layout
+  var layout = chart_for(:turkish, "", :held).layout
   circumflex = Stroke { key: :digit_3, shift: true }
   layout.add('«', [circumflex, Stroke { key: :left_extra }])
   layout.add('‹', [circumflex, Stroke { key: :backquote, alt_gr: true }])
@@ -42,7 +43,7 @@ test "Windows has no file if two strokes with one character end different sequen
 }
 
 fn expect_only_three_strokes(keyboard: Keyboard, letters: Str, method: Method) {
-  made = design(Brief(keyboard, letters), method, [])
+  made = design_for(keyboard, letters, method)
   sharing = text_of(added_on_shared_bases(made.chart))
   is_stopped = method == :compose and not sharing.is_empty()
   expect in_the_way(made).join("") == if is_stopped { "three_strokes: {sharing}" } else { "" }

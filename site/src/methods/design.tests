@@ -3,11 +3,10 @@ import ../catalog/languages { Language }
 import ../rules/keys { Key, Stroke }
 import ../rules/starting { describe }
 import ../rules/typing { text_of }
-import ./draft { Subject }
-
-fn chart_for(keyboard: Keyboard, letters: Str, method: Method, pins: [Placement] = []) -> Chart {
-  design(Brief(keyboard, letters), method, pins).chart
+import ../testing/fixtures {
+  Pick, Picks, accent_on, chart_for, chinese, crowd_of, greek, letter_on, pasted, pins_for, russian,
 }
+import ./draft { Subject }
 
 fn additions(key_chart: Chart) -> List<Text> {
   key_chart.added.map(
@@ -17,10 +16,6 @@ fn additions(key_chart: Chart) -> List<Text> {
 
 fn moves(key_chart: Chart) -> List<Text> {
   key_chart.moved.map(move => "{move.character}: {describe(key_chart.layout.start, move.after)}")
-}
-
-fn letter_on(letter: Char, key: Key) -> Placement {
-  Placement { subject: :letter(letter), stroke: Stroke { key } }
 }
 
 test "with AltGr, a second letter goes beside its base, but not on another letter's base" {
@@ -100,7 +95,7 @@ test "two letters that want one sequence are kept apart" {
 }
 
 test "a dead key can be pinned behind AltGr, where it disturbs nothing" {
-  pin = Placement { subject: :accent(:acute), stroke: Stroke { key: :quote, alt_gr: true } }
+  pin = accent_on(:acute, Stroke { key: :quote, alt_gr: true })
   key_chart = chart_for(:us, "é", :dead_keys, pins: [pin])
   expect additions(key_chart) == ["é: AltGr + ' then E", "É: AltGr + ' then Shift + E"]
   expect moves(key_chart) == []
@@ -137,28 +132,6 @@ test "every method fits every language on every keyboard" {
     text = language.sample().char_list() + both_cases
     expect key_chart.follow(text).typed == text
   }
-}
-
-// Letters that share a base, an accent or a capital, that have one case or three, that some
-// keyboards have in one case, and whose base is on a shifted key, a dead key or none.
-const awkward_letters = "áàâäãåāăąǎȧạảấǘéèêëēėęěẽəćçčċĉşșšśŝẞßſıİǅǆĳŉłøœæðþŋµμςσαβάϊжяёйѐאبあ字ᄀ€£¿¡«»„’–…°º§´¨΅≠≮😀".char_list()
-
-pub type Pick = Int where 0 <= it < 120
-
-// Every keyboard has room for this many. The tests of whole alphabets go further.
-pub type Picks = List<Pick> where it.size <= 26
-
-pub fn pasted(picks: [Pick]) -> Text {
-  picks.map(pick => "{awkward_letters[pick % awkward_letters.size]}").join(" ")
-}
-
-// Pins each of the first few letters, and its accent, and the compose key.
-pub fn pins_for(letters: [Letter], strokes: [Stroke]) -> List<Placement> {
-  subjects = letters.flat_map(letter => [Subject.letter(letter.small), :accent(letter.accent)])
-  List.filled_by(min(subjects.size, strokes.size), i => Placement {
-    subject: subjects[i],
-    stroke: strokes[i],
-  }) + strokes.map(stroke => Placement { subject: :compose_key, stroke })
 }
 
 fn expect_just_these_added(key_chart: Chart, letters: [Letter]) {
@@ -206,9 +179,6 @@ test "any character that can be pasted gets a key" (
   expect_just_these_added(chart_for(keyboard, "{character}", method), letters_in("{character}"))
 }
 
-pub const russian = "абвгдеёжзийклмнопрстуфхцчшщъыьэюя"
-pub const greek = "αβγδεζηθικλμνξοπρσςτυφχψωάέήίόύώ"
-
 fn left_without_key(key_chart: Chart, alphabet: Str) -> Text {
   text_of(key_chart.follow(letters_in(alphabet).flat_map(letter => letter.cases())).missing)
 }
@@ -232,8 +202,7 @@ test "a whole alphabet can be pasted in, on any keyboard" {
 
 // These are 60 letters with no accent, which is the most that can be pasted.
 test "when there are too many letters, every key is used before the last ones are left out" {
-  alphabet =
-    text_of(List.filled_by(60, i => Char.of(u32(0x4e00 + i)) else panic("it's a character")))
+  alphabet = chinese(60)
   expect left_without_key(chart_for(:us, alphabet, each(Method.all)), alphabet)
     == text_of(alphabet.char_list()[47..])
 }
@@ -246,8 +215,6 @@ test "when their own keys run out, it's the last letters that go without" {
 
 // The claim about room says nothing of which letters go without, so these two tests do.
 type Crowd = Int where 0 <= it <= 60
-
-fn crowd_of(size: Crowd) -> Text { (russian + greek).first_chars(size) }
 
 test "however many letters are pasted, the language keeps its own" (
   keyboard: Keyboard,

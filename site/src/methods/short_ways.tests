@@ -4,12 +4,10 @@ import ../rules/chart { Chart }
 import ../rules/keys { Key }
 import ../rules/letters { letters_in }
 import ../rules/starting { describe }
-import ./design { Brief, Picks, design, pasted, russian }
-import ./draft { Placement }
+import ../testing/fixtures { Picks, chart_for, chinese, compose_key_on, pasted, russian }
 
-fn chart_for(keyboard: Keyboard, letters: Str, moved_to: Stroke? = none) -> Chart {
-  pins = [moved_to].filter_map(to => to.map(stroke => Placement { subject: :compose_key, stroke }))
-  design(Brief(keyboard, letters), :compose, pins).chart
+fn compose_chart(keyboard: Keyboard, letters: Str, moved_to: Stroke? = none) -> Chart {
+  chart_for(keyboard, letters, :compose, [moved_to].filter_map(to => to.map(compose_key_on)))
 }
 
 fn ways(key_chart: Chart, characters: Str) -> List<Text> {
@@ -19,40 +17,40 @@ fn ways(key_chart: Chart, characters: Str) -> List<Text> {
 }
 
 test "a letter that the old keyboard has doesn't share its base, but one that lacks a case does" {
-  expect ways(chart_for(:uk, "éè"), "éèÈ") == ["AltGr + E", "` then E", "` then Shift + E"]
-  expect ways(chart_for(:french, "éę"), "éÉę")
+  expect ways(compose_chart(:uk, "éè"), "éèÈ") == ["AltGr + E", "` then E", "` then Shift + E"]
+  expect ways(compose_chart(:french, "éę"), "éÉę")
     == ["é", "² then ' then Shift + E", "² then ; then E"]
 }
 
 test "a base may need Shift or AltGr, but not a dead key" {
-  expect ways(chart_for(:us, "¿"), "¿") == ["` then Shift + /"]
-  expect ways(chart_for(:german, "µ"), "Μ") == ["< then AltGr + Shift + M"]
-  expect chart_for(:spanish, "΅").way_to('΅')?.size == 3
+  expect ways(compose_chart(:us, "¿"), "¿") == ["` then Shift + /"]
+  expect ways(compose_chart(:german, "µ"), "Μ") == ["< then AltGr + Shift + M"]
+  expect compose_chart(:spanish, "΅").way_to('΅')?.size == 3
 }
 
 test "a capital that two letters share skips its accent if either is lone" {
-  expect ways(chart_for(:german, each("µμ", "μµ")), "μΜ")
+  expect ways(compose_chart(:german, each("µμ", "μµ")), "μΜ")
     == ["< then Shift + 7 then G", "< then AltGr + Shift + M"]
 }
 
 test "a sign keeps its three strokes if its base is an accent that another letter still needs" {
   for letters in ["’éè", "éè’"] {
-    expect ways(chart_for(:us, letters), "’é") == ["` then / then '", "` then ' then E"]
+    expect ways(compose_chart(:us, letters), "’é") == ["` then / then '", "` then ' then E"]
   }
 
   for letters in ["’é", "é’"] {
-    expect ways(chart_for(:us, letters), "’é") == ["` then '", "` then E"]
+    expect ways(compose_chart(:us, letters), "’é") == ["` then '", "` then E"]
   }
 }
 
 test "on an old dead key, the compose key leaves that key's letters alone, and what follows from it" {
-  key_chart = chart_for(:german, "–āñ", moved_to: Stroke { key: :equal })
+  key_chart = compose_chart(:german, "–āñ", moved_to: Stroke { key: :equal })
   expect ways(key_chart, "áā–ñ")
     == ["´ then A", "´ then - then A", "´ then Shift + 7 then -", "´ then N"]
 }
 
 test "a letter's two cases stay together, though only one has something in its way" {
-  key_chart = chart_for(:spanish, "ŷ", moved_to: Stroke { key: :quote, shift: true })
+  key_chart = compose_chart(:spanish, "ŷ", moved_to: Stroke { key: :quote, shift: true })
   expect ways(key_chart, "ÿŷŶ") == [
     "Shift + ´ then Y",
     "Shift + ´ then Shift + ` then Y",
@@ -62,24 +60,24 @@ test "a letter's two cases stay together, though only one has something in its w
 
 // An Italian keyboard has no tilde, so that accent is the compose key again.
 test "the compose key can be a letter's base too, and its own three strokes aren't in its way" {
-  expect ways(chart_for(:italian, "ñ", moved_to: Stroke { key: :n }), "nñÑ")
+  expect ways(compose_chart(:italian, "ñ", moved_to: Stroke { key: :n }), "nñÑ")
     == ["N then Space", "N then N", "N then Shift + N"]
-  expect ways(chart_for(:italian, "ñãå", moved_to: Stroke { key: :n }), "ñã")
+  expect ways(compose_chart(:italian, "ñãå", moved_to: Stroke { key: :n }), "ñã")
     == ["N then N then N", "N then N then A"]
 }
 
 // ß was on S after the slash, and the Russian letters were placed around it.
 test "a letter that keeps three strokes keeps the same three" {
-  alone = chart_for(:us, "ßš{russian}")
-  key_chart = chart_for(:us, "ß{russian}")
+  alone = compose_chart(:us, "ßš{russian}")
+  key_chart = compose_chart(:us, "ß{russian}")
   expect ways(key_chart, "ß") == ["` then S"] and ways(key_chart, russian) == ways(alone, russian)
 }
 
 test "the sequence that a letter gives up goes to one that had no room" {
-  others = List.filled_by(48, i => "{Char.of(u32(0x4e00 + i)) else panic("it's a character")}")
-  key_chart = chart_for(:us, "ß" + others.join(""))
+  others = chinese(48).char_list()
+  key_chart = compose_chart(:us, "ß" + chinese(48))
   expect ways(key_chart, "ß{others[46]}") == ["` then S", "` then / then S"]
-  expect key_chart.unplaced() == others[47].char_list()
+  expect key_chart.unplaced() == [others[47]]
 }
 
 // The ticket's rule, in its own words. It gives each character that should skip its accent.
@@ -122,7 +120,7 @@ test "in every language on every keyboard, just the lone letters skip their acce
   set_time_limit(120s)
   keyboard = each(Keyboard.all)
   for language in Language.all {
-    expect expect_as_modeled(chart_for(keyboard, language.letters), language.letters) == 0
+    expect expect_as_modeled(compose_chart(keyboard, language.letters), language.letters) == 0
   }
 }
 
@@ -131,7 +129,7 @@ test "with any letters, a lone one skips its accent unless another's sequence is
   picks: Picks,
   moved_to: Stroke?,
 ) {
-  _ = expect_as_modeled(chart_for(keyboard, pasted(picks), moved_to), pasted(picks))
+  _ = expect_as_modeled(compose_chart(keyboard, pasted(picks), moved_to), pasted(picks))
 }
 
 test "wherever the compose key is, signs whose bases are accents lose no letter its key" {
@@ -139,6 +137,6 @@ test "wherever the compose key is, signs whose bases are accents lose no letter 
   keyboard = each(Keyboard.all)
   asked = "’„–…«≠āőŷñẽèšṡµ"
   for stroke in keyboard.shape.strokes() {
-    _ = expect_as_modeled(chart_for(keyboard, asked, moved_to: stroke), asked)
+    _ = expect_as_modeled(compose_chart(keyboard, asked, moved_to: stroke), asked)
   }
 }

@@ -1,9 +1,10 @@
 import ../catalog/keyboards { Keyboard }
 import ../catalog/languages { Language }
-import ../methods/design { Brief, Method }
+import ../methods/design { Method }
+import ../testing/fixtures { chart_for }
 
 fn french_chart(keyboard: Keyboard, method: Method) -> Chart {
-  design.design(Brief(keyboard, Language.french.letters), method, []).chart
+  chart_for(keyboard, Language.french.letters, method)
 }
 
 test "after any fumbling, the hints lead to the goal" (

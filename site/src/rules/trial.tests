@@ -1,21 +1,18 @@
 import ../catalog/keyboards { Keyboard }
-import ../methods/design { Brief, Method }
+import ../methods/design { Method }
 import ../methods/draft { Placement }
+import ../testing/fixtures { chart_for }
 import ./keys { Stroke }
 import ./typing { text_of }
 
-fn chart_for(keyboard: Keyboard, method: Method) -> Chart {
-  design.design(Brief(keyboard, "éü"), method, []).chart
-}
-
 fn accidents(method: Method, text: Str) -> List<Text> {
-  try_text(chart_for(:us, method), text.char_list())
+  try_text(chart_for(:us, "éü", method), text.char_list())
     .accidents()
     .map(word => "{text_of(word.meant())}>{text_of(word.by_habit)}")
 }
 
 fn extra(keyboard: Keyboard, method: Method, text: Str) -> Int {
-  try_text(chart_for(keyboard, method), text.char_list()).extra_presses()
+  try_text(chart_for(keyboard, "éü", method), text.char_list()).extra_presses()
 }
 
 test "an apostrophe swallows a vowel that it can mark, and no other letter" {
@@ -57,7 +54,7 @@ test "extra presses count modifiers, dead keys and the spaces after them" {
 }
 
 test "after the compose key, an accent costs its presses where it's still needed" {
-  key_chart = design.design(Brief(:us, "éëü"), :compose, []).chart
+  key_chart = chart_for(:us, "éëü", :compose)
   expect ['É', 'ë', 'ü'].map(letter => try_text(key_chart, [letter]).extra_presses()) == [2, 3, 1]
 }
 
@@ -79,19 +76,18 @@ fn model_habit(key_chart: Chart, character: Char) -> List<Stroke> {
 
 test "whichever of a sign's two strokes are taken, accidents go by the first that was" {
   (keyboard, method) = (each(Keyboard.all), each(Method.all))
-  brief = Brief(keyboard, "ńǩ")
-  usual = design.design(brief, method, []).chart
-  for character in Set.of(brief.start.bindings.map(binding => binding.character)) {
+  usual = chart_for(keyboard, "ńǩ", method)
+  for character in Set.of(usual.layout.start.bindings.map(binding => binding.character)) {
     strokes = single_strokes(usual, character)
     if strokes.size < 2 { continue }
     for (first, second) in [(0, 0), (1, 1), (0, 1), (1, 0)] {
-      key_chart = design.design(brief, method, [
+      key_chart = chart_for(keyboard, "ńǩ", method, [
         Placement { subject: :letter('ń'), stroke: strokes[first] },
         Placement { subject: :letter('ǩ'), stroke: strokes[second] },
         Placement { subject: :accent(:acute), stroke: strokes[first] },
         Placement { subject: :accent(:caron), stroke: strokes[second] },
         Placement { subject: :compose_key, stroke: strokes[first] },
-      ]).chart
+      ])
       var typing = Typing {}
       for next in [character, 'n'] {
         typing.press_all(key_chart.layout.keymap, model_habit(key_chart, next))
@@ -111,7 +107,7 @@ test "word by word, habit types what it would if the text were typed straight th
 ) {
   alphabet = "aeuEé'\"`^\\ \nü€/<".char_list()
   text = picks.map(pick => alphabet[Int(pick) % alphabet.size]) + ['\n']
-  key_chart = chart_for(keyboard, method)
+  key_chart = chart_for(keyboard, "éü", method)
   typeable = text.filter(character => key_chart.layout.keymap.can_type(character))
   var straight = Typing {}
   for character in typeable {
@@ -128,7 +124,7 @@ test "no text is lost, and only a word with a disturbed character goes wrong" (
 ) {
   alphabet = "aeuEé'\"`^\\ \nüñ".char_list()
   text = picks.map(pick => alphabet[Int(pick) % alphabet.size])
-  key_chart = chart_for(keyboard, method)
+  key_chart = chart_for(keyboard, "éü", method)
   tried = try_text(key_chart, text)
   expect tried.words.flat_map(word => word.meant()) == text
   for word in tried.accidents() {

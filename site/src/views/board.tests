@@ -1,9 +1,9 @@
 import test_tabs { BoundingBox, BrowserTab, css, open_tab }
 import ../catalog/keyboards { Keyboard }
 import ../methods/design { Method }
-import ../methods/draft { Placement }
 import ../rules/keys { Stroke }
 import ../state/choices { Choices }
+import ../testing/fixtures { accent_on, russian }
 
 with test_tabs
 
@@ -85,13 +85,13 @@ fn expect_every_key_readable(tab: BrowserTab) {
 // reach the keys that have signs. Dead keys take all four corners of the key where most of them
 // end.
 fn crowded_choices(keyboard: Keyboard) -> Choices {
-  other_letters = "áãäåāăąȧēĕėęěẽæǣǽǆ字😀абвгдеёжзийклмнопрстуфхцчшщъыьэюяαβγδεζη"
+  other_letters = "áãäåāăąȧēĕėęěẽæǣǽǆ字😀{russian}αβγδεζη"
   var chosen = Choices { keyboard, method: :dead_keys, other_letters }
   for placement in [
-    Placement { subject: :accent(:caron), stroke: Stroke { key: :e } },
-    Placement { subject: :accent(:ring), stroke: Stroke { key: :e, shift: true } },
-    Placement { subject: :accent(:breve), stroke: Stroke { key: :e, alt_gr: true } },
-    Placement { subject: :accent(:dot), stroke: Stroke { key: :e, shift: true, alt_gr: true } },
+    accent_on(:caron, Stroke { key: :e }),
+    accent_on(:ring, Stroke { key: :e, shift: true }),
+    accent_on(:breve, Stroke { key: :e, alt_gr: true }),
+    accent_on(:dot, Stroke { key: :e, shift: true, alt_gr: true }),
   ] {
     chosen.pin(placement)
   }

@@ -2,9 +2,9 @@ import test_tabs { BrowserTab, TestFile, css, open_tab }
 import ../catalog/keyboards { Keyboard, x11_legend }
 import ../install/mac_reader { MacFile, MacPress, code_on_mac }
 import ../install/windows_reader { WindowsFile, WindowsPress, code_on_windows }
-import ../methods/design { greek, russian }
 import ../rules/keys { Key, Stroke }
 import ../rules/starting { key_name, starting_keymap }
+import ../testing/fixtures { crowd_of, russian }
 
 with test_tabs
 
@@ -296,7 +296,7 @@ test "the order in which keys were moved changes no byte" {
 
 test "the keyboard with the most keys downloads with 60 pasted letters" {
   tab = open_install("Brazilian (ABNT2)", "Czech", "Dead keys")
-  tab.paste("Other letters", (russian + greek).first_chars(60))
+  tab.paste("Other letters", crowd_of(60))
   expect downloaded(tab, each(System.all)).types("/ G Shift+/ ´ A") == "а?á"
 }
 

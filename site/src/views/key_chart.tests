@@ -5,6 +5,7 @@ import ../catalog/languages { Language }
 import ../methods/design { Method }
 import ../rules/keys { Key, Stroke }
 import ../rules/starting { starting_keymap }
+import ../testing/fixtures { chinese, russian }
 
 with test_tabs
 
@@ -44,7 +45,6 @@ test "the chart pairs Turkish ı with I, and i with İ" {
 }
 
 test "the Letters table is in the order asked for, even where letters have no key" {
-  russian = "абвгдеёжзийклмнопрстуфхцчшщъыьэюя"
   tab = open_chart("Turkish (Q)", "German", "Held modifier")
   tab.paste("Other letters", russian)
   rows = cells(tab, "letter").chunks(2).map(row => row.map(cell => cell.cut(' ').0).join("/"))
@@ -204,12 +204,12 @@ test "whichever panel is open, the chart is all that's printed, with every row" 
 
 // That's Czech's 15 letters, and the most that can be pasted, for a keyboard with 47 keys.
 test "the longest chart is printed whole, and says which letters have no key" {
-  others = List.filled_by(60, i => Char.of(u32(0x4e00 + i)) else panic("it's a character"))
+  others = chinese(60)
   tab = open_chart("US (QWERTY)", "Czech", "Keys of their own")
-  tab.paste("Other letters", text_of(others))
+  tab.paste("Other letters", others)
   tab.set_printing(true)
   expect cells(tab, "letter").size == (15 + 60) * 2
   expect cells(tab, "move").size == (15 * 2 + 32) * 2
   expect cells(tab, "letter").filter(cell => cell.ends_with("has no key"))
-    == others[32..].map(other => "{other} has no key")
+    == others.char_list()[32..].map(other => "{other} has no key")
 }

@@ -1,4 +1,5 @@
 import test_tabs { css, open_tab }
+import ../testing/fixtures { russian }
 
 with test_tabs
 
@@ -50,8 +51,6 @@ test "a long list of disturbed characters is cut short, with a count of the rest
   expect tab.texts(css("[data-method=own_keys] .disturbs"))
     == ["Disturbs ` 2 3 4 5 6 7 8 and 22 more"]
 }
-
-const russian = "абвгдеёжзийклмнопрстуфхцчшщъыьэюя"
 
 test "a method that looks cheap because it leaves letters out says so before it's chosen" {
   tab = open_tab("/")

@@ -1,4 +1,6 @@
 import test_tabs { BrowserTab, css, open_tab }
+import unicode
+import ../testing/fixtures { russian }
 
 with test_tabs
 
@@ -51,7 +53,7 @@ test "missing letters are added at one click, but an invisible one can't be" {
 // A US keyboard has 47 keys, and this asks for 48 letters.
 test "a letter that a method has no room for is named" {
   tab = open_tab("/")
-  tab.paste("Other letters", "абвгдеёжзийклмнопрстуфхцчшщъыьэюя")
+  tab.paste("Other letters", russian)
   expect tab.count(css(".unplaced")) == 0
   tab.click("Held modifier")
   expect tab.texts(css(".unplaced")) == ["This method has no room for я Я"]
@@ -59,17 +61,15 @@ test "a letter that a method has no room for is named" {
 
 test "an alphabet that's pasted with both cases and spaces keeps its last letters" {
   tab = open_tab("/")
-  tab.paste(
-    "Other letters",
-    "Аа Бб Вв Гг Дд Ее Ёё Жж Зз Ии Йй Кк Лл Мм Нн Оо Пп Рр Сс Тт Уу Фф Хх Цц Чч Шш Щщ Ъъ Ыы Ьь Ээ Юю Яя",
-  )
+  pairs = russian.char_list().map(small => "{unicode.upper_char(small)}{small}")
+  tab.paste("Other letters", pairs.join(" "))
   tab.click("Key chart")
   expect tab.texts(css(".letter-table .glyph")).last() == "Я"
 }
 
 test "the page says where the limit on other letters falls" {
   tab = open_tab("/")
-  tab.paste("Other letters", "абвгдеёжзийклмнопрстуфхцчшщъыьэюя αβγδεζηθικλμνξοπρσςτυφχψω άέ")
+  tab.paste("Other letters", "{russian} αβγδεζηθικλμνξοπρσςτυφχψω άέ")
   expect tab.count(css(".over-limit")) == 0
   tab.paste("Other letters", "ήί")
   expect tab.texts(css(".over-limit"))

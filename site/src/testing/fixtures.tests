@@ -1,0 +1,69 @@
+// The letters, moves and designed keyboards that tests in any folder start from.
+import ../catalog/keyboards { Keyboard }
+import ../methods/design { Brief, Design, Method, design }
+import ../methods/draft { Placement, Subject }
+import ../rules/chart { Chart }
+import ../rules/keys { Key, Stroke }
+import ../rules/letters { Accent, Letter }
+import ../rules/typing { text_of }
+
+pub fn design_for(
+  keyboard: Keyboard,
+  letters: Str,
+  method: Method,
+  pins: [Placement] = [],
+) -> Design {
+  design(Brief(keyboard, letters), method, pins)
+}
+
+pub fn chart_for(
+  keyboard: Keyboard,
+  letters: Str,
+  method: Method,
+  pins: [Placement] = [],
+) -> Chart {
+  design_for(keyboard, letters, method, pins).chart
+}
+
+pub fn letter_on(letter: Char, key: Key) -> Placement {
+  Placement { subject: :letter(letter), stroke: Stroke { key } }
+}
+
+pub fn accent_on(accent: Accent, stroke: Stroke) -> Placement {
+  Placement { subject: :accent(accent), stroke }
+}
+
+pub fn compose_key_on(stroke: Stroke) -> Placement { Placement { subject: :compose_key, stroke } }
+
+pub const russian = "абвгдеёжзийклмнопрстуфхцчшщъыьэюя"
+pub const greek = "αβγδεζηθικλμνξοπρσςτυφχψωάέήίόύώ"
+
+// The first letters of Russian and then Greek, which have capitals, and no base on any keyboard.
+pub fn crowd_of(size: Int) -> Text { (russian + greek).first_chars(size) }
+
+// The characters from U+4E00 on, which have no capital, base or accent.
+pub fn chinese(size: Int) -> Text {
+  text_of(List.filled_by(size, i => Char.of(u32(0x4e00 + i)) else panic("it's a character")))
+}
+
+// Letters that share a base, an accent or a capital, that have one case or three, that some
+// keyboards have in one case, and whose base is on a shifted key, a dead key or none.
+const awkward_letters = "áàâäãåāăąǎȧạảấǘéèêëēėęěẽəćçčċĉşșšśŝẞßſıİǅǆĳŉłøœæðþŋµμςσαβάϊжяёйѐאبあ字ᄀ€£¿¡«»„’–…°º§´¨΅≠≮😀".char_list()
+
+pub type Pick = Int where 0 <= it < 120
+
+// Every keyboard has room for this many. The tests of whole alphabets go further.
+pub type Picks = List<Pick> where it.size <= 26
+
+pub fn pasted(picks: [Pick]) -> Text {
+  picks.map(pick => "{awkward_letters[pick % awkward_letters.size]}").join(" ")
+}
+
+// Pins each of the first few letters, and its accent, and the compose key.
+pub fn pins_for(letters: [Letter], strokes: [Stroke]) -> List<Placement> {
+  subjects = letters.flat_map(letter => [Subject.letter(letter.small), :accent(letter.accent)])
+  List.filled_by(min(subjects.size, strokes.size), i => Placement {
+    subject: subjects[i],
+    stroke: strokes[i],
+  }) + strokes.map(compose_key_on)
+}
