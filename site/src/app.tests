@@ -3,6 +3,7 @@ import unicode
 import ./catalog/languages { Language }
 import ./methods/design { Method }
 import ./state/choices { Choices }
+import ./testing/student { copied_address }
 
 with test_tabs
 
@@ -25,12 +26,6 @@ fn is_customized(tab: BrowserTab) -> Bool {
     and tab.value("Other letters") == "ñ"
     and tab.texts(css(".specimen")) == ["Bär & öl #1"]
     and tab.texts(css(".missing-letters b")) == ["ö"]
-}
-
-fn copied_address(tab: BrowserTab) -> Text {
-  tab.click("Copy a link")
-  link = tab.copied() else panic("no link was copied")
-  "/#{link.cut('#').1 else ""}"
 }
 
 test "the choices outlast a reload" {

@@ -8,11 +8,13 @@ import ../rules/starting { starting_keymap }
 // This is from xkeyboard-config 2.35, by scripts/x11_keyboards.py.
 const x11_table: [u8] = embed "x11_keyboards.tsv"
 
+const x11_rows =
+  x11_table.utf8_lossy().lines().map(line => line.split('\t').list().map(cell => "{cell}"))
+
 // What Linux has on a stroke. ◌ marks a dead key, and ∅ is nothing.
 pub fn x11_legend(keyboard: Keyboard, stroke: Stroke) -> Text {
-  rows = x11_table.utf8_lossy().lines().map(line => line.split('\t').list().map(cell => "{cell}"))
-  column = rows[0].find(keyboard.name) else panic("Linux's table lacks {keyboard.name}")
-  row = rows.first_where(row => row[0] == stroke.key.code)
+  column = x11_rows[0].find(keyboard.name) else panic("Linux's table lacks {keyboard.name}")
+  row = x11_rows.first_where(row => row[0] == stroke.key.code)
     else panic("no key has the code {stroke.key.code}")
   row[column].split(' ')
     .list()[(if stroke.shift { 1 } else { 0 }) + (if stroke.alt_gr { 2 } else { 0 })]

@@ -1,21 +1,12 @@
 import test_tabs { BrowserTab, TestFile, css, open_tab }
-import ../catalog/keyboards { Keyboard, x11_legend }
+import ../catalog/keyboards { Keyboard }
 import ../install/mac_reader { MacFile, MacPress, code_on_mac }
 import ../install/windows_reader { WindowsFile, WindowsPress, code_on_windows }
-import ../rules/keys { Key, Stroke }
-import ../rules/starting { key_name, starting_keymap }
 import ../testing/fixtures { crowd_of, russian }
+import ../testing/sequences { read_strokes }
+import ../testing/student { charted, copied_address, keyboard_in, open_panel, type_freely }
 
 with test_tabs
-
-fn open_install(keyboard: Str, language: Str, method: Str) -> BrowserTab {
-  tab = open_tab("/")
-  tab.type("Your keyboard", keyboard)
-  tab.type("Letters you need", language)
-  tab.click(method)
-  tab.click("Install")
-  tab
-}
 
 pub fn download(tab: BrowserTab, system: System) -> TestFile {
   before = tab.downloads().size
@@ -44,14 +35,14 @@ test "Install comes after Key chart, begins with Windows, and names its files" {
 }
 
 test "Windows warns of the right Alt key only if it's needed and was plain Alt" {
-  expect open_install("US (Dvorak)", "French", "Keys of their own").texts(css(".notice"))
+  expect open_panel("Install", "US (Dvorak)", "French", "Keys of their own").texts(css(".notice"))
     == ["With this layout, the right Alt key becomes AltGr. Use the left one for Alt shortcuts."]
-  expect open_install("US (Dvorak)", "French", "Dead keys").texts(css(".notice")) == []
-  expect open_install("UK (QWERTY)", "French", "Held modifier").texts(css(".notice")) == []
+  expect open_panel("Install", "US (Dvorak)", "French", "Dead keys").texts(css(".notice")) == []
+  expect open_panel("Install", "UK (QWERTY)", "French", "Held modifier").texts(css(".notice")) == []
 }
 
 test "a refusal gives each of its reasons, and suggests no method that would fail too" {
-  tab = open_install("German (QWERTZ)", "German", "Compose key")
+  tab = open_panel("Install", "German (QWERTZ)", "German", "Compose key")
   tab.paste("Other letters", "µ😀")
   expect refusal(tab) == [
     "These take three strokes, and a Windows layout allows only two: 😀 (U+1F600) Choose another method.",
@@ -70,19 +61,16 @@ test "a refusal gives each of its reasons, and suggests no method that would fai
 }
 
 test "a method that has no room for the letters in the way isn't suggested" {
-  tab = open_install("Turkish (Q)", "German", "Compose key")
+  tab = open_panel("Install", "Turkish (Q)", "German", "Compose key")
   tab.paste("Other letters", russian)
   expect refusal(tab).last() == "Another method would work: dead keys, or keys of their own."
 }
 
 test "the pick is kept in the browser, and no link or lesson carries it or changes it" {
-  tutor = open_install("Italian", "German", "Held modifier")
-  tutor.click("Copy a link")
-  link = tutor.copied()
+  tutor = open_panel("Install", "Italian", "German", "Held modifier")
+  address = copied_address(tutor)
   tutor.click("Mac")
-  tutor.click("Copy a link")
-  expect tutor.copied() == link
-  address = "/#{link?.cut('#').1 else ""}"
+  expect copied_address(tutor) == address
 
   student = open_tab("/", browser: "student")
   student.click("Install")
@@ -97,7 +85,7 @@ test "the pick is kept in the browser, and no link or lesson carries it or chang
 }
 
 test "each system has its own numbered steps, which name the layout" {
-  tab = open_install("US (QWERTY)", "French", "Dead keys")
+  tab = open_panel("Install", "US (QWERTY)", "French", "Dead keys")
   system = each(System.all)
   tab.click(system.label)
   expect tab.texts(css(".instructions:has(ol) h3"))
@@ -109,7 +97,12 @@ test "each system has its own numbered steps, which name the layout" {
 }
 
 test "the tab fits a small phone, with a file or without one, and isn't printed" {
-  tab = open_install("Swedish and Finnish", "Portuguese", each("Keys of their own", "Compose key"))
+  tab = open_panel(
+    "Install",
+    "Swedish and Finnish",
+    "Portuguese",
+    each("Keys of their own", "Compose key"),
+  )
   tab.paste("Other letters", russian)
   tab.resize(320, 640)
   for system in System.all {
@@ -126,27 +119,13 @@ test "the tab fits a small phone, with a file or without one, and isn't printed"
 
 data Downloaded { system: System, keyboard: Keyboard, bytes: List<u8> }
 
-fn keyboard_in(tab: BrowserTab) -> Keyboard {
-  Keyboard.from_name(tab.value("Your keyboard")) else panic("that's no keyboard")
-}
-
 fn downloaded(tab: BrowserTab, system: System) -> Downloaded {
   Downloaded { system, keyboard: keyboard_in(tab), bytes: download(tab, system).body }
 }
 
-// Strokes are written as in "/ Shift+,", with the keys named as on the old keyboard.
-fn read_strokes(keyboard: Keyboard, strokes: Str) -> List<Stroke> {
-  start = starting_keymap(keyboard)
-  strokes.words().list().map(written => {
-    name = written.replace("AltGr+", "").replace("Shift+", "")
-    key = Key.all.first_where(key => key_name(start, key) == name) else panic("there's no {name}")
-    Stroke { key, shift: written.contains("Shift+"), alt_gr: written.contains("AltGr+") }
-  })
-}
-
-fn Downloaded.types(self, strokes: Str, caps: Bool = false) -> Text {
+fn Downloaded.types(self, sequence: Str, caps: Bool = false) -> Text {
   var on_windows = List<WindowsPress>(), on_mac = List<MacPress>()
-  for stroke in read_strokes(@keyboard, strokes) {
+  for stroke in read_strokes(@keyboard, sequence) {
     (key, shift, alt_gr) = (stroke.key, stroke.shift, stroke.alt_gr)
     on_windows.push(WindowsPress { code: code_on_windows(key), shift, alt_gr, caps })
 
@@ -167,12 +146,14 @@ fn Downloaded.types(self, strokes: Str, caps: Bool = false) -> Text {
 }
 
 test "case 1: French on a US keyboard, with dead keys" {
-  tab = open_install("US (QWERTY)", "French", "Dead keys")
+  tab = open_panel("Install", "US (QWERTY)", "French", "Dead keys")
   file = downloaded(tab, each(System.all))
-  expect file.types("' E") == "é" and file.types("' Space") == "'" and file.types("' T") == "'t"
-  expect file.types("' ' E") == "''e" and file.types("/ Shift+,") == "«"
-  expect file.types("Shift+7") == "&" and file.types("Shift+,") == "<"
-  expect file.types("' E", caps: true) == "É" and file.types("1", caps: true) == "1"
+  expect file.types("' then E") == "é"
+    and file.types("' then Space") == "'"
+    and file.types("' then T") == "'t"
+  expect file.types("' then ' then E") == "''e" and file.types("/ then Shift + ,") == "«"
+  expect file.types("Shift + 7") == "&" and file.types("Shift + ,") == "<"
+  expect file.types("' then E", caps: true) == "É" and file.types("1", caps: true) == "1"
 
   title = "French on US (QWERTY), dead keys"
   if file.system == :mac {
@@ -184,17 +165,18 @@ test "case 1: French on a US keyboard, with dead keys" {
 }
 
 test "case 2: Polish on a Spanish keyboard, with a held modifier" {
-  file = downloaded(open_install("Spanish", "Polish", "Held modifier"), each(System.all))
-  expect file.types("AltGr+E AltGr+< º AltGr+W AltGr+5 ´ O") == "ężº€€ó"
-  expect file.types("AltGr+E AltGr+Shift+E W AltGr+W", caps: true) == "ĘęW€"
+  file = downloaded(open_panel("Install", "Spanish", "Polish", "Held modifier"), each(System.all))
+  expect file.types("AltGr + E then AltGr + < then º then AltGr + W then AltGr + 5 then ´ then O")
+    == "ężº€€ó"
+  expect file.types("AltGr + E then AltGr + Shift + E then W then AltGr + W", caps: true) == "ĘęW€"
 }
 
 test "case 3: a key that œ has taken is still the shortcut for Z" {
-  tab = open_install("German (QWERTZ)", "French", "Keys of their own")
+  tab = open_panel("Install", "German (QWERTZ)", "French", "Keys of their own")
   tab.click("Move œ")
   tab.click("Z key")
   file = downloaded(tab, each(System.all))
-  expect file.types("Z AltGr+Z") == "œz" and file.types("Z", caps: true) == "Œ"
+  expect file.types("Z then AltGr + Z") == "œz" and file.types("Z", caps: true) == "Œ"
 
   // A German keyboard's Z is where a US one has Y.
   if file.system == :mac {
@@ -206,48 +188,53 @@ test "case 3: a key that œ has taken is still the shortcut for Z" {
 }
 
 test "case 4: only a Mac takes three strokes after the compose key" {
-  tab = open_install("US (QWERTY)", "French", "Compose key")
+  tab = open_panel("Install", "US (QWERTY)", "French", "Compose key")
   expect refusal(tab) == [
     "These take three strokes, and a Windows layout allows only two: é É è È ê Ê ë Ë à À â Â î Î ï Ï ô Ô ù Ù û Û œ Œ Choose another method.",
     "Another method would work: held modifier, or dead keys, or keys of their own.",
   ]
   file = downloaded(tab, :mac)
-  expect file.types("` ' E") == "é" and file.types("` ` A") == "à" and file.types("` ' T") == "`'t"
+  expect file.types("` then ' then E") == "é"
+    and file.types("` then ` then A") == "à"
+    and file.types("` then ' then T") == "`'t"
 
   tab.type("Your keyboard", "Spanish")
   tab.type("Letters you need", "Spanish")
-  for system in System.all { expect downloaded(tab, system).types("Ñ ´ A") == "ñá" }
+  for system in System.all {
+    expect downloaded(tab, system).types("Ñ then ´ then A") == "ñá"
+  }
 }
 
 test "case 5: a dead key behind AltGr" {
-  tab = open_install("US (QWERTY)", "French", "Dead keys")
+  tab = open_panel("Install", "US (QWERTY)", "French", "Dead keys")
   tab.click("Move the acute")
   tab.press("alt+'")
   file = downloaded(tab, each(System.all))
-  expect file.types("AltGr+' E") == "é" and file.types("AltGr+' C") == "ç"
-  expect file.types("' E") == "'e"
+  expect file.types("AltGr + ' then E") == "é" and file.types("AltGr + ' then C") == "ç"
+  expect file.types("' then E") == "'e"
   expect tab.count(css(".right-alt")) == if file.system == :windows { 1 } else { 0 }
 }
 
 test "case 6: only a Mac takes a letter above U+FFFF" {
-  tab = open_install("US (QWERTY)", "German", "Held modifier")
+  tab = open_panel("Install", "US (QWERTY)", "German", "Held modifier")
   tab.paste("Other letters", "𐐨")
   expect refusal(tab) == [
     "These are above U+FFFF in Unicode, which is too high for a Windows layout: 𐐨 (U+10428) 𐐀 (U+10400) Take them out of your other letters.",
   ]
-  expect downloaded(tab, :mac).types("AltGr+G") == "𐐨"
+  expect downloaded(tab, :mac).types("AltGr + G") == "𐐨"
 
   tab.type("Other letters", "")
-  for system in System.all { expect downloaded(tab, system).types("AltGr+S") == "ß" }
+  for system in System.all { expect downloaded(tab, system).types("AltGr + S") == "ß" }
 }
 
 test "case 7: letters that have no key stop nothing, and Caps Lock keeps Turkish i and ı apart" {
-  tab = open_install("Turkish (Q)", "German", "Held modifier")
+  tab = open_panel("Install", "Turkish (Q)", "German", "Held modifier")
   tab.paste("Other letters", russian)
   file = downloaded(tab, each(System.all))
   expect tab.texts(css(".keyless"))
     == ["These have no key, so the file doesn't type them: щ Щ ъ Ъ ы Ы ь Ь э Э ю Ю я Я"]
-  expect file.types("İ I \"") == "iı\"" and file.types("İ I \"", caps: true) == "İI\""
+  expect file.types("İ then I then \"") == "iı\""
+    and file.types("İ then I then \"", caps: true) == "İI\""
 }
 
 test "case 8: a student's sample and writing change no byte, and a link leaves their pick" {
@@ -258,10 +245,7 @@ test "case 8: a student's sample and writing change no byte, and a link leaves t
   tab.click("Sample text")
   tab.click("Edit the text")
   tab.type("Your own text", "Ma vie privée, ø")
-  tab.click("Practice")
-  tab.click("Type freely")
-  tab.press("q")
-  expect tab.texts(css(".typed")) == ["q"]
+  expect type_freely(tab, "Q") == "q"
   tab.reload()
   tab.click("Install")
   tab.click("Download for {system.label}")
@@ -269,8 +253,7 @@ test "case 8: a student's sample and writing change no byte, and a link leaves t
 
   tutor = open_tab("/", browser: "tutor")
   tutor.click("Held modifier")
-  tutor.click("Copy a link")
-  tab.visit("/#{tutor.copied()?.cut('#').1 else ""}")
+  tab.visit(copied_address(tutor))
   tab.click("Use the link's")
   tab.click("Install")
   expect tab.is_checked("Held modifier")
@@ -295,35 +278,21 @@ test "the order in which keys were moved changes no byte" {
 }
 
 test "the keyboard with the most keys downloads with 60 pasted letters" {
-  tab = open_install("Brazilian (ABNT2)", "Czech", "Dead keys")
+  tab = open_panel("Install", "Brazilian (ABNT2)", "Czech", "Dead keys")
   tab.paste("Other letters", crowd_of(60))
-  expect downloaded(tab, each(System.all)).types("/ G Shift+/ ´ A") == "а?á"
+  expect downloaded(tab, each(System.all)).types("/ then G then Shift + / then ´ then A") == "а?á"
 }
 
 // The practice box types this for these strokes, and so does the file of each system that's listed.
 // The other system has no file.
-fn expect_typed(tab: BrowserTab, systems: [System], strokes: Str, text: Str) {
-  tab.click("Practice")
-  tab.click("Type freely")
-  before = tab.texts(css(".typed")).join("")
-  for stroke in read_strokes(keyboard_in(tab), strokes) {
-    name = if stroke.key == :space { "space" } else { x11_legend(:us, Stroke { key: stroke.key }) }
-    held = (if stroke.alt_gr { "alt+" } else { "" }) + (if stroke.shift { "shift+" } else { "" })
-    tab.press(held + name)
-  }
-
-  expect tab.texts(css(".typed")) == [before + text]
+fn expect_typed(tab: BrowserTab, systems: [System], sequence: Str, text: Str) {
+  expect type_freely(tab, sequence) == text
   tab.click("Install")
   for system in System.all {
     tab.click(system.label)
     expect refusal(tab).is_empty() == systems.has(system)
-    if systems.has(system) { expect downloaded(tab, system).types(strokes) == text }
+    if systems.has(system) { expect downloaded(tab, system).types(sequence) == text }
   }
-}
-
-pub fn charted(tab: BrowserTab) -> List<Text> {
-  tab.click("Key chart")
-  tab.texts(css(".letter-table tbody td")).filter(cell => not cell.is_empty())
 }
 
 fn compose_figures(tab: BrowserTab) -> Text {
@@ -337,11 +306,16 @@ fn named_for_windows(tab: BrowserTab) -> List<Text> {
 }
 
 test "skipping the accent, case 1: all of German takes two strokes, and both systems have files" {
-  tab = open_install("US (QWERTY)", "German", "Compose key")
-  expect_typed(tab, System.all, "` A ` Shift+O ` S ` Space ` T ` Shift+' A", "äÖß``t`\"a")
+  tab = open_panel("Install", "US (QWERTY)", "German", "Compose key")
+  expect_typed(
+    tab,
+    System.all,
+    "` then A then ` then Shift + O then ` then S then ` then Space then ` then T then ` then Shift + ' then A",
+    "äÖß``t`\"a",
+  )
   for system in System.all {
     file = downloaded(tab, system)
-    expect file.types("` U") == "ü" and file.types("` U", caps: true) == "Ü"
+    expect file.types("` then U") == "ü" and file.types("` then U", caps: true) == "Ü"
   }
 
   expect compose_figures(tab) == "11 extra presses · 0 accidents"
@@ -356,8 +330,13 @@ test "skipping the accent, case 1: all of German takes two strokes, and both sys
 }
 
 test "skipping the accent, case 2: in French, just ç, « and » do" {
-  tab = open_install("US (QWERTY)", "French", "Compose key")
-  expect_typed(tab, [:mac], "` C ` Shift+, ` ' E ` / O", "ç«éœ")
+  tab = open_panel("Install", "US (QWERTY)", "French", "Compose key")
+  expect_typed(
+    tab,
+    [:mac],
+    "` then C then ` then Shift + , then ` then ' then E then ` then / then O",
+    "ç«éœ",
+  )
   expect compose_figures(tab) == "50 extra presses · 0 accidents"
   expect named_for_windows(tab) == ["é É è È ê Ê ë Ë à À â Â î Î ï Ï ô Ô ù Ù û Û œ Œ"]
   expect charted(tab).filter(cell => cell.split_text(" then ").list().size == 2)
@@ -365,28 +344,38 @@ test "skipping the accent, case 2: in French, just ç, « and » do" {
 }
 
 test "skipping the accent, case 3: Polish gets a Windows file once ź is left out" {
-  tab = open_install("US (QWERTY)", "Polish", "Compose key")
-  expect_typed(tab, [:mac], "` L ` ' Z ` . Z", "łźż")
+  tab = open_panel("Install", "US (QWERTY)", "Polish", "Compose key")
+  expect_typed(tab, [:mac], "` then L then ` then ' then Z then ` then . then Z", "łźż")
   expect named_for_windows(tab) == ["ź Ź ż Ż"]
   tab.click("ź")
-  expect_typed(tab, System.all, "` Z", "ż")
+  expect_typed(tab, System.all, "` then Z", "ż")
 }
 
 test "skipping the accent, case 4: pasted letters count, and ж has no base to go by" {
-  tab = open_install("US (QWERTY)", "German", "Compose key")
+  tab = open_panel("Install", "US (QWERTY)", "German", "Compose key")
   tab.paste("Other letters", "åж")
-  expect_typed(tab, [:mac], "` O ` Shift+' A ` Shift+8 A ` / G", "öäåж")
+  expect_typed(
+    tab,
+    [:mac],
+    "` then O then ` then Shift + ' then A then ` then Shift + 8 then A then ` then / then G",
+    "öäåж",
+  )
 }
 
 test "skipping the accent, case 5: only what the old keyboard lacks counts, or is added" {
-  tab = open_install("French (AZERTY)", "Swedish", "Compose key")
-  expect_typed(tab, System.all, "² A Shift+^ A ² Shift+E é ² E", "åäÉé²e")
+  tab = open_panel("Install", "French (AZERTY)", "Swedish", "Compose key")
+  expect_typed(
+    tab,
+    System.all,
+    "² then A then Shift + ^ then A then ² then Shift + E then é then ² then E",
+    "åäÉé²e",
+  )
   expect charted(tab).filter(cell => cell.contains("²"))
     == ["å ² then A", "Å ² then Shift + A", "É ² then Shift + E"]
 }
 
 test "skipping the accent, case 6: the compose key can swallow a letter, until it's moved" {
-  tab = open_install("US (QWERTY)", "German", "Compose key")
+  tab = open_panel("Install", "US (QWERTY)", "German", "Compose key")
   tab.click("Sample text")
   tab.click("Edit the text")
   tab.type("Your own text", "`a `t")
@@ -394,10 +383,8 @@ test "skipping the accent, case 6: the compose key can swallow a letter, until i
   tab.click("Move the compose key")
   tab.click("; key")
   expect tab.is_visible("No accidents")
-  expect_typed(tab, System.all, "; A ` A", "ä`a")
+  expect_typed(tab, System.all, "; then A then ` then A", "ä`a")
 }
-
-fn as_strokes(charted_way: Str) -> Text { charted_way.replace(" + ", "+").replace(" then ", " ") }
 
 test "ẞ is the capital of ß by every method, on the chart, in the practice box and in both files" {
   (method, small, capital) = each(
@@ -407,44 +394,44 @@ test "ẞ is the capital of ß by every method, on the chart, in the practice bo
     ("Compose key", "` then S", "` then Shift + S"),
   )
 
-  tab = open_install("US (QWERTY)", "German", method)
+  tab = open_panel("Install", "US (QWERTY)", "German", method)
   expect charted(tab)[6..] == ["ß {small}"]
   tab.click("Install")
   for system in System.all {
-    expect not downloaded(tab, system).types(as_strokes(capital)).contains("ẞ")
+    expect not downloaded(tab, system).types(capital).contains("ẞ")
   }
 
   tab.paste("Other letters", "ẞ")
   expect charted(tab)[6..] == ["ß {small}", "ẞ {capital}"]
   expect tab.count(css(".panel .letter-table tbody tr")) == 4
-  expect_typed(tab, System.all, as_strokes("{small} {capital}"), "ßẞ")
+  expect_typed(tab, System.all, "{small} then {capital}", "ßẞ")
 }
 
 test "a missing ẞ is added as the capital of ß" {
-  tab = open_install("US (QWERTY)", "German", "Compose key")
+  tab = open_panel("Install", "US (QWERTY)", "German", "Compose key")
   tab.click("Sample text")
   tab.click("Edit the text")
   tab.type("Your own text", "STRAẞE")
   expect tab.texts(css(".missing-letters b")) == ["ẞ"]
   tab.click("Add them")
   expect tab.count(css(".missing-letters")) == 0
-  expect_typed(tab, System.all, "` Shift+S", "ẞ")
+  expect_typed(tab, System.all, "` then Shift + S", "ẞ")
 }
 
 test "ẞ brings ß with it to a language that has neither" {
-  tab = open_install("US (QWERTY)", "Italian", "Held modifier")
+  tab = open_panel("Install", "US (QWERTY)", "Italian", "Held modifier")
   tab.paste("Other letters", "ẞ")
-  expect_typed(tab, System.all, "AltGr+S AltGr+Shift+S", "ßẞ")
+  expect_typed(tab, System.all, "AltGr + S then AltGr + Shift + S", "ßẞ")
 }
 
 test "ß and ẞ are drawn, moved and left out as one letter" {
-  tab = open_install("US (QWERTY)", "German", "Held modifier")
+  tab = open_panel("Install", "US (QWERTY)", "German", "Held modifier")
   tab.paste("Other letters", "ẞ€")
   expect tab.attribute("ß", "aria-pressed") == "true"
   expect tab.texts(css(".live [data-key=s]")) == ["S ß"]
   tab.click("Move ß")
   tab.press("q")
-  expect_typed(tab, System.all, "AltGr+Q AltGr+Shift+Q", "ßẞ")
+  expect_typed(tab, System.all, "AltGr + Q then AltGr + Shift + Q", "ßẞ")
 
   tab.click("ß")
   expect tab.value("Other letters") == "€" and charted(tab)[6..] == ["€ AltGr + E"]

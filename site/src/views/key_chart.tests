@@ -1,27 +1,18 @@
 import test_tabs { BrowserTab, css, open_tab }
 import unicode
-import ../catalog/keyboards { Keyboard, x11_legend }
+import ../catalog/keyboards { Keyboard }
 import ../catalog/languages { Language }
 import ../methods/design { Method }
-import ../rules/keys { Key, Stroke }
-import ../rules/starting { starting_keymap }
+import ../rules/starting { describe, starting_keymap }
 import ../testing/fixtures { chinese, russian }
+import ../testing/student { open_panel, press, type_freely }
 
 with test_tabs
-
-fn open_chart(keyboard: Str, language: Str, method: Str) -> BrowserTab {
-  tab = open_tab("/")
-  tab.type("Your keyboard", keyboard)
-  tab.type("Letters you need", language)
-  tab.click(method)
-  tab.click("Key chart")
-  tab
-}
 
 fn cells(tab: BrowserTab, table: Str) -> List<Text> { tab.texts(css(".{table}-table tbody td")) }
 
 test "the chart gives both cases of each letter, and each change" {
-  tab = open_chart("UK (QWERTY)", "German", "Dead keys")
+  tab = open_panel("Key chart", "UK (QWERTY)", "German", "Dead keys")
   expect cells(tab, "letter") == [
     "ä Shift + 2 then A", "Ä Shift + 2 then Shift + A",
     "ö Shift + 2 then O", "Ö Shift + 2 then Shift + O",
@@ -33,19 +24,19 @@ test "the chart gives both cases of each letter, and each change" {
 }
 
 test "the chart also shows the letters that the keyboard has already" {
-  tab = open_chart("German (QWERTZ)", "Danish", "Held modifier")
+  tab = open_panel("Key chart", "German (QWERTZ)", "Danish", "Held modifier")
   expect cells(tab, "letter")[6..] == ["é ´ then E", "É ´ then Shift + E"]
   expect tab.is_visible("Nothing has moved.")
 }
 
 test "the chart pairs Turkish ı with I, and i with İ" {
-  tab = open_chart("US (QWERTY)", "Turkish", "Held modifier")
+  tab = open_panel("Key chart", "US (QWERTY)", "Turkish", "Held modifier")
   expect cells(tab, "letter")[4..8] == ["ı AltGr + I", "I Shift + I", "i I", "İ AltGr + Shift + I"]
   expect tab.texts(css(".live [data-key=i] .added")) == ["İ", "ı"]
 }
 
 test "the Letters table is in the order asked for, even where letters have no key" {
-  tab = open_chart("Turkish (Q)", "German", "Held modifier")
+  tab = open_panel("Key chart", "Turkish (Q)", "German", "Held modifier")
   tab.paste("Other letters", russian)
   rows = cells(tab, "letter").chunks(2).map(row => row.map(cell => cell.cut(' ').0).join("/"))
   expect rows[..5] == ["ä/Ä", "ö/Ö", "ü/Ü", "ß/", "а/А"]
@@ -56,18 +47,11 @@ test "the Letters table is in the order asked for, even where letters have no ke
 }
 
 test "the chart lists the letters that the sample needs and it lacks" {
-  tab = open_chart("US (QWERTY)", "German", "Compose key")
+  tab = open_panel("Key chart", "US (QWERTY)", "German", "Compose key")
   for letter in ["ä", "ö", "ü", "ß"] { tab.click(letter) }
   expect tab.is_visible("No letters are chosen.")
   expect tab.texts(css(".verdict"))
     == ["Following this chart types all but these, which are missing: ü ä ö ß Ö"]
-}
-
-// Presses a sequence as the chart words it, on a US keyboard.
-fn press_as_written(tab: BrowserTab, sequence: Str) {
-  for stroke in sequence.split_text(" then ") {
-    tab.press(stroke.replace("AltGr", "alt").replace(" + ", "+").lower_ascii())
-  }
 }
 
 // What someone who knows a US keyboard would press.
@@ -80,6 +64,7 @@ fn by_habit(character: Char) -> Text {
     ':' => "Shift + ;"
     '"' => "Shift + '"
     'A'..='Z' => "Shift + {character}"
+    'a'..='z' => "{unicode.upper_char(character)}"
     else => "{character}"
   }
 }
@@ -100,7 +85,8 @@ fn read_ways(tab: BrowserTab) -> Map<Text, Text> {
 
 test "a student who reads the chart off the page types the sample exactly" {
   set_time_limit(120s)
-  tab = open_chart(
+  tab = open_panel(
+    "Key chart",
     "US (QWERTY)",
     "French",
     each("Held modifier", "Dead keys", "Compose key", "Keys of their own"),
@@ -109,57 +95,17 @@ test "a student who reads the chart off the page types the sample exactly" {
   tab.click("Practice")
   tab.focus("Practice box")
   for character in Language.french.sample().chars {
-    press_as_written(tab, ways.get("{character}") else by_habit(character))
+    press(tab, ways.get("{character}") else by_habit(character))
   }
 
   expect tab.texts(css(".coach")) == ["Well done! That's the sample, exactly."]
   expect tab.texts(css(".typed")) == [Language.french.sample().replace("\n", " ")]
 }
 
-// Finds each key by what's printed on it, which is taken from Linux's layouts and not the page's.
-fn keys_by_name(keyboard: Keyboard) -> Map<Text, Key> {
-  var keys = Map<Text, Key>()
-  keys["Space"] = :space
-  for key in keyboard.shape.keys() {
-    shifted = x11_legend(keyboard, Stroke { key, shift: true })
-    is_letter = unicode.is_upper(shifted.char_list()[0])
-    name = if is_letter { shifted } else { x11_legend(keyboard, Stroke { key }).replace("◌", "") }
-    keys[name] = key
-  }
-
-  keys
-}
-
-fn read_stroke(keys: Map<Text, Key>, written: Str) -> Stroke {
-  name = written.replace("AltGr + ", "").replace("Shift + ", "")
-  key = keys.get(name) else panic("no key has {name} on it")
-  Stroke { key, shift: written.contains("Shift + "), alt_gr: written.contains("AltGr + ") }
-}
-
-fn press_drawn_key(tab: BrowserTab, selector: Str) {
-  expect tab.attribute(css(selector), "tabindex") == "0"
-  tab.press_in(css(selector), "enter")
-}
-
-// A test's own keyboard is a US one, so the two keys that it lacks are reached by Tab.
-fn make_stroke(tab: BrowserTab, stroke: Stroke) {
-  if stroke.key is :left_extra | :right_extra {
-    if stroke.alt_gr { press_drawn_key(tab, ".live .alt_gr") }
-    if stroke.shift { press_drawn_key(tab, ".live .shift + .shift") }
-    press_drawn_key(tab, ".live [data-key={stroke.key.name}]")
-    return
-  }
-
-  held = (if stroke.alt_gr { "alt+" } else { "" }) + (if stroke.shift { "shift+" } else { "" })
-  tab.press(
-    held + if stroke.key == :space { "space" } else { x11_legend(:us, Stroke { key: stroke.key }) }
-  )
-}
-
 test "on any keyboard, with pasted letters and a moved key, the chart's tables type what they say" {
   set_time_limit(5m)
   keyboard = each(Keyboard.all)
-  tab = open_chart(keyboard.label, "Swedish", each(Method.all).label)
+  tab = open_panel("Key chart", keyboard.label, "Swedish", each(Method.all).label)
   tab.paste("Other letters", "Ő¿ж")
 
   // This key has a dead key on five of the keyboards.
@@ -167,7 +113,7 @@ test "on any keyboard, with pasted letters and a moved key, the chart's tables t
   tab.click(css(".live [data-key=bracket_left]"))
   expect tab.is_visible("Put them back")
 
-  (ways, keys, start) = (read_ways(tab), keys_by_name(keyboard), starting_keymap(keyboard))
+  (ways, start) = (read_ways(tab), starting_keymap(keyboard))
   on_moved_key = start.bindings.filter(binding => binding.strokes[0].key == :bracket_left)
   text = Set.of(
     "åÅäÄöÖéÉőŐ¿жЖ'a\"o<".char_list()
@@ -175,18 +121,12 @@ test "on any keyboard, with pasted letters and a moved key, the chart's tables t
       + ways.keys().join("").char_list()
   ).keys()
 
-  tab.click("Practice")
-  tab.click("Type freely")
-  for character in text {
-    strokes = match ways.get("{character}") {
-      some(way) => way.split_text(" then ").list().map(written => read_stroke(keys, written))
-      none => start.way_to(character) else panic("the chart leaves out {character}")
-    }
+  sequences = text.map(character => {
+    ways.get("{character}")
+      else describe(start, start.way_to(character) else panic("the chart leaves out {character}"))
+  })
 
-    for stroke in strokes { make_stroke(tab, stroke) }
-  }
-
-  expect tab.texts(css(".typed")) == [text_of(text)]
+  expect type_freely(tab, sequences.join(" then ")) == text_of(text)
 }
 
 test "whichever panel is open, the chart is all that's printed, with every row" {
@@ -205,7 +145,7 @@ test "whichever panel is open, the chart is all that's printed, with every row" 
 // That's Czech's 15 letters, and the most that can be pasted, for a keyboard with 47 keys.
 test "the longest chart is printed whole, and says which letters have no key" {
   others = chinese(60)
-  tab = open_chart("US (QWERTY)", "Czech", "Keys of their own")
+  tab = open_panel("Key chart", "US (QWERTY)", "Czech", "Keys of their own")
   tab.paste("Other letters", others)
   tab.set_printing(true)
   expect cells(tab, "letter").size == (15 + 60) * 2

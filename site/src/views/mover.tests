@@ -1,6 +1,7 @@
 import test_tabs { BrowserTab, css, open_tab }
 import ../install/files { System }
-import ./install { charted, download }
+import ../testing/student { charted, type_freely }
+import ./install { download }
 
 with test_tabs
 
@@ -100,16 +101,6 @@ fn move_under(tab: BrowserTab, language: Str, moves: Str) {
   }
 }
 
-// What these real keys type in the practice box.
-fn typed_under(tab: BrowserTab, language: Str, keys: Str) -> Text {
-  tab.type("Letters you need", language)
-  tab.click("Practice")
-  tab.click("Type freely")
-  before = tab.texts(css(".typed")).join("")
-  for key in keys.words() { tab.press(key) }
-  tab.texts(css(".typed")).join("")[before.size..]
-}
-
 fn open_with_french_moves() -> BrowserTab {
   tab = open_tab("/")
   tab.click("Keys of their own")
@@ -128,8 +119,10 @@ test "two languages keep their own letters on the same keys, also after a reload
   before = chart_and_files(tab)
   move_under(tab, "German", "ö ;, ü [, ä '")
   if each(false, true) { tab.reload() }
-  expect typed_under(tab, "German", "; [ '") == "öüä"
-  expect typed_under(tab, "French", "; [ '") == "éèà"
+  tab.type("Letters you need", "German")
+  expect type_freely(tab, "; then [ then '") == "öüä"
+  tab.type("Letters you need", "French")
+  expect type_freely(tab, "; then [ then '") == "éèà"
   expect chart_and_files(tab) == before
 }
 
@@ -138,27 +131,37 @@ test "two languages keep their own letters on the same key behind AltGr" {
   tab.click("Held modifier")
   move_under(tab, "French", "é Q")
   move_under(tab, "German", "ä Q")
-  expect typed_under(tab, "French", "alt+q") == "é" and typed_under(tab, "German", "alt+q") == "ä"
+  tab.type("Letters you need", "French")
+  expect type_freely(tab, "AltGr + Q") == "é"
+  tab.type("Letters you need", "German")
+  expect type_freely(tab, "AltGr + Q") == "ä"
 }
 
 test "when two letters on one key meet, the newer move has it until they're apart" {
   tab = open_with_french_moves()
   move_under(tab, "German", "ö ;, ü [, ä '")
-  expect typed_under(tab, "Hungarian", "; [ ` \\") == "öüáé"
-  expect typed_under(tab, "French", ";") == "é"
+  tab.type("Letters you need", "Hungarian")
+  expect type_freely(tab, "; then [ then ` then \\") == "öüáé"
+  tab.type("Letters you need", "French")
+  expect type_freely(tab, ";") == "é"
 }
 
 test "a move replaces the letter that has the key, but not one that's waiting to have it back" {
   tab = open_with_french_moves()
   move_under(tab, "German", "ö ;")
   move_under(tab, "Hungarian", "á ;")
-  expect typed_under(tab, "Hungarian", ";") == "á" and typed_under(tab, "German", ";") == ";"
-  expect typed_under(tab, "French", ";") == "é"
+  tab.type("Letters you need", "Hungarian")
+  expect type_freely(tab, ";") == "á"
+  tab.type("Letters you need", "German")
+  expect type_freely(tab, ";") == ";"
+  tab.type("Letters you need", "French")
+  expect type_freely(tab, ";") == "é"
 }
 
 test "a move that was replaced in plain sight doesn't come back" {
   tab = open_tab("/")
   tab.click("Keys of their own")
   move_under(tab, "French", "é ;, è ;, è '")
-  expect typed_under(tab, "French", "` '") == "éè"
+  tab.type("Letters you need", "French")
+  expect type_freely(tab, "` then '") == "éè"
 }

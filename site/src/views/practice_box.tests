@@ -1,4 +1,5 @@
 import test_tabs { BrowserTab, css, open_tab }
+import ../testing/student { press, typed }
 
 with test_tabs
 
@@ -10,27 +11,21 @@ fn open_practice(method: Str, exercise: Str) -> BrowserTab {
   tab
 }
 
-fn press_all(tab: BrowserTab, keys: Str) {
-  for key in keys.words() { tab.press(key) }
-}
-
-fn typed(tab: BrowserTab) -> Text { tab.texts(css(".typed")).join("") }
-
 test "a dead key waits, marks a vowel, and gives its own sign before anything else" {
   tab = open_practice("Dead keys", "Type freely")
   tab.press("'")
   expect tab.texts(css(".waiting")) == ["'"]
-  press_all(tab, "e ' t ' space e ` shift+a")
+  press(tab, "E then ' then T then ' then Space then E then ` then Shift + A")
   expect typed(tab) == "é't'eÀ"
   expect tab.count(css(".waiting")) == 0
 }
 
 test "two dead keys in a row give both signs, and mark nothing" {
   tab = open_practice("Dead keys", "Type freely")
-  press_all(tab, "' ' e")
+  press(tab, "' then ' then E")
   expect typed(tab) == "''e"
   tab.click("Start over")
-  press_all(tab, "' space ' e")
+  press(tab, "' then Space then ' then E")
   expect typed(tab) == "'é"
 }
 
@@ -48,7 +43,7 @@ test "nothing waits after two of a keyboard's own dead keys" {
 
 test "Alt works as AltGr, and the browser keeps its shortcuts" {
   tab = open_practice("Held modifier", "Type freely")
-  press_all(tab, "alt+e alt+shift+c ctrl+a meta+c ctrl+alt+a")
+  for key in ["alt+e", "alt+shift+c", "ctrl+a", "meta+c", "ctrl+alt+a"] { tab.press(key) }
   expect typed(tab) == "éÇà"
 }
 
@@ -56,7 +51,7 @@ test "keys go by their place, whatever layout the computer is set to" {
   tab = open_practice("Dead keys", "Type freely")
   tab.type("Your keyboard", "French (AZERTY)")
   tab.focus("Practice box")
-  press_all(tab, "q w 2 [ e")
+  for key in ["q", "w", "2", "[", "e"] { tab.press(key) }
   expect typed(tab) == "azéê"
 }
 
@@ -65,10 +60,11 @@ test "the coach names each sequence, and notices an accident" {
   expect tab.texts(css(".coach")) == ["To type C press Shift + C"]
   tab.press("shift+c")
   expect tab.texts(css(".coach")) == ["To type ' press ' then Space"]
-  press_all(tab, "' e")
+  press(tab, "' then E")
   expect tab.texts(css(".mistyped")) == ["é"]
   expect tab.texts(css(".coach")) == ["That isn't in the sample. Press Backspace."]
-  press_all(tab, "backspace ' space e")
+  tab.press("backspace")
+  press(tab, "' then Space then E")
   expect typed(tab) == "C'e"
   tab.click("Start over")
   expect typed(tab) == "" and tab.is_focused("Practice box")
@@ -80,14 +76,19 @@ test "copying skips the letters that are missing, and says so at the end" {
   tab.type("Your own text", "añe")
   tab.click("Practice")
   tab.focus("Practice box")
-  press_all(tab, "a e")
+  press(tab, "A then E")
   expect tab.texts(css(".coach"))
     == ["Well done! That's all of the sample that this keyboard can type."]
 }
 
 test "a waiting key is called off by Escape, by Backspace and by a change of layout" {
   tab = open_practice("Dead keys", "Type freely")
-  press_all(tab, "a ' escape e ' backspace e '")
+  press(tab, "A then '")
+  for key in ["escape", "backspace"] {
+    tab.press(key)
+    press(tab, "E then '")
+  }
+
   tab.click("Held modifier")
   tab.press_in("Practice box", "e")
   expect typed(tab) == "aeee"
@@ -97,7 +98,7 @@ test "each exercise keeps its text, until a new sample restarts the copying" {
   tab = open_practice("Dead keys", "Copy the sample")
   tab.press("shift+c")
   tab.click("Type freely")
-  press_all(tab, "' e")
+  press(tab, "' then E")
   tab.click("Copy the sample")
   expect typed(tab) == "C"
   tab.type("Letters you need", "Polish")
@@ -109,7 +110,7 @@ test "each exercise keeps its text, until a new sample restarts the copying" {
 
 test "what's written freely outlasts a reload" {
   tab = open_practice("Dead keys", "Type freely")
-  press_all(tab, "' e t ' e")
+  press(tab, "' then E then T then ' then E")
   tab.reload()
   tab.click("Practice")
   tab.click("Type freely")
@@ -118,7 +119,7 @@ test "what's written freely outlasts a reload" {
 
 test "what's written freely can be brought back after Start over" {
   tab = open_practice("Dead keys", "Type freely")
-  press_all(tab, "' e t ' e")
+  press(tab, "' then E then T then ' then E")
   tab.click("Start over")
   expect typed(tab) == ""
   tab.click("Undo")
