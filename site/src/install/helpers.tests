@@ -46,7 +46,7 @@ pub fn in_practice_box(keymap: Keymap, strokes: [Stroke]) -> Typing {
   typing
 }
 
-// The stroke that this one stands for while Caps Lock is on, from the ticket's words.
+// The stroke that this one stands for while Caps Lock is on, by README.md's rule.
 pub fn under_caps_lock(keymap: Keymap, stroke: Stroke) -> Stroke {
   alone = in_practice_box(keymap, [Stroke { ..stroke, shift: false }]).characters
   shifted = in_practice_box(keymap, [Stroke { ..stroke, shift: true }]).characters

@@ -1,29 +1,19 @@
 import ../catalog/keyboards { Keyboard }
 import ../catalog/languages { Language }
 import ../methods/design { Design, Method }
-import ../rules/shapes { Shape }
 import ../testing/fixtures { Picks, crowd_of }
 import ./helpers {
   in_practice_box, made_awkwardly, made_for, promised_by, starts_in, under_caps_lock,
 }
-import ./mac_reader { MacFile, MacPress, code_on_mac }
+import ./mac_reader { MacFile, MacPress, presses_on_mac }
 
 fn file_for(name: Name, made: Design) -> MacFile {
   MacFile.read(keylayout(name, made.chart.layout))
 }
 
-fn presses_for(shape: Shape, strokes: [Stroke], also: [Text] = []) -> List<MacPress> {
-  strokes.map(stroke => {
-    var held = also.list()
-    if stroke.shift { held.push("anyShift") }
-    if stroke.alt_gr { held.push("anyOption") }
-    MacPress { code: code_on_mac(shape, stroke.key), held }
-  })
-}
-
 fn expect_as_charted(file: MacFile, made: Design) {
   for promise in promised_by(made.chart) {
-    presses = presses_for(made.chart.layout.shape, promise.strokes)
+    presses = presses_on_mac(made.chart.layout.shape, promise.strokes)
     expect file.types(presses) == ("{promise.character}".replace("\n", "\r"), false)
   }
 }
@@ -31,7 +21,7 @@ fn expect_as_charted(file: MacFile, made: Design) {
 fn expect_as_in_practice_box(file: MacFile, layout: Layout, strokes: [Stroke], caps: Bool) {
   meant = strokes.map(stroke => if caps { under_caps_lock(layout.keymap, stroke) } else { stroke })
   typed = in_practice_box(layout.keymap, meant)
-  expect file.types(presses_for(layout.shape, strokes, also: if caps { ["caps"] } else { [] }))
+  expect file.types(presses_on_mac(layout.shape, strokes, caps))
     == (typed.text().replace("\n", "\r"), not typed.waiting.is_empty())
 }
 
@@ -92,13 +82,12 @@ test "a Mac's shortcuts are the old keyboard's, whatever has taken their keys" (
   set_time_limit(120s)
   made = made_awkwardly(name, picks, pins)
   (file, layout) = (file_for(name, made), made.chart.layout)
-  also: List<Text> = if caps { ["caps"] } else { [] }
   for was in layout.start.bindings {
     if was.strokes.size > 1 or was.strokes[0].alt_gr or was.character == '\n' { continue }
-    expect file.types(presses_for(layout.shape, was.strokes, also: also + ["command"])).0
+    expect file.types(presses_on_mac(layout.shape, was.strokes, caps, also: ["command"])).0
       == "{was.character}"
     place = "abcdefghijklmnopqrstuvwxyz".char_list().find(was.character) else continue
-    expect file.types(presses_for(layout.shape, was.strokes, also: also + ["anyControl"])).0
+    expect file.types(presses_on_mac(layout.shape, was.strokes, caps, also: ["anyControl"])).0
       == "{Char(u8(place + 1))}"
   }
 }

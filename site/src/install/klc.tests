@@ -8,7 +8,7 @@ import ./helpers {
   under_caps_lock,
 }
 import ./obstacles { judge_for_windows }
-import ./windows_reader { WindowsFile, WindowsPress, code_on_windows, klc_text }
+import ./windows_reader { WindowsFile, WindowsPress, klc_text, presses_on_windows }
 
 fn file_for(name: Name, made: Design) -> WindowsFile? {
   :ready(tables) = judge_for_windows(made) else return none
@@ -19,18 +19,9 @@ fn offered_file(name: Name, others: Str = "", pins: [Placement] = []) -> Windows
   file_for(name, made_for(name, others, pins)) else panic("there's no file")
 }
 
-fn presses_for(strokes: [Stroke], caps: Bool = false) -> List<WindowsPress> {
-  strokes.map(stroke => WindowsPress {
-    code: code_on_windows(stroke.key),
-    shift: stroke.shift,
-    alt_gr: stroke.alt_gr,
-    caps,
-  })
-}
-
 fn expect_as_charted(file: WindowsFile, made: Design) {
   for promise in promised_by(made.chart) {
-    expect file.types(presses_for(promise.strokes))
+    expect file.types(presses_on_windows(promise.strokes))
       == ("{promise.character}".replace("\n", "\r"), false)
   }
 }
@@ -60,7 +51,7 @@ fn expect_as_in_practice_box(file: WindowsFile, made: Design) {
         meant = if caps { under_caps_lock(keymap, stroke) } else { stroke }
         box = in_practice_box(keymap, start + [meant])
         expected = (box.text().replace("\n", "\r"), not box.waiting.is_empty())
-        typed = file.types(presses_for(start + [stroke], caps))
+        typed = file.types(presses_on_windows(start + [stroke], caps))
         expect typed == expected or (start is [dead] and may_differ(keymap, all, dead, meant))
       }
     }
@@ -139,24 +130,34 @@ test "a dead key with no sign is given up without a trace, except before Enter o
   (acute, grave) = (Stroke { key: :quote, alt_gr: true }, Stroke { key: :g, alt_gr: true })
   name = Name { keyboard: :us, language: :italian, method: :dead_keys }
   file = offered_file(name, pins: [accent_on(:acute, acute), accent_on(:grave, grave)])
-  expect file.types(presses_for([acute, t, acute, space_bar, acute, e, grave, e])).0 == "t éè"
-  expect file.types(presses_for([acute, enter_key, grave, enter_key, acute, grave])).0 == "´\r◆\r´◆"
+  expect file.types(presses_on_windows([acute, t, acute, space_bar, acute, e, grave, e])).0
+    == "t éè"
+  expect file.types(presses_on_windows([acute, enter_key, grave, enter_key, acute, grave])).0
+    == "´\r◆\r´◆"
 }
 
 test "two dead keys with one sign each keep their own letters" {
   (circumflex, twin) = (Stroke { key: :bracket_left }, Stroke { key: :digit_9, alt_gr: true })
   name = Name { keyboard: :french, language: :polish, method: :dead_keys }
   file = offered_file(name, pins: [accent_on(:ogonek, twin)])
-  expect file.types(presses_for([circumflex, e, twin, e, circumflex, space_bar, twin, space_bar])).0
-    == "êę^^"
-  expect file.types(presses_for([circumflex, t, twin, t])).0 == "^t◆t"
+  expect file.types(presses_on_windows([
+    circumflex,
+    e,
+    twin,
+    e,
+    circumflex,
+    space_bar,
+    twin,
+    space_bar,
+  ])).0 == "êę^^"
+  expect file.types(presses_on_windows([circumflex, t, twin, t])).0 == "^t◆t"
 }
 
 test "on Windows, a twin of a sequence's last stroke ends it too, and an empty stroke is passed over" {
   file = offered_file(Name { keyboard: :turkish, language: :french, method: :dead_keys })
   slash = Stroke { key: :digit_7, shift: true }
-  expect file.types(presses_for([slash, Stroke { key: :backquote, alt_gr: true }])).0 == "«"
-  expect file.types(presses_for([slash, Stroke { key: :g, alt_gr: true }])) == ("", true)
+  expect file.types(presses_on_windows([slash, Stroke { key: :backquote, alt_gr: true }])).0 == "«"
+  expect file.types(presses_on_windows([slash, Stroke { key: :g, alt_gr: true }])) == ("", true)
 }
 
 test "Space and the number pad work as usual, and Ctrl and a bracket still gives its control character" {

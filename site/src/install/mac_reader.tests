@@ -1,6 +1,6 @@
 // Reads a .keylayout as Apple's Technical Note 2056 says that a Mac does. It shares no code or
 // table with the writer, and panics at anything that the format doesn't allow.
-import ../rules/keys { Key }
+import ../rules/keys { Key, Stroke }
 import ../rules/shapes { Shape }
 
 data Tag { name: Text, attributes: Map<Text, Text> }
@@ -119,11 +119,27 @@ const keys_by_code: List<Key?> = [
   :comma, :slash, :n, :m, :period, none, :space, :backquote,
 ]
 
-pub fn code_on_mac(shape: Shape, key: Key) -> Int {
+fn code_on_mac(shape: Shape, key: Key) -> Int {
   if key == :backquote and shape.has(:left_extra) { return 10 }
   if key == :left_extra { return 50 }
   if key == :right_extra { return 94 }
   keys_by_code.find(key) else panic("a Mac has no {key.name}")
+}
+
+// `also` has any modifiers that no stroke has, such as "command".
+pub fn presses_on_mac(
+  shape: Shape,
+  strokes: [Stroke],
+  caps: Bool = false,
+  also: [Text] = [],
+) -> List<MacPress> {
+  strokes.map(stroke => {
+    var held = also.list()
+    if stroke.shift { held.push("anyShift") }
+    if stroke.alt_gr { held.push("anyOption") }
+    if caps { held.push("caps") }
+    MacPress { code: code_on_mac(shape, stroke.key), held }
+  })
 }
 
 fn MacFile.map_for(self, held: [Text]) -> Int {

@@ -1,6 +1,6 @@
 // Reads a .klc, and types by it as Windows does. It shares no code or table with the writer, and
 // panics at anything that the format doesn't allow.
-import ../rules/keys { Key }
+import ../rules/keys { Key, Stroke }
 
 data Entry { character: Char, is_dead: Bool }
 
@@ -102,7 +102,7 @@ const keys_by_code: List<Key?> = [
   none, :backslash, :z, :x, :c, :v, :b, :n, :m, :comma, :period, :slash, none, none, none, :space,
 ]
 
-pub fn code_on_windows(key: Key) -> Int {
+fn code_on_windows(key: Key) -> Int {
   if key == :left_extra { return 86 }
   if key == :right_extra { return 115 }
   2 + (keys_by_code.find(key) else panic("a PC has no {key.name}"))
@@ -114,6 +114,15 @@ pub data WindowsPress {
   alt_gr: Bool = false,
   ctrl: Bool = false,
   caps: Bool = false,
+}
+
+pub fn presses_on_windows(strokes: [Stroke], caps: Bool = false) -> List<WindowsPress> {
+  strokes.map(stroke => WindowsPress {
+    code: code_on_windows(stroke.key),
+    shift: stroke.shift,
+    alt_gr: stroke.alt_gr,
+    caps,
+  })
 }
 
 fn WindowsFile.entry_for(self, press: WindowsPress) -> Entry? {

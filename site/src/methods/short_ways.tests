@@ -80,7 +80,7 @@ test "the sequence that a letter gives up goes to one that had no room" {
   expect key_chart.unplaced() == [others[47]]
 }
 
-// The ticket's rule, in its own words. It gives each character that should skip its accent.
+// README.md's rule for the compose key. It gives each character that should skip its accent.
 fn model(start: Keymap, compose_key: Stroke, asked: [Letter]) -> List<(Letter, Binding)> {
   counted = asked.filter(letter => letter.cases().any(case => not start.can_type(case)))
   var expected = List<(Letter, Binding)>()

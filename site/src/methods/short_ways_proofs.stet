@@ -1,4 +1,4 @@
-// Which letters should skip their accents, from the ticket's words. This is only for claims.
+// Which letters should skip their accents, by README.md's rule. This is only for claims.
 part of short_ways
 
 // It's the only one of these letters that has to be added on its base.

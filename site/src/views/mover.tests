@@ -1,7 +1,7 @@
 import test_tabs { BrowserTab, css, open_tab }
 import ../install/files { System }
+import ../testing/downloads { download }
 import ../testing/student { charted, type_freely }
-import ./install { download }
 
 with test_tabs
 
@@ -111,7 +111,7 @@ fn open_with_french_moves() -> BrowserTab {
 fn chart_and_files(tab: BrowserTab) -> (List<Text>, List<List<u8>>) {
   cells = charted(tab) + tab.texts(css(".move-table td"))
   tab.click("Install")
-  (cells, System.all.map(system => download(tab, system).body))
+  (cells, System.all.map(system => download(tab, system).file.body))
 }
 
 test "two languages keep their own letters on the same keys, also after a reload" {
