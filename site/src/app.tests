@@ -1,9 +1,10 @@
+import codec
 import test_tabs { BrowserTab, css, open_blank_tab, open_tab, role, wait }
 import unicode
 import ./catalog/languages { Language }
 import ./methods/design { Method }
 import ./state/choices { Choices }
-import ./testing/student { copied_address }
+import ./testing/student { charted, copied_address }
 
 with test_tabs
 
@@ -56,6 +57,24 @@ test "the page works when nothing can be saved, or what's saved can't be read" {
   expect tab.value("Your keyboard") == "us"
   customize(tab)
   expect is_customized(tab)
+}
+
+// Students' browsers and tutors' links hold texts like this, so its names can't change.
+const saved_choices = `{"keyboard":"us","language":"german","method":"held","left_out":["ö"],"other_letters":"ẞ","own_sample":"Öl","pins":[{"keyboard":"us","method":"held","placement":{"subject":{"letter":"ẞ"},"stroke":{"key":"q","shift":false,"alt_gr":false}}}]}`
+
+test "choices that were saved or linked earlier still open, and are written as they were" {
+  address = "/#choices={codec.base64_url(saved_choices)}"
+  tab = open_blank_tab()
+  if each(false, true) {
+    tab.visit(address)
+  } else {
+    tab.store(:local, "accent-keyboard", saved_choices)
+    tab.visit("/")
+  }
+
+  expect tab.texts(css(".missing-letters b")) == ["Ö"]
+  expect charted(tab)[4..] == ["ß AltGr + Q", "ẞ AltGr + Shift + Q"]
+  expect stored_choices(tab) == saved_choices and copied_address(tab) == address
 }
 
 test "a link brings the choices to another browser, once" {
@@ -190,6 +209,19 @@ test "neither a lesson nor its Undo takes back what the student chose in another
     expect tab.value("Your keyboard") == "italian" and tab.is_checked("Compose key")
     expect tab.value("Other letters") == ""
   }
+}
+
+test "letters that were pasted after a lesson aren't lost to its Undo" {
+  tab = open_tab("/")
+  tab.paste("Other letters", "ø")
+  tab.visit("/#choices={Choices { language: :german }.code()}")
+  tab.click("Take the lesson")
+  tab.paste("Other letters", "ñ")
+  tab.click("Undo")
+  expect tab.value("Letters you need") == "french" and tab.value("Other letters") == "ø"
+  expect tab.is_visible("That replaced what you had done since.")
+  tab.click("Undo")
+  expect tab.value("Letters you need") == "german" and tab.value("Other letters") == "ñ"
 }
 
 test "a link's question fits a phone" {

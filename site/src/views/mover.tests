@@ -165,3 +165,15 @@ test "a move that was replaced in plain sight doesn't come back" {
   tab.type("Letters you need", "French")
   expect type_freely(tab, "` then '") == "éè"
 }
+
+test "a move is kept while its letter is left out, and waits behind a newer one when it's back" {
+  tab = open_tab("/")
+  tab.click("Held modifier")
+  move_under(tab, "French", "é Q")
+  tab.click("é")
+  move_under(tab, "French", "è Q")
+  tab.click("é")
+  expect type_freely(tab, "AltGr + Q") == "è" and type_freely(tab, "AltGr + E") == "é"
+  tab.click("è")
+  expect type_freely(tab, "AltGr + Q") == "é"
+}

@@ -1,6 +1,7 @@
 import test_tabs { BrowserTab, css, open_tab }
 import unicode
 import ../testing/fixtures { russian }
+import ../testing/student { open_panel }
 
 with test_tabs
 
@@ -138,11 +139,26 @@ test "letters that were pasted since, even in another tab, aren't lost to that U
   expect tab.value("Other letters") == "€ñ" and tab.attribute("é", "aria-pressed") == "false"
 }
 
-test "a keyboard's own ß is offered once it lacks the capital that's asked for" {
-  tab = open_tab("/")
-  tab.type("Your keyboard", "German (QWERTZ)")
-  tab.type("Letters you need", "German")
-  expect tab.texts(css("button.letter")) == []
-  tab.paste("Other letters", "ẞ")
-  expect tab.texts(css("button.letter[aria-pressed=true]")) == ["ß"]
+test "leaving out Turkish ı takes a pasted İ with it, and Undo brings back both of its rows" {
+  tab = open_panel("Key chart", "US (QWERTY)", "Turkish", "Dead keys")
+  tab.paste("Other letters", "İ€")
+  tab.click("ı")
+  expect tab.is_visible("Leaving out ı also took it from your other letters.")
+  expect tab.value("Other letters") == "€"
+  expect tab.texts(css(".letter-table .glyph")).join(" ") == "ç Ç ğ Ğ ö Ö ş Ş ü Ü €"
+
+  tab.click("Undo")
+  expect tab.value("Other letters") == "İ€"
+  expect tab.texts(css(".letter-table .glyph")).join(" ") == "ç Ç ğ Ğ ı I i İ ö Ö ş Ş ü Ü €"
+}
+
+test "that Undo leaves a language or a sample that was chosen since, and doesn't claim to replace it" {
+  tab = open_french_with("é€")
+  tab.click("é")
+  tab.type("Letters you need", "Polish")
+  tab.click("Edit the text")
+  tab.type("Your own text", "Łódź")
+  tab.click("Undo")
+  expect tab.value("Other letters") == "é€" and tab.count(css(".toast")) == 0
+  expect tab.value("Letters you need") == "polish" and tab.value("Your own text") == "Łódź"
 }

@@ -1,7 +1,8 @@
 // German's ß, whose capital ẞ comes only where it's asked for.
-import test_tabs { css }
+import test_tabs { css, open_tab }
 import ../install/files { System }
 import ../testing/downloads { download, expect_everywhere }
+import ../testing/fixtures { chinese }
 import ../testing/student { charted, open_panel }
 
 with test_tabs
@@ -56,4 +57,36 @@ test "ß and ẞ are drawn, moved and left out as one letter" {
   expect tab.value("Other letters") == "€" and charted(tab)[6..] == ["€ AltGr + E"]
   tab.click("Undo")
   expect charted(tab)[6..8] == ["ß AltGr + Q", "ẞ AltGr + Shift + Q"]
+}
+
+test "a keyboard's own ß is offered once it lacks the capital that's asked for" {
+  tab = open_tab("/")
+  tab.type("Your keyboard", "German (QWERTZ)")
+  tab.type("Letters you need", "German")
+  expect tab.texts(css("button.letter")) == []
+  tab.paste("Other letters", "ẞ")
+  expect tab.texts(css("button.letter[aria-pressed=true]")) == ["ß"]
+}
+
+test "a ẞ that's past the limit on other letters is named, and leaves ß with no capital" {
+  tab = open_panel("Key chart", "US (QWERTY)", "German", "Dead keys")
+  tab.paste("Other letters", chinese(60) + "ẞ")
+  expect tab.texts(css(".over-limit"))
+    == ["There can be 60 other letters, so ẞ and any after it are left out."]
+  expect charted(tab).filter(cell => cell.contains("ß") or cell.contains("ẞ")) == ["ß / then S"]
+}
+
+test "a missing ß and ẞ are added as one letter, and a missing tab stays missing" {
+  tab = open_tab("/")
+  tab.click("Edit the text")
+  tab.type("Your own text", "")
+  tab.paste("Your own text", "ñ\tẞß")
+  tab.click("Key chart")
+  expect tab.texts(css(".verdict"))
+    == ["Following this chart types all but these, which are missing: ñ U+0009 ẞ ß"]
+
+  tab.click("Sample text")
+  tab.click("Add them")
+  expect tab.value("Other letters") == "ñẞ"
+  expect tab.texts(css(".missing-letters b")) == ["U+0009"] and not tab.is_visible("Add them")
 }
