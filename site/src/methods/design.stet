@@ -3,7 +3,7 @@ import ../catalog/keyboards { Keyboard }
 import ../rules/chart { Chart, has_cells, lists_in_order }
 import ../rules/keymap { Keymap }
 import ../rules/layout { Layout }
-import ../rules/letters { Letter, are_distinct, letters_in }
+import ../rules/letters { Letter, are_distinct, merged }
 import ../rules/shapes { Shape }
 import ../rules/starting { starting_keymap }
 import ./draft { Draft, Placement }
@@ -27,16 +27,19 @@ pub type Brief {
 }
   claim @start.fits(@shape) and are_distinct(@letters)
 
-pub fn Brief.new(keyboard: Keyboard, wanted: Str) -> Brief {
-  claim result.shape == keyboard.shape and result.letters == letters_in(wanted)
+pub fn Brief.new(keyboard: Keyboard, wanted: [Letter]) -> Brief {
+  claim result.shape == keyboard.shape and result.letters == merged(wanted)
 
-  Brief { start: starting_keymap(keyboard), shape: keyboard.shape, letters: letters_in(wanted) }
+  Brief { start: starting_keymap(keyboard), shape: keyboard.shape, letters: merged(wanted) }
 }
 
-// The letters that the student's keyboard lacks in one case or both.
-pub fn Brief.needed(self) -> List<Letter> {
-  @letters.filter(letter => not letter.cases().all(case => @start.can_type(case)))
+// Whether the student's keyboard lacks one of this letter's cases, or both.
+pub fn Brief.lacks(self, letter: Letter) -> Bool {
+  not letter.cases().all(case => @start.can_type(case))
 }
+
+// The letters that a method has to add.
+pub fn Brief.needed(self) -> List<Letter> { @letters.filter(letter => @lacks(letter)) }
 
 pub data Design { chart: Chart, placements: List<Placement> }
 

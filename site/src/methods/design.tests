@@ -1,6 +1,7 @@
 import unicode
 import ../catalog/languages { Language }
 import ../rules/keys { Key, Stroke }
+import ../rules/letters { letters_in }
 import ../rules/starting { describe }
 import ../rules/typing { text_of }
 import ../testing/fixtures {

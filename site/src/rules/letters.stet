@@ -108,11 +108,19 @@ pub fn character_name(character: Char) -> Text {
   if is_addable(character) { "{character}" } else { "U+{u32(character).hex(4).upper_ascii()}" }
 }
 
+// Each character once, after any separate accents have been joined to their letters.
+fn characters_in(text: Str) -> List<Char> { Set.of(unicode.nfc(text).char_list()).keys() }
+
+// The different letters in a text, in the order that they first appear.
+pub fn letters_in(text: Str) -> List<Letter> {
+  claim are_distinct(result)
+
+  merged(characters_in(text).filter(is_addable).map(Letter.of))
+}
+
 // What letters_in passes over, apart from the white space between letters.
 pub fn refused_in(text: Str) -> List<Char> {
-  Set.of(unicode.nfc(text).char_list())
-    .keys()
-    .filter(character => not is_addable(character) and not character.is_space())
+  characters_in(text).filter(character => not is_addable(character) and not character.is_space())
 }
 
 // A letter is known by its small case.
@@ -122,21 +130,19 @@ pub spec fn are_distinct(letters: [Letter]) -> Bool {
   }
 }
 
-// The different letters in a text, in the order that they first appear. Each has its capital if
-// any of its appearances does.
-pub fn letters_in(text: Str) -> List<Letter> {
+// Each letter once, where it first appears. It has its capital if any of its appearances does.
+pub fn merged(letters: [Letter]) -> List<Letter> {
   claim are_distinct(result)
+  claim every letter in result { letters.has(letter) }
 
-  var letters = Map<Char, Letter>()
-  for character in unicode.nfc(text).chars {
-    invariant every small, known in letters { known.small == small }
+  var by_small = Map<Char, Letter>()
+  for letter in letters {
+    invariant every small, known in by_small { known.small == small and letters.has(known) }
 
-    if not is_addable(character) { continue }
-    letter = Letter.of(character)
-    if letter.capital is not none or not letters.has(letter.small) {
-      letters[letter.small] = letter
+    if letter.capital is not none or not by_small.has(letter.small) {
+      by_small[letter.small] = letter
     }
   }
 
-  letters.values()
+  by_small.values()
 }

@@ -6,7 +6,7 @@ import ../catalog/keyboards { Keyboard }
 import ../catalog/languages { Language }
 import ../methods/design { Brief, Method }
 import ../methods/draft { Placement, pin_holding }
-import ../rules/letters { Letter, is_addable, letters_in }
+import ../rules/letters { Letter, is_addable, letters_in, merged }
 import ../rules/typing { text_of }
 
 // The whole sample is typed by all four methods at each edit, which a book would make slow.
@@ -71,17 +71,22 @@ pub fn Choices.swap_lesson(edit self, lesson: Lesson) -> Lesson {
   replaced
 }
 
-// The letters in `other_letters`, including any that are past the limit.
-pub fn Choices.pasted(self) -> List<Letter> { letters_in(@other_letters) }
+// The other letters, divided where their limit falls.
+pub data Others { kept: List<Letter>, first_over_limit: Letter? }
 
-pub fn Choices.wanted_text(self) -> Text {
-  kept = @language.letters.char_list().filter(small => not @left_out.has(small))
-  var others = @pasted()
-  others.truncate(max_other_letters)
-  text_of(kept) + others.map(letter => " {letter.spelling()}").join("")
+fn up_to_limit(letters: [Letter]) -> Others {
+  count = min(letters.size, max_other_letters)
+  Others { kept: letters[..count], first_over_limit: letters.get(count) }
 }
 
-pub fn Choices.wants(self, letter: Letter) -> Bool { letter.is_among(letters_in(@wanted_text())) }
+pub fn Choices.others(self) -> Others { up_to_limit(letters_in(@other_letters)) }
+
+// The letters that are asked for: the language's that aren't left out, and then the others. One
+// that's among both is there twice, and a Brief takes it once.
+pub fn Choices.wanted(self) -> List<Letter> {
+  own = letters_in(@language.letters).filter(letter => not @left_out.has(letter.small))
+  own + @others().kept
+}
 
 // The student's changes to the language's letters.
 pub data OwnLetters { left_out: List<Char>, other_letters: Text }
@@ -100,6 +105,8 @@ pub fn Choices.swap_own_letters(edit self, own: OwnLetters) -> OwnLetters {
   @other_letters = own.other_letters
   replaced
 }
+
+pub fn Choices.wants(self, letter: Letter) -> Bool { letter.is_among(@wanted()) }
 
 // Leaves out one of the language's letters, or brings it back. The other letters change only if
 // they had it too.
@@ -120,16 +127,13 @@ pub fn Choices.ask_for(edit self, characters: [Char]) {
   asked = letters_in(text_of(characters.filter(is_addable)))
   @left_out.retain(small => not asked.any(letter => letter.small == small))
 
-  // A letter that's pasted already, and lacks only its capital, takes no more room.
-  wanted = letters_in(@wanted_text())
-  var counted = @pasted().map(letter => letter.small)
-  counted.truncate(max_other_letters)
-  for letter in asked.filter(it => not it.is_among(wanted)) {
-    if counted.size < max_other_letters and not counted.has(letter.small) {
-      counted.push(letter.small)
-    }
+  wanted = @wanted()
+  lacking = asked.filter(letter => not letter.is_among(wanted))
 
-    if counted.has(letter.small) { @other_letters.push_char(letter.spelling()) }
+  // A letter that's pasted already, and lacks only its capital, takes no more room.
+  fitting = up_to_limit(merged(@others().kept + lacking)).kept
+  for letter in lacking {
+    if letter.is_among(fitting) { @other_letters.push_char(letter.spelling()) }
   }
 }
 
@@ -156,14 +160,13 @@ pub fn Choices.pin(edit self, placement: Placement) {
       or (was.keyboard == @keyboard
         and was.method == @method
         and (was.placement.subject == placement.subject
-          or (was.placement.stroke.key == placement.stroke.key
-            and any letter in letters_in(old @wanted_text()) {
-              any case in letter.cases() { was.placement.subject == :letter(case) }
-            })))
+          or (was.placement.stroke.key == placement.stroke.key and any letter in old @wanted() {
+            any case in letter.cases() { was.placement.subject == :letter(case) }
+          })))
   }
 
   (keyboard, method) = (@keyboard, @method)
-  needed = Brief(keyboard, @wanted_text()).needed()
+  needed = Brief(keyboard, @wanted()).needed()
   holder = pin_holding(placement.stroke.key, @placements(method), needed)
   @pins.retain(pin => {
     is_replaced = pin.placement.subject == placement.subject or pin.placement == holder

@@ -34,7 +34,7 @@ test "however they're written, the first 60 letters that are pasted are wanted" 
 ) {
   written = List.filled_by(count, i => spellings[i].write(many_letters[i]))
   chosen = Choices { language: :esperanto, other_letters: written.join("") }
-  expect letters_in(chosen.wanted_text()).map(letter => letter.small)
+  expect chosen.wanted().map(letter => letter.small)
     == Language.esperanto.letters.char_list() + many_letters[..min(count, 60)]
 }
 
@@ -55,7 +55,7 @@ const few_pastes: List<Text> = ["", "É", "äè"]
 const few_keys: List<Key> = [:semicolon, :q, :e]
 
 fn Choices.designed(self, pins: [Placement]) -> Design {
-  design(Brief(@keyboard, @wanted_text()), @method, pins)
+  design(Brief(@keyboard, @wanted()), @method, pins)
 }
 
 // `moves` has each letter's key, oldest first. Of the letters that need keys, the newest on each
@@ -137,9 +137,9 @@ test "any capital, pasted or added, is one letter with its small case, whichever
     added.ask_for([capital])
     for others in ["{capital}", "{capital}{small}", added.other_letters] {
       chosen = Choices { language: :german, other_letters: others }
-      cases = letters_in(chosen.wanted_text()).map(letter => letter.cases())
+      cases = Brief(:us, chosen.wanted()).letters.map(letter => letter.cases())
       expect cases.filter(it => it.has(small) or it.has(capital)) == [[small, capital]]
-      expect chosen.pasted().size == 1
+      expect chosen.others().kept.size == 1
     }
   }
 }

@@ -6,7 +6,7 @@ import ../methods/design { Brief, Method }
 import ../methods/draft { Placement }
 import ../methods/outcome { Outcome }
 import ../rules/letters { Letter }
-import ./choices { Choices, Lesson, max_other_letters }
+import ./choices { Choices, Lesson }
 import ./discarding { offer_undo, replace_with_undo }
 
 live saved = storage.slot("accent-keyboard", Choices {})
@@ -14,8 +14,9 @@ live saved = storage.slot("accent-keyboard", Choices {})
 pub live chosen = @saved.value
 pub live keyboard = @chosen.keyboard
 pub live method = @chosen.method
-live wanted = @chosen.wanted_text()
+live wanted = @chosen.wanted()
 pub live brief = Brief(@keyboard, @wanted)
+pub live needed = @brief.needed()
 pub live start = @brief.start
 pub live sample = @chosen.sample()
 
@@ -33,8 +34,7 @@ live followed = @current.chart.follow(@sample)
 pub live goal = @followed.typed
 pub live missing = @followed.missing
 
-// The first of the pasted letters that are past the limit.
-pub live first_over_limit = @chosen.pasted().get(max_other_letters)
+pub live first_over_limit = @chosen.others().first_over_limit
 
 pub live can_add_missing = {
   var asked = copy @chosen

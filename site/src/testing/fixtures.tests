@@ -4,7 +4,7 @@ import ../methods/design { Brief, Design, Method, design }
 import ../methods/draft { Placement, Subject }
 import ../rules/chart { Chart }
 import ../rules/keys { Key, Stroke }
-import ../rules/letters { Accent, Letter }
+import ../rules/letters { Accent, Letter, letters_in }
 import ../rules/typing { text_of }
 
 pub fn design_for(
@@ -13,7 +13,7 @@ pub fn design_for(
   method: Method,
   pins: [Placement] = [],
 ) -> Design {
-  design(Brief(keyboard, letters), method, pins)
+  design(Brief(keyboard, letters_in(letters)), method, pins)
 }
 
 pub fn chart_for(

@@ -58,19 +58,18 @@ pub view LetterPicker() {
 }
 
 view LetterToggle(letter: Letter) {
-  asked = setup.brief.letters.first_where(other => other.small == letter.small)
+  is_needed = letter.is_among(setup.needed)
 
-  if (asked else letter).cases().all(case => setup.start.can_type(case)) {
-    <span class="letter known" data-tip="Your keyboard has this already">"{letter.small}"</span>
-  } else {
-    is_wanted = asked is not none
+  if is_needed or setup.brief.lacks(letter) {
     <button
       class="plain letter"
-      aria-pressed={is_wanted}
-      data-tip={if is_wanted { "Leave out" } else { "Bring back" }}
+      aria-pressed={is_needed}
+      data-tip={if is_needed { "Leave out" } else { "Bring back" }}
       on.click={setup.toggle_letter(letter)}
     >
       "{letter.small}"
     </button>
+  } else {
+    <span class="letter known" data-tip="Your keyboard has this already">"{letter.small}"</span>
   }
 }
