@@ -71,6 +71,17 @@ pub fn Choices.swap_lesson(edit self, lesson: Lesson) -> Lesson {
   replaced
 }
 
+// Takes just a lesson's left-out letters and other letters. Returns that lesson with the ones that
+// were here before.
+pub fn Choices.swap_letters(edit self, lesson: Lesson) -> Lesson {
+  claim result == Lesson { ..lesson, left_out: old @left_out, other_letters: old @other_letters }
+  claim self == Choices { ..old self, left_out: lesson.left_out, other_letters: lesson.other_letters }
+
+  left_out = replace(edit @left_out, lesson.left_out)
+  other_letters = replace(edit @other_letters, lesson.other_letters)
+  Lesson { ..lesson, left_out, other_letters }
+}
+
 // The other letters, divided where their limit falls.
 pub data Others { kept: List<Letter>, first_over_limit: Letter? }
 
@@ -86,24 +97,6 @@ pub fn Choices.others(self) -> Others { up_to_limit(letters_in(@other_letters)) 
 pub fn Choices.wanted(self) -> List<Letter> {
   own = letters_in(@language.letters).filter(letter => not @left_out.has(letter.small))
   own + @others().kept
-}
-
-// The student's changes to the language's letters.
-pub data OwnLetters { left_out: List<Char>, other_letters: Text }
-
-pub fn Choices.own_letters(self) -> OwnLetters {
-  OwnLetters { left_out: @left_out, other_letters: @other_letters }
-}
-
-// Returns those that were there before.
-pub fn Choices.swap_own_letters(edit self, own: OwnLetters) -> OwnLetters {
-  claim result == OwnLetters { left_out: old @left_out, other_letters: old @other_letters }
-  claim self == Choices { ..old self, left_out: own.left_out, other_letters: own.other_letters }
-
-  replaced = @own_letters()
-  @left_out = own.left_out
-  @other_letters = own.other_letters
-  replaced
 }
 
 pub fn Choices.wants(self, letter: Letter) -> Bool { letter.is_among(@wanted()) }

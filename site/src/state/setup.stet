@@ -52,14 +52,14 @@ pub action toggle_letter(letter: Letter) {
   overlap if running
 
   (before, after) = @saved.change(it => {
-    own = it.own_letters()
+    lesson = it.lesson()
     it.toggle(letter)
-    (own, it.own_letters())
+    (lesson, it.lesson())
   })
 
   if after.other_letters == before.other_letters { return }
   notice = "Leaving out {letter.small} also took it from your other letters."
-  await offer_undo(notice, before, after, own => @saved.change(it => it.swap_own_letters(own)))
+  await offer_undo(notice, before, after, lesson => @saved.change(it => it.swap_letters(lesson)))
 }
 
 pub fn write_other_letters(text: Str) { @saved.change(it => it.other_letters = text) }
