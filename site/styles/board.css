@@ -58,7 +58,7 @@
 
 .legend.added, .endings { color: var(--new-ink); font-weight: 700 }
 .legend.added:not(.dead) { font-size: 1.2em }
-.legend.moved { color: var(--harm-ink); font-weight: 700 }
+.legend.displaced { color: var(--harm-ink); font-weight: 700 }
 .endings { flex: 1; font-size: 0.85em; letter-spacing: -0.02em; white-space: normal; overflow-wrap: anywhere }
 
 /* A dead key's sign is on a tile, so that it can be told apart without its color. */

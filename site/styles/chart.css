@@ -11,7 +11,7 @@
 .chart td, .chart th { height: auto; padding: 0.2rem 0.5rem; white-space: normal }
 .glyph { display: inline-block; width: 1.4em; font: 700 1.1rem/1.2 var(--font-keys) }
 .letter-table .glyph { color: var(--new-ink) }
-.move-table .glyph { color: var(--harm-ink) }
+.displaced-table .glyph { color: var(--harm-ink) }
 .exercise { display: grid; gap: 0.2rem }
 .exercise p { margin: 0 }
 .exercise-text { font: 1.1rem/1.5 var(--font-heading); white-space: pre-wrap; overflow-wrap: anywhere }

@@ -31,9 +31,9 @@ pub fn added_on_shared_bases(key_chart: Chart) -> List<Char> {
 pub fn promised_by(key_chart: Chart) -> List<Binding> {
   cells = key_chart.letters.map(row => row.small) + key_chart.letters.filter_map(row => row.capital)
   cells.filter_map(cell => cell.way.map(strokes => Binding { strokes, character: cell.character }))
-    + key_chart.moved.map(move => Binding { strokes: move.after, character: move.character })
+    + key_chart.displaced.map(row => Binding { strokes: row.after, character: row.character })
     + key_chart.layout.start.bindings.filter(
-      was => not key_chart.moved.any(move => move.before == was.strokes)
+      was => not key_chart.displaced.any(row => row.before == was.strokes)
     )
 }
 

@@ -15,8 +15,8 @@ fn additions(key_chart: Chart) -> List<Text> {
   )
 }
 
-fn moves(key_chart: Chart) -> List<Text> {
-  key_chart.moved.map(move => "{move.character}: {describe(key_chart.layout.start, move.after)}")
+fn displacements(key_chart: Chart) -> List<Text> {
+  key_chart.displaced.map(row => "{row.character}: {describe(key_chart.layout.start, row.after)}")
 }
 
 test "with AltGr, a second letter goes beside its base, but not on another letter's base" {
@@ -25,11 +25,11 @@ test "with AltGr, a second letter goes beside its base, but not on another lette
     "é: AltGr + E", "É: AltGr + Shift + E", "è: AltGr + R", "È: AltGr + Shift + R",
     "ŵ: AltGr + W", "Ŵ: AltGr + Shift + W", "ß: AltGr + S",
   ]
-  expect moves(key_chart) == []
+  expect displacements(key_chart) == []
 }
 
 test "with AltGr, a sign gives way to a letter, but another letter doesn't" {
-  expect moves(chart_for(:german, "ę", :held)) == ["€: AltGr + W"]
+  expect displacements(chart_for(:german, "ę", :held)) == ["€: AltGr + W"]
   expect additions(chart_for(:uk, "è", :held)) == ["è: AltGr + W", "È: AltGr + Shift + W"]
 }
 
@@ -41,23 +41,24 @@ test "only the case that's lacking is added" {
 test "letters with keys of their own take the rarest, whose signs go behind AltGr" {
   key_chart = chart_for(:us, "ñ¿", :own_keys)
   expect additions(key_chart) == ["ñ: `", "Ñ: Shift + `", "¿: \\"]
-  expect moves(key_chart) == ["`: AltGr + `", "\\: AltGr + \\", "~: AltGr + Shift + `"]
+  expect displacements(key_chart) == ["`: AltGr + `", "\\: AltGr + \\", "~: AltGr + Shift + `"]
 }
 
 test "a Spanish speaker's ¿ and ¡ aren't taken for the signs that they use least" {
   key_chart = chart_for(each(Keyboard.spanish, Keyboard.latin_american), "ąę", each(Method.all))
-  expect not key_chart.moved.any(move => move.character is '¿' | '¡')
+  expect not key_chart.displaced.any(row => row.character is '¿' | '¡')
 }
 
 test "a capital that two letters share takes only one stroke" {
   key_chart = chart_for(:us, "σς", :own_keys)
   expect additions(key_chart) == ["σ: `", "Σ: Shift + `", "ς: \\"]
-  expect moves(key_chart) == ["`: AltGr + `", "\\: AltGr + \\", "~: AltGr + Shift + `"]
+  expect displacements(key_chart) == ["`: AltGr + `", "\\: AltGr + \\", "~: AltGr + Shift + `"]
 }
 
 test "a sign that has no room on its own key doesn't push its neighbor along" {
   pins = [letter_on('¿', :digit_3), letter_on('¡', :digit_4)]
-  expect moves(chart_for(:german, "¿¡", :own_keys, pins)) == ["3: AltGr + W", "4: AltGr + 4"]
+  expect displacements(chart_for(:german, "¿¡", :own_keys, pins))
+    == ["3: AltGr + W", "4: AltGr + 4"]
 }
 
 test "a pinned letter goes where it's told, and the letter that was there makes way" {
@@ -67,7 +68,7 @@ test "a pinned letter goes where it's told, and the letter that was there makes 
 
 test "a dead key that's evicted takes its letters with it" {
   key_chart = chart_for(:german, "¿", :own_keys, pins: [letter_on('¿', :backquote)])
-  expect moves(key_chart)[..2] == ["^: AltGr + ^ then Space", "â: AltGr + ^ then A"]
+  expect displacements(key_chart)[..2] == ["^: AltGr + ^ then Space", "â: AltGr + ^ then A"]
 }
 
 test "a pin on the space bar, or on a key that the keyboard lacks, is ignored" {
@@ -81,13 +82,14 @@ test "a dead key takes over the sign that looks like its accent" {
     "é: ' then E", "É: ' then Shift + E", "ç: ' then C", "Ç: ' then Shift + C",
     "ñ: Shift + ` then N", "Ñ: Shift + ` then Shift + N", "¿: / then Shift + /",
   ]
-  expect moves(key_chart) == ["': ' then Space", "/: / then Space", "~: Shift + ` then Space"]
+  expect displacements(key_chart)
+    == ["': ' then Space", "/: / then Space", "~: Shift + ` then Space"]
 }
 
 test "a dead key that the keyboard has is used, and disturbs nothing" {
   key_chart = chart_for(:german, "ń", :dead_keys)
   expect additions(key_chart) == ["ń: ´ then N", "Ń: ´ then Shift + N"]
-  expect moves(key_chart) == []
+  expect displacements(key_chart) == []
 }
 
 test "two letters that want one sequence are kept apart" {
@@ -99,7 +101,7 @@ test "a dead key can be pinned behind AltGr, where it disturbs nothing" {
   pin = accent_on(:acute, Stroke { key: :quote, alt_gr: true })
   key_chart = chart_for(:us, "é", :dead_keys, pins: [pin])
   expect additions(key_chart) == ["é: AltGr + ' then E", "É: AltGr + ' then Shift + E"]
-  expect moves(key_chart) == []
+  expect displacements(key_chart) == []
 }
 
 test "the compose key disturbs one sign, and can be its own accent" {
@@ -109,7 +111,7 @@ test "the compose key disturbs one sign, and can be its own accent" {
     "è: ` then ` then E", "È: ` then ` then Shift + E",
     "ę: ` then ; then E", "Ę: ` then ; then Shift + E",
   ]
-  expect moves(key_chart) == ["`: ` then Space"]
+  expect displacements(key_chart) == ["`: ` then Space"]
 }
 
 test "wherever things are pinned, all of French can be typed" (
@@ -141,8 +143,8 @@ fn expect_just_these_added(key_chart: Chart, letters: [Letter]) {
     == cases.filter(case => not key_chart.layout.start.can_type(case)).sorted()
 
   // Nothing is disturbed unless a new character needed its stroke.
-  for move in key_chart.moved {
-    expect key_chart.added.any(added => added.strokes[0] == move.before[0])
+  for row in key_chart.displaced {
+    expect key_chart.added.any(added => added.strokes[0] == row.before[0])
   }
 }
 

@@ -4,7 +4,7 @@ import unicode
 import ../rules/keys { Key, Stroke }
 import ./design { Design }
 
-pub type Origin = familiar | added | moved
+pub type Origin = familiar | added | displaced
 
 // A legend that `waits` is a dead key's or the compose key's, and types nothing yet.
 pub data Legend { character: Char, origin: Origin, waits: Bool = false }
@@ -26,7 +26,7 @@ pub fn legend_for(made: Design, waiting: [Stroke], stroke: Stroke) -> Legend? {
     origin: Origin = if is_familiar {
       :familiar
     } else if start.can_type(character) {
-      :moved
+      :displaced
     } else {
       :added
     }
@@ -102,7 +102,7 @@ fn endings_on(made: Design, key: Key) -> List<Char> {
 }
 
 fn change_to(made: Design, key: Key) -> Change {
-  is_taken_over = made.chart.moved.any(move => move.before[0].key == key)
+  is_taken_over = made.chart.displaced.any(row => row.before[0].key == key)
   new_ways = made.chart.added.map(added => added.strokes)
   if new_ways.any(way => way.size > 1 and way[0].key == key) { return :waits }
   if is_taken_over { return :disturbed }

@@ -43,7 +43,7 @@ pub fn place_behind_alt_gr(edit draft: Draft, letters: [Letter]) {
     seat(edit draft, letter, empty)
   }
 
-  move_in(edit draft, letters)
+  take_seats(edit draft, letters)
 }
 
 // The letters take over the keys that will be missed least.
@@ -63,7 +63,7 @@ pub fn place_on_own_keys(edit draft: Draft, letters: [Letter]) {
     seat(edit draft, letter, spare)
   }
 
-  move_in(edit draft, letters)
+  take_seats(edit draft, letters)
 }
 
 fn with_alt_gr(keys: [Key]) -> List<Stroke> {
@@ -146,7 +146,7 @@ fn seated_bindings(draft: Draft, letters: [Letter]) -> List<Binding> {
 }
 
 // Clears the reserved strokes, and puts the letters on them.
-fn move_in(edit draft: Draft, letters: [Letter]) {
+fn take_seats(edit draft: Draft, letters: [Letter]) {
   proved require are_distinct(letters) and is_seating(draft, letters)
   proved require is_crowded(draft) or every letter in letters { is_seated(draft, letter) }
   claim draft.placements == old draft.placements and draft.layout.shape == old draft.layout.shape
@@ -219,7 +219,7 @@ fn evict_nearby(edit draft: Draft, stroke: Stroke, reserved: [Stroke]) {
   proof stays_crowded(old draft, draft, reserved)
 }
 
-// Moves whatever is on a stroke to the first of the refuges that's free.
+// Sends whatever is on a stroke to the first of the refuges that's free.
 fn evict(edit draft: Draft, stroke: Stroke, refuges: [Stroke], reserved: [Stroke]) {
   proved require reserved.has(stroke)
     and every refuge in refuges { draft.layout.shape.has(refuge.key) }
@@ -236,7 +236,7 @@ fn evict(edit draft: Draft, stroke: Stroke, refuges: [Stroke], reserved: [Stroke
     if draft.layout.keymap.is_free([stroke]) { return }
     is_vacant = not reserved.has(refuge) and draft.layout.keymap.is_free([refuge])
     if is_vacant {
-      draft.layout.move(stroke, [refuge])
+      draft.layout.displace(stroke, [refuge])
       return
     }
   }

@@ -24,13 +24,13 @@ pub fn Outcome.disturbed(self) -> List<Char> {
   }
 
   var characters = Set<Char>()
-  for done, move in @made.chart.moved {
+  for done, row in @made.chart.displaced {
     invariant every character: Char {
       characters.has(character)
-        == @made.chart.moved[..done].any(listed => listed.character == character)
+        == @made.chart.displaced[..done].any(listed => listed.character == character)
     }
 
-    characters.add(move.character)
+    characters.add(row.character)
   }
 
   characters.keys()

@@ -113,7 +113,7 @@ fn make_wait(edit draft: Draft, subject: Subject, usual: Stroke) -> Stroke {
 
   stroke = draft.pinned(subject) else usual
   if draft.layout.keymap.character_for([stroke]) is not none {
-    draft.layout.move(stroke, [stroke, space_bar])
+    draft.layout.displace(stroke, [stroke, space_bar])
   }
 
   placement = Placement { subject, stroke }

@@ -1,4 +1,5 @@
-// The key chart lists what's new and what has moved. Anything else is typed as it always was.
+// The key chart lists what's new and what has been displaced. Anything else is typed as it always
+// was.
 import ./keymap { Binding, Keymap }
 import ./keys { Stroke }
 import ./layout { Layout }
@@ -6,41 +7,36 @@ import ./letters { Letter }
 import ./typing { Typing }
 
 // An original character whose old strokes no longer type it.
-pub data Move { character: Char, before: List<Stroke>, after: List<Stroke> }
+pub data Displacement { character: Char, before: List<Stroke>, after: List<Stroke> }
 
 // The characters that the starting keyboard didn't have.
 pub fn added(layout: Layout) -> [Binding] { layout.keymap.bindings[layout.start.bindings.size..] }
 
 // The everyday characters that the layout disturbs.
-pub fn moved(layout: Layout) -> List<Move> {
+pub fn displaced(layout: Layout) -> List<Displacement> {
   // Nothing changes without being listed.
   claim every original in layout.start.bindings {
     layout.keymap.bindings.has(original)
-      or result.any(
-        move => move.character == original.character and move.before == original.strokes
-      )
+      or result.any(row => row.character == original.character and row.before == original.strokes)
   }
 
   // Each row is true, and is a real change.
-  claim every move in result {
-    layout.start.bindings.has(Binding { strokes: move.before, character: move.character })
-      and layout.keymap.bindings.has(Binding { strokes: move.after, character: move.character })
-      and move.before != move.after
-      and not layout.keymap.bindings.has(Binding {
-        strokes: move.before,
-        character: move.character,
-      })
+  claim every row in result {
+    layout.start.bindings.has(Binding { strokes: row.before, character: row.character })
+      and layout.keymap.bindings.has(Binding { strokes: row.after, character: row.character })
+      and row.before != row.after
+      and not layout.keymap.bindings.has(Binding { strokes: row.before, character: row.character })
   }
 
-  var moves = List<Move>()
+  var rows = List<Displacement>()
   for index, original in layout.start.bindings {
     after = layout.keymap.bindings[index].strokes
     if after != original.strokes and not layout.keymap.bindings.has(original) {
-      moves.push(Move { character: original.character, before: original.strokes, after })
+      rows.push(Displacement { character: original.character, before: original.strokes, after })
     }
   }
 
-  moves
+  rows
 }
 
 // A cell of the Letters table. `way` is none if the character has no key.
@@ -111,14 +107,14 @@ fn letter_rows(layout: Layout, asked: [Letter]) -> List<LetterRow> {
   rows
 }
 
-// `letters` and `moved` are the two tables that are printed, row for row.
+// `letters` and `displaced` are the two tables that are printed, row for row.
 pub type Chart {
   pub readonly layout: Layout,
   pub readonly letters: List<LetterRow>,
   pub readonly added: List<Binding>,
-  pub readonly moved: List<Move>,
+  pub readonly displaced: List<Displacement>,
 }
-  claim @added == added(@layout) and @moved == moved(@layout)
+  claim @added == added(@layout) and @displaced == displaced(@layout)
   // Each added character has a cell, and every cell is true.
   claim every binding in @added { has_cell(@letters, binding.character) }
   claim every row in @letters {
@@ -135,7 +131,12 @@ pub fn Chart.new(layout: Layout, asked: [Letter]) -> Chart {
   // The letters are in the order that they were asked for, each beside its own capital.
   claim lists_in_order(result.letters, asked)
 
-  Chart { layout, letters: letter_rows(layout, asked), added: added(layout), moved: moved(layout) }
+  Chart {
+    layout,
+    letters: letter_rows(layout, asked),
+    added: added(layout),
+    displaced: displaced(layout),
+  }
 }
 
 // The characters that were asked for, but that the method had no key left for.
@@ -165,7 +166,7 @@ pub fn Chart.way_to(self, character: Char) -> List<Stroke>? {
   claim if result is some(strokes) { @layout.keymap.bindings.has(Binding { strokes, character }) }
 
   habit = @layout.start.way_to(character) else return @look_up(character)
-  if @moved.first_where(move => move.before == habit) is some(move) { move.after } else { habit }
+  if @displaced.first_where(row => row.before == habit) is some(row) { row.after } else { habit }
 }
 
 fn Chart.look_up(self, character: Char) -> List<Stroke>? {

@@ -11,15 +11,16 @@ fn small_layout() -> Layout {
   expect start.add(Binding { strokes: [space_bar], character: ' ' })
 
   var layout = Layout(:ansi, start)
-  layout.move(quote, [quote, space_bar])
+  layout.displace(quote, [quote, space_bar])
   layout.add('é', [quote, e])
   layout
 }
 
-test "the chart lists what's new and what has moved" {
+test "the chart lists what's new and what has been displaced" {
   chart = Chart(small_layout(), [])
   expect chart.added == [Binding { strokes: [quote, e], character: 'é' }]
-  expect chart.moved == [Move { character: '\'', before: [quote], after: [quote, space_bar] }]
+  expect chart.displaced
+    == [Displacement { character: '\'', before: [quote], after: [quote, space_bar] }]
   expect chart.way_to('e') == [e]
   expect chart.way_to('\'') == [quote, space_bar]
   expect chart.way_to('è') is none
@@ -44,15 +45,15 @@ test "old strokes that still type their character aren't listed as a change" {
   expect start.add(Binding { strokes: [quote], character: '/' })
 
   var layout = Layout(:ansi, start)
-  layout.move(e, [e.shifted()])
-  layout.move(quote, [e])
-  expect moved(layout) == [Move { character: '/', before: [quote], after: [e] }]
+  layout.displace(e, [e.shifted()])
+  layout.displace(quote, [e])
+  expect displaced(layout) == [Displacement { character: '/', before: [quote], after: [e] }]
 }
 
 test "a change that would cover a character is refused" {
   var layout = small_layout()
   layout.add('è', [e])
-  layout.move(e, [space_bar])
+  layout.displace(e, [space_bar])
   expect layout == small_layout()
 }
 
@@ -61,7 +62,7 @@ test "a stroke that the student couldn't make is refused" {
     each(Stroke { key: :left_extra }, space_bar.shifted(), Stroke { key: :enter, alt_gr: true })
   var layout = small_layout()
   layout.add('è', [quote, stroke])
-  layout.move(e, [stroke])
+  layout.displace(e, [stroke])
   expect layout == small_layout()
 }
 

@@ -11,7 +11,7 @@ pub type Layout {
 }
   // Every original character stays typeable.
   claim every original in @start.bindings { @keymap.can_type(original.character) }
-  // The original bindings keep their places in the list, so it's easy to see which have moved.
+  // The original bindings keep their places in the list, so it's easy to see which are displaced.
   claim @start.bindings.size <= @keymap.bindings.size
   claim every i, original in @start.bindings { @keymap.bindings[i].character == original.character }
   // A new character has just one sequence.
@@ -86,7 +86,7 @@ pub fn Layout.reassign(edit self, wanted: [Binding]) -> Bool {
 
 // Each sequence that began with `from` begins with `to` instead, unless that would clash or
 // can't be made.
-pub fn Layout.move(edit self, from: Stroke, to: [Stroke]) {
+pub fn Layout.displace(edit self, from: Stroke, to: [Stroke]) {
   // No character comes or goes, and no other sequence is touched.
   claim @keymap.bindings.size == old @keymap.bindings.size
   claim every i, was in old @keymap.bindings {
@@ -94,7 +94,7 @@ pub fn Layout.move(edit self, from: Stroke, to: [Stroke]) {
       or (was.strokes[0] == from and is_redirected(was, to, @keymap.bindings[i]))
   }
 
-  // If there's room, they all move, so a dead key takes its letters with it.
+  // If there's room, they all go, so a dead key takes its letters with it.
   claim if @shape.can_make_all(to) and old @keymap.is_free(to) {
     every i, was in old @keymap.bindings {
       if was.strokes[0] == from { is_redirected(was, to, @keymap.bindings[i]) }

@@ -128,6 +128,6 @@ test "no text is lost, and only a word with a disturbed character goes wrong" (
   tried = try_text(key_chart, text)
   expect tried.words.flat_map(word => word.meant()) == text
   for word in tried.accidents() {
-    expect key_chart.moved.any(move => word.meant().has(move.character))
+    expect key_chart.displaced.any(row => word.meant().has(row.character))
   }
 }

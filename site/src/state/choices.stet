@@ -75,7 +75,8 @@ pub fn Choices.swap_lesson(edit self, lesson: Lesson) -> Lesson {
 // were here before.
 pub fn Choices.swap_letters(edit self, lesson: Lesson) -> Lesson {
   claim result == Lesson { ..lesson, left_out: old @left_out, other_letters: old @other_letters }
-  claim self == Choices { ..old self, left_out: lesson.left_out, other_letters: lesson.other_letters }
+  claim self
+    == Choices { ..old self, left_out: lesson.left_out, other_letters: lesson.other_letters }
 
   left_out = replace(edit @left_out, lesson.left_out)
   other_letters = replace(edit @other_letters, lesson.other_letters)

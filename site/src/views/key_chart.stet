@@ -17,7 +17,7 @@ pub view KeyChart() {
     <div class="chart-board"><Board/><ColorKey/></div>
     <div class="chart-tables">
       <section><h3>"Letters"</h3><LetterTable/></section>
-      <section><h3>"What has changed"</h3><MoveTable/></section>
+      <section><h3>"What has changed"</h3><DisplacedTable/></section>
     </div>
     <p class="footnote">
       "Everything else is typed as it always was. Keys are named for what's printed on yours."
@@ -67,9 +67,9 @@ view Way(cell: Cell) {
   }
 }
 
-view MoveTable() {
-  live moves = setup.current.chart.moved
-  live rows = List.filled_by(@moves.size, index => Row { index })
+view DisplacedTable() {
+  live displaced = setup.current.chart.displaced
+  live rows = List.filled_by(@displaced.size, index => Row { index })
   live columns = [plain_column("before", "Used to be"), plain_column("after", "Is now")]
   live table = data_table.table(@rows, row => "{row.index}", @columns, query: one_page)
 
@@ -78,16 +78,16 @@ view MoveTable() {
     label="Changes"
     empty="Nothing has moved."
     cards={false}
-    class="move-table"
+    class="displaced-table"
   >
     view cell(row, field) {
-      move = @moves.get(row.index) else return
+      change = @displaced.get(row.index) else return
       if field == "before" {
-        <b class="glyph">"{move.character}"</b>
+        <b class="glyph">"{change.character}"</b>
         " "
-        <Strokes sequence={move.before}/>
+        <Strokes sequence={change.before}/>
       } else {
-        <Strokes sequence={move.after}/>
+        <Strokes sequence={change.after}/>
       }
     }
   </data_table.Table>

@@ -19,7 +19,7 @@ test "the chart gives both cases of each letter, and each change" {
     "ü Shift + 2 then U", "Ü Shift + 2 then Shift + U",
     "ß / then S", "",
   ]
-  expect cells(tab, "move") == ["/ /", "/ then Space", "\" Shift + 2", "Shift + 2 then Space"]
+  expect cells(tab, "displaced") == ["/ /", "/ then Space", "\" Shift + 2", "Shift + 2 then Space"]
   expect tab.texts(css(".verdict")) == ["Following this chart types the text exactly."]
 }
 
@@ -76,7 +76,7 @@ fn read_ways(tab: BrowserTab) -> Map<Text, Text> {
     if cell.cut(' ') is (letter, some(way)) { ways[letter] = way }
   }
 
-  for row in cells(tab, "move").chunks(2) {
+  for row in cells(tab, "displaced").chunks(2) {
     if row.size == 2 { ways[row[0].cut(' ').0] = row[1] }
   }
 
@@ -138,7 +138,7 @@ test "whichever panel is open, the chart is all that's printed, with every row" 
   expect tab.texts(css("h1, h2")) == ["Czech letters on your keyboard"]
   expect tab.texts(css("[data-key=backquote]")) == ["~ á `"]
   expect cells(tab, "letter").size == 15 * 2
-  expect cells(tab, "move").size == 30 * 2
+  expect cells(tab, "displaced").size == 30 * 2
   expect tab.texts(css("button")) == []
 }
 
@@ -149,7 +149,7 @@ test "the longest chart is printed whole, and says which letters have no key" {
   tab.paste("Other letters", others)
   tab.set_printing(true)
   expect cells(tab, "letter").size == (15 + 60) * 2
-  expect cells(tab, "move").size == (15 * 2 + 32) * 2
+  expect cells(tab, "displaced").size == (15 * 2 + 32) * 2
   expect cells(tab, "letter").filter(cell => cell.ends_with("has no key"))
     == others.char_list()[32..].map(other => "{other} has no key")
 }

@@ -31,7 +31,7 @@ test "choosing a method redraws the keyboard" {
   tab.click("Held modifier")
   expect tab.is_checked("Held modifier") and not tab.is_checked("Dead keys")
   expect tab.texts(css("main [data-key=e] .alt-gr-corner")) == ["ę"]
-  expect tab.texts(css("main [data-key=w] .moved")) == ["€"]
+  expect tab.texts(css("main [data-key=w] .displaced")) == ["€"]
   expect tab.count(css("main .key.disturbed")) == 1
   expect tab.count(css("main .key.waits")) == 0
 }

@@ -109,7 +109,7 @@ fn open_with_french_moves() -> BrowserTab {
 }
 
 fn chart_and_files(tab: BrowserTab) -> (List<Text>, List<List<u8>>) {
-  cells = charted(tab) + tab.texts(css(".move-table td"))
+  cells = charted(tab) + tab.texts(css(".displaced-table td"))
   tab.click("Install")
   (cells, System.all.map(system => download(tab, system).file.body))
 }
