@@ -1,23 +1,23 @@
 // What the tests of both systems' files share.
 import unicode
 import ../methods/design { Design }
-import ../methods/draft { Placement }
+import ../methods/moves { Move }
 import ../rules/chart { Chart }
 import ../rules/keymap { Binding, Keymap }
 import ../rules/keys { Stroke }
 import ../rules/letters { Letter, letters_in }
 import ../rules/typing { Typing }
-import ../testing/fixtures { Picks, design_for, pasted, pins_for }
+import ../testing/fixtures { Picks, design_for, pasted, moves_onto }
 import ./names { Name }
 
-pub fn made_for(name: Name, others: Str = "", pins: [Placement] = []) -> Design {
-  design_for(name.keyboard, "{name.language.letters} {others}", name.method, pins)
+pub fn made_for(name: Name, others: Str = "", moves: [Move] = []) -> Design {
+  design_for(name.keyboard, "{name.language.letters} {others}", name.method, moves)
 }
 
 // With awkward letters pasted in, and the first few letters and accents moved to these strokes.
 pub fn made_awkwardly(name: Name, picks: Picks, strokes: [Stroke]) -> Design {
   letters = letters_in("{pasted(picks)} {name.language.letters}")
-  made_for(name, pasted(picks), pins_for(letters, strokes))
+  made_for(name, pasted(picks), moves_onto(letters, strokes))
 }
 
 // Of a language's own letters, these are the ones that need their accents after the compose key.

@@ -40,12 +40,12 @@ test "a Mac's file types what the chart says, for every keyboard, language and m
 test "with any letters and moved keys, a Mac types any strokes as the practice box does" (
   name: Name,
   picks: Picks,
-  pins: List<Stroke>,
+  moved_to: List<Stroke>,
   pressed: List<Stroke>,
   caps: Bool,
 ) {
   set_time_limit(120s)
-  made = made_awkwardly(name, picks, pins)
+  made = made_awkwardly(name, picks, moved_to)
   (file, layout) = (file_for(name, made), made.chart.layout)
   expect_as_charted(file, made)
   strokes = pressed.filter(stroke => layout.shape.can_make(Stroke { key: stroke.key }))
@@ -76,11 +76,11 @@ test "on a crowded keyboard, every stroke after every start of a sequence is as 
 test "a Mac's shortcuts are the old keyboard's, whatever has taken their keys" (
   name: Name,
   picks: Picks,
-  pins: List<Stroke>,
+  moved_to: List<Stroke>,
   caps: Bool,
 ) {
   set_time_limit(120s)
-  made = made_awkwardly(name, picks, pins)
+  made = made_awkwardly(name, picks, moved_to)
   (file, layout) = (file_for(name, made), made.chart.layout)
   for was in layout.start.bindings {
     if was.strokes.size > 1 or was.strokes[0].alt_gr or was.character == '\n' { continue }

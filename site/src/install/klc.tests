@@ -1,6 +1,6 @@
 import ../catalog/languages { Language }
 import ../methods/design { Design, Method }
-import ../methods/draft { Placement }
+import ../methods/moves { Move }
 import ../rules/keys { Stroke, enter_key, space_bar }
 import ../testing/fixtures { Picks, accent_on, compose_key_on, crowd_of, design_for }
 import ./helpers {
@@ -15,8 +15,8 @@ fn file_for(name: Name, made: Design) -> WindowsFile? {
   WindowsFile.read(klc(name, made.chart.layout.keymap, tables))
 }
 
-fn offered_file(name: Name, others: Str = "", pins: [Placement] = []) -> WindowsFile {
-  file_for(name, made_for(name, others, pins)) else panic("there's no file")
+fn offered_file(name: Name, others: Str = "", moves: [Move] = []) -> WindowsFile {
+  file_for(name, made_for(name, others, moves)) else panic("there's no file")
 }
 
 fn expect_as_charted(file: WindowsFile, made: Design) {
@@ -75,10 +75,10 @@ test "Windows's file types what the chart says, for every keyboard, language and
 test "with any letters and moved keys, Windows types as the practice box does, or as README.md says" (
   name: Name,
   picks: Picks,
-  pins: List<Stroke>,
+  moved_to: List<Stroke>,
 ) {
   set_time_limit(120s)
-  made = made_awkwardly(name, picks, pins)
+  made = made_awkwardly(name, picks, moved_to)
   file = file_for(name, made) else return
   expect_as_charted(file, made)
   expect_as_in_practice_box(file, made)
@@ -129,7 +129,7 @@ const t = Stroke { key: :t }
 test "a dead key with no sign is given up without a trace, except before Enter or its like" {
   (acute, grave) = (Stroke { key: :quote, alt_gr: true }, Stroke { key: :g, alt_gr: true })
   name = Name { keyboard: :us, language: :italian, method: :dead_keys }
-  file = offered_file(name, pins: [accent_on(:acute, acute), accent_on(:grave, grave)])
+  file = offered_file(name, moves: [accent_on(:acute, acute), accent_on(:grave, grave)])
   expect file.types(presses_on_windows([acute, t, acute, space_bar, acute, e, grave, e])).0
     == "t éè"
   expect file.types(presses_on_windows([acute, enter_key, grave, enter_key, acute, grave])).0
@@ -139,7 +139,7 @@ test "a dead key with no sign is given up without a trace, except before Enter o
 test "two dead keys with one sign each keep their own letters" {
   (circumflex, twin) = (Stroke { key: :bracket_left }, Stroke { key: :digit_9, alt_gr: true })
   name = Name { keyboard: :french, language: :polish, method: :dead_keys }
-  file = offered_file(name, pins: [accent_on(:ogonek, twin)])
+  file = offered_file(name, moves: [accent_on(:ogonek, twin)])
   expect file.types(presses_on_windows([
     circumflex,
     e,

@@ -1,12 +1,12 @@
 import ../catalog/keyboards { Keyboard }
 import ../methods/design { Method }
-import ../methods/draft { Placement }
+import ../methods/moves { Move }
 import ../rules/starting { starting_keymap }
 import ../rules/typing { text_of }
 import ../testing/fixtures { accent_on, chart_for, letter_on }
 
-fn keymap_for(keyboard: Keyboard, letters: Str, method: Method, pins: [Placement] = []) -> Keymap {
-  chart_for(keyboard, letters, method, pins).layout.keymap
+fn keymap_for(keyboard: Keyboard, letters: Str, method: Method, moves: [Move] = []) -> Keymap {
+  chart_for(keyboard, letters, method, moves).layout.keymap
 }
 
 // What each key that heeds Caps Lock types alone.

@@ -66,9 +66,9 @@ test "leaving letters out never stops a file for another reason" (name: Name, is
 test "with any letters and moved keys, a file is refused for just the listed reasons" (
   name: Name,
   picks: Picks,
-  pins: List<Stroke>,
+  moved_to: List<Stroke>,
 ) {
-  made = made_awkwardly(name, picks, pins)
+  made = made_awkwardly(name, picks, moved_to)
   keymap = made.chart.layout.keymap
   var expected = List<Text>()
   for cause in Cause.all {

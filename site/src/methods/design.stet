@@ -7,6 +7,7 @@ import ../rules/letters { Letter, are_distinct, merged }
 import ../rules/shapes { Shape }
 import ../rules/starting { starting_keymap }
 import ./draft { Draft, Placement }
+import ./moves { Move, moves_that_apply }
 import ./one_stroke
 import ./room { are_seats, is_compose_key_full, is_dead_key_full, is_out_of_keys, is_typeable }
 import ./sequences
@@ -43,8 +44,8 @@ pub fn Brief.needed(self) -> List<Letter> { @letters.filter(letter => @lacks(let
 
 pub data Design { chart: Chart, placements: List<Placement> }
 
-pub fn design(brief: Brief, method: Method, pins: [Placement]) -> Design {
-  // Whatever the method and the pins, every original character stays typeable.
+pub fn design(brief: Brief, method: Method, moves: [Move]) -> Design {
+  // Whatever the method and the moves, every original character stays typeable.
   claim result.chart.layout.start == brief.start
   claim every original in brief.start.bindings {
     result.chart.layout.keymap.can_type(original.character)
@@ -80,7 +81,11 @@ pub fn design(brief: Brief, method: Method, pins: [Placement]) -> Design {
   claim lists_in_order(result.chart.letters, brief.letters)
 
   needed = brief.needed()
-  var draft = Draft { layout: Layout(brief.shape, brief.start), pins }
+  var draft = Draft {
+    layout: Layout(brief.shape, brief.start),
+    moves: moves_that_apply(moves, needed),
+  }
+
   match method {
     :held => one_stroke.place_behind_alt_gr(edit draft, needed)
     :dead_keys => sequences.place_after_dead_keys(edit draft, needed)

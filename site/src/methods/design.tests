@@ -5,9 +5,10 @@ import ../rules/letters { letters_in }
 import ../rules/starting { describe }
 import ../rules/typing { text_of }
 import ../testing/fixtures {
-  Pick, Picks, accent_on, chart_for, chinese, crowd_of, greek, letter_on, pasted, pins_for, russian,
+  Pick, Picks, accent_on, chart_for, chinese, crowd_of, greek, letter_on, pasted, moves_onto,
+  russian,
 }
-import ./draft { Subject }
+import ./moves { Subject }
 
 fn additions(key_chart: Chart) -> List<Text> {
   key_chart.added.map(
@@ -56,24 +57,24 @@ test "a capital that two letters share takes only one stroke" {
 }
 
 test "a sign that has no room on its own key doesn't push its neighbor along" {
-  pins = [letter_on('¿', :digit_3), letter_on('¡', :digit_4)]
-  expect displacements(chart_for(:german, "¿¡", :own_keys, pins))
+  moves = [letter_on('¿', :digit_3), letter_on('¡', :digit_4)]
+  expect displacements(chart_for(:german, "¿¡", :own_keys, moves))
     == ["3: AltGr + W", "4: AltGr + 4"]
 }
 
-test "a pinned letter goes where it's told, and the letter that was there makes way" {
-  key_chart = chart_for(:us, "ß¿", :held, pins: [letter_on('¿', :s)])
+test "a moved letter goes where it's told, and the letter that was there makes way" {
+  key_chart = chart_for(:us, "ß¿", :held, moves: [letter_on('¿', :s)])
   expect additions(key_chart) == ["ß: AltGr + A", "¿: AltGr + S"]
 }
 
 test "a dead key that's evicted takes its letters with it" {
-  key_chart = chart_for(:german, "¿", :own_keys, pins: [letter_on('¿', :backquote)])
+  key_chart = chart_for(:german, "¿", :own_keys, moves: [letter_on('¿', :backquote)])
   expect displacements(key_chart)[..2] == ["^: AltGr + ^ then Space", "â: AltGr + ^ then A"]
 }
 
-test "a pin on the space bar, or on a key that the keyboard lacks, is ignored" {
-  pin = letter_on('ß', each(Key.space, Key.enter, Key.left_extra))
-  expect additions(chart_for(:us, "ß", :held, pins: [pin])) == ["ß: AltGr + S"]
+test "a move to the space bar, or to a key that the keyboard lacks, is ignored" {
+  move = letter_on('ß', each(Key.space, Key.enter, Key.left_extra))
+  expect additions(chart_for(:us, "ß", :held, moves: [move])) == ["ß: AltGr + S"]
 }
 
 test "a dead key takes over the sign that looks like its accent" {
@@ -97,9 +98,9 @@ test "two letters that want one sequence are kept apart" {
     == ["ć: ' then C", "ç: ' then X"]
 }
 
-test "a dead key can be pinned behind AltGr, where it disturbs nothing" {
-  pin = accent_on(:acute, Stroke { key: :quote, alt_gr: true })
-  key_chart = chart_for(:us, "é", :dead_keys, pins: [pin])
+test "a dead key can be moved behind AltGr, where it disturbs nothing" {
+  move = accent_on(:acute, Stroke { key: :quote, alt_gr: true })
+  key_chart = chart_for(:us, "é", :dead_keys, moves: [move])
   expect additions(key_chart) == ["é: AltGr + ' then E", "É: AltGr + ' then Shift + E"]
   expect displacements(key_chart) == []
 }
@@ -114,15 +115,15 @@ test "the compose key disturbs one sign, and can be its own accent" {
   expect displacements(key_chart) == ["`: ` then Space"]
 }
 
-test "wherever things are pinned, all of French can be typed" (
+test "wherever things are moved, all of French can be typed" (
   keyboard: Keyboard,
   method: Method,
   strokes: [Stroke; 4],
 ) {
   subjects: List<Subject> = [:letter('ç'), :accent(:acute), :accent(:grave), :compose_key]
-  pins = List.filled_by(4, i => Placement { subject: subjects[i], stroke: strokes[i] })
+  moves = List.filled_by(4, i => Move { subject: subjects[i], stroke: strokes[i] })
   text = Language.french.sample().char_list()
-  expect chart_for(keyboard, Language.french.letters, method, pins).follow(text).typed == text
+  expect chart_for(keyboard, Language.french.letters, method, moves).follow(text).typed == text
 }
 
 test "every method fits every language on every keyboard" {
@@ -148,7 +149,7 @@ fn expect_just_these_added(key_chart: Chart, letters: [Letter]) {
   }
 }
 
-test "wherever things are pinned, pasted letters are all added, and disturb no more than they need" (
+test "wherever things are moved, pasted letters are all added, and disturb no more than they need" (
   keyboard: Keyboard,
   method: Method,
   picks: Picks,
@@ -156,7 +157,7 @@ test "wherever things are pinned, pasted letters are all added, and disturb no m
 ) {
   letters = letters_in(pasted(picks))
   expect_just_these_added(
-    chart_for(keyboard, pasted(picks), method, pins_for(letters, strokes)),
+    chart_for(keyboard, pasted(picks), method, moves_onto(letters, strokes)),
     letters,
   )
 }
@@ -238,7 +239,7 @@ test "keys of their own go to a moved letter first, and then to the others in or
   asked = Language.czech.letters + crowd_of(size)
   letters = letters_in(asked)
   moved = letters[pick % letters.size]
-  key_chart = chart_for(keyboard, asked, :own_keys, pins: [letter_on(moved.small, key)])
+  key_chart = chart_for(keyboard, asked, :own_keys, moves: [letter_on(moved.small, key)])
 
   is_moved = keyboard.shape.has(key)
   in_turn = letters.sorted_by(letter => not (is_moved and letter == moved))

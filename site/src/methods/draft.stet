@@ -2,36 +2,23 @@
 // would break a rule, so a method can only go wrong by leaving a letter out.
 import unicode
 import ../rules/keymap { Binding, Keymap }
-import ../rules/keys { Key, Stroke }
+import ../rules/keys { Stroke }
 import ../rules/layout { Layout }
-import ../rules/letters { Accent, Letter }
+import ../rules/letters { Letter }
+import ./moves { Move, Subject, move_of }
 import ./room { extends }
 
-// Something that a method gives a key to, and that the student may move.
-pub type Subject = letter(Char) | accent(Accent) | compose_key
-
+// Where something has ended up, whether by a student's move or by the method's own choice.
 pub data Placement { subject: Subject, stroke: Stroke }
 
-// A letter is pinned by its small case. But a saved pin may name ẞ, which was once a letter by
-// itself.
-pub fn pin_of(letter: Letter, pins: [Placement]) -> Placement? {
-  if pins.first_where(pin => pin.subject == :letter(letter.small)) is some(pin) { return pin }
-  capital = try letter.capital
-  pins.first_where(pin => pin.subject == :letter(capital))
-}
+// `moves` are just those that apply to the letters that are being added.
+pub data Draft { layout: Layout, moves: List<Move>, placements: List<Placement> = [] }
 
-// Of these letters' pins on a key, the newest has it.
-pub fn pin_holding(key: Key, pins: [Placement], letters: [Letter]) -> Placement? {
-  pins.last_where(pin => {
-    pin.stroke.key == key and letters.any(letter => pin_of(letter, pins) == pin)
-  })
-}
+// Where the student has moved this to. A move to a key that the keyboard lacks is ignored.
+pub fn Draft.moved_to(self, subject: Subject) -> Stroke? {
+  claim if result is some(stroke) { @layout.shape.has(stroke.key) }
 
-// `pins` are the student's own placements, and `placements` are where things have ended up.
-pub data Draft { layout: Layout, pins: List<Placement>, placements: List<Placement> = [] }
-
-pub fn Draft.pinned(self, subject: Subject) -> Stroke? {
-  @pins.first_where(pin => pin.subject == subject and @layout.shape.has(pin.stroke.key))?.stroke
+  move_of(subject, @moves.filter(move => @layout.shape.has(move.stroke.key)))?.stroke
 }
 
 // The stroke that begins a character on the starting keyboard.

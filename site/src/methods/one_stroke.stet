@@ -3,7 +3,7 @@ import unicode
 import ../rules/keymap { Binding }
 import ../rules/keys { Key, Stroke }
 import ../rules/letters { Letter, are_distinct }
-import ./draft { Draft, Placement, can_all_go, pin_holding, pin_of }
+import ./draft { Draft, Placement, can_all_go }
 import ./room {
   are_seats, is_clear_behind_alt_gr, is_given_out, is_out_of_keys, is_typeable, is_unused,
 }
@@ -17,7 +17,7 @@ pub fn place_behind_alt_gr(edit draft: Draft, letters: [Letter]) {
   claim is_out_of_keys(draft.layout, draft.placements)
     or every letter in letters { is_typeable(draft.layout.keymap, letter) }
 
-  seat_pinned(edit draft, letters, alt_gr: true)
+  seat_moved(edit draft, letters, alt_gr: true)
   for letter in letters {
     invariant is_seating(draft, letters)
 
@@ -53,7 +53,7 @@ pub fn place_on_own_keys(edit draft: Draft, letters: [Letter]) {
   claim is_out_of_keys(draft.layout, draft.placements)
     or every letter in letters { is_typeable(draft.layout.keymap, letter) }
 
-  seat_pinned(edit draft, letters, alt_gr: false)
+  seat_moved(edit draft, letters, alt_gr: false)
   spare = draft.layout.shape.keys()
     .map(key => Stroke { key })
     .sorted_by(stroke => max(draft.importance(stroke), draft.importance(stroke.shifted())))
@@ -77,16 +77,13 @@ fn has_letter(draft: Draft, stroke: Stroke) -> Bool {
   draft.layout.start.character_for([stroke]) is some(character) and unicode.is_letter(character)
 }
 
-fn seat_pinned(edit draft: Draft, letters: [Letter], alt_gr: Bool) {
+fn seat_moved(edit draft: Draft, letters: [Letter], alt_gr: Bool) {
   proved require draft.placements.is_empty()
   claim draft.layout == old draft.layout and is_seating(draft, letters)
 
   for letter in letters {
-    pin = pin_of(letter, draft.pins) else continue
-    key = pin.stroke.key
-    if draft.layout.shape.has(key) and pin_holding(key, draft.pins, letters) == pin {
-      seat(edit draft, letter, [Stroke { key, alt_gr }])
-    }
+    stroke = draft.moved_to(:letter(letter.small)) else continue
+    seat(edit draft, letter, [Stroke { key: stroke.key, alt_gr }])
   }
 }
 

@@ -1,7 +1,8 @@
 // The two methods that type a letter by a sequence: a dead key for each accent, or one compose key.
 import ../rules/keys { Stroke, space_bar }
 import ../rules/letters { Accent, Letter }
-import ./draft { Draft, Placement, Subject }
+import ./draft { Draft, Placement }
+import ./moves { Subject }
 import ./room {
   compose_prefix, extends, is_compose_key_full, is_dead_key_full, is_full, is_typeable, is_vacant,
   waits,
@@ -77,7 +78,7 @@ fn usual_dead_key(draft: Draft, accent: Accent) -> Stroke {
 
   // The cedilla shares the acute's key, as it does on the US International layout, and follows it.
   if accent == :cedilla {
-    return draft.pinned(:accent(:acute)) else usual_dead_key(draft, :acute)
+    return draft.moved_to(:accent(:acute)) else usual_dead_key(draft, :acute)
   }
 
   for binding in draft.layout.start.bindings {
@@ -111,7 +112,7 @@ fn make_wait(edit draft: Draft, subject: Subject, usual: Stroke) -> Stroke {
     if waits(old draft.layout.keymap, other) { waits(draft.layout.keymap, other) }
   }
 
-  stroke = draft.pinned(subject) else usual
+  stroke = draft.moved_to(subject) else usual
   if draft.layout.keymap.character_for([stroke]) is not none {
     draft.layout.displace(stroke, [stroke, space_bar])
   }

@@ -1,6 +1,6 @@
 import ../catalog/keyboards { Keyboard }
 import ../methods/design { Method }
-import ../methods/draft { Placement }
+import ../methods/moves { Move }
 import ../testing/fixtures { chart_for }
 import ./keys { Stroke }
 import ./typing { text_of }
@@ -82,11 +82,11 @@ test "whichever of a sign's two strokes are taken, accidents go by the first tha
     if strokes.size < 2 { continue }
     for (first, second) in [(0, 0), (1, 1), (0, 1), (1, 0)] {
       key_chart = chart_for(keyboard, "ńǩ", method, [
-        Placement { subject: :letter('ń'), stroke: strokes[first] },
-        Placement { subject: :letter('ǩ'), stroke: strokes[second] },
-        Placement { subject: :accent(:acute), stroke: strokes[first] },
-        Placement { subject: :accent(:caron), stroke: strokes[second] },
-        Placement { subject: :compose_key, stroke: strokes[first] },
+        Move { subject: :letter('ń'), stroke: strokes[first] },
+        Move { subject: :letter('ǩ'), stroke: strokes[second] },
+        Move { subject: :accent(:acute), stroke: strokes[first] },
+        Move { subject: :accent(:caron), stroke: strokes[second] },
+        Move { subject: :compose_key, stroke: strokes[first] },
       ])
       var typing = Typing {}
       for next in [character, 'n'] {

@@ -5,7 +5,7 @@ import unicode
 import ../catalog/keyboards { Keyboard }
 import ../catalog/languages { Language }
 import ../methods/design { Brief, Method }
-import ../methods/draft { Placement, pin_holding }
+import ../methods/moves { Move, move_holding }
 import ../rules/letters { Letter, is_addable, letters_in, merged }
 import ../rules/typing { text_of }
 
@@ -15,9 +15,13 @@ pub const max_sample_size = 2_000
 // That's more than most methods have keys for.
 pub const max_other_letters = 60
 
-// A key that suits one keyboard or method may not suit another, so each has its own pins. They're
+// A key that suits one keyboard or method may not suit another, so each has its own moves. They're
 // kept in the order that they were made.
-pub data Pin { keyboard: Keyboard, method: Method, placement: Placement }
+pub data SavedMove { keyboard: Keyboard, method: Method, move: Move }
+
+fn SavedMove.is_for(self, keyboard: Keyboard, method: Method) -> Bool {
+  @keyboard == keyboard and @method == method
+}
 
 // `left_out` are letters of the language that the student can do without, and `other_letters` are
 // any more that they've asked for. `own_sample` takes the place of the language's sample text.
@@ -28,10 +32,12 @@ pub data Choices {
   left_out: List<Char> = [],
   other_letters: Text = "",
   own_sample: Text? = none,
-  pins: List<Pin> = [],
+  moves: List<SavedMove> = [],
 }
 
-pub Choices is Json
+// Saved choices and links have these two names, so they can't change.
+pub Choices is Json { moves as "pins" }
+pub SavedMove is Json { move as "placement" }
 
 // The choices as they're written in a link.
 pub fn Choices.code(self) -> Text { codec.base64_url(json.encode(self)) }
@@ -61,7 +67,7 @@ pub fn Choices.swap_lesson(edit self, lesson: Lesson) -> Lesson {
   claim @lesson() == lesson and result == old @lesson()
 
   // Taking a lesson, or undoing that, never changes a student's keyboard, method or moved keys.
-  claim @keyboard == old @keyboard and @method == old @method and @pins == old @pins
+  claim @keyboard == old @keyboard and @method == old @method and @moves == old @moves
 
   replaced = @lesson()
   @language = lesson.language
@@ -138,47 +144,46 @@ pub fn Choices.sample(self) -> List<Char> {
   unicode.nfc(@sample_text().first_chars(max_sample_size)).char_list()
 }
 
-// The student's own placements for a method, on the keyboard that they've chosen.
-pub fn Choices.placements(self, method: Method) -> List<Placement> {
-  @pins.filter(pin => pin.keyboard == @keyboard and pin.method == method).map(pin => pin.placement)
+// The student's moves for a method, on the keyboard that they've chosen.
+pub fn Choices.moves_for(self, method: Method) -> List<Move> {
+  @moves.filter(saved => saved.is_for(@keyboard, method)).map(saved => saved.move)
 }
 
-// Dead keys can share a stroke, but a letter needs a key to itself. So it replaces the pin that has
-// that key now, which the student can see. Any others on that key are kept for other languages.
-pub fn Choices.pin(edit self, placement: Placement) {
-  claim @pins.last() == Pin { keyboard: @keyboard, method: @method, placement }
+// Dead keys can share a stroke, but a letter needs a key to itself. So it replaces the move that
+// has that key now, which the student can see. Any others to that key are kept for other languages.
+pub fn Choices.add_move(edit self, move: Move) {
+  claim @moves.last() == SavedMove { keyboard: @keyboard, method: @method, move }
 
   // The only other moves that it can replace are those of letters that are asked for, to that key.
-  claim every was in old @pins {
-    @pins.has(was)
+  claim every was in old @moves {
+    @moves.has(was)
       or (was.keyboard == @keyboard
         and was.method == @method
-        and (was.placement.subject == placement.subject
-          or (was.placement.stroke.key == placement.stroke.key and any letter in old @wanted() {
-            any case in letter.cases() { was.placement.subject == :letter(case) }
+        and (was.move.subject == move.subject
+          or (was.move.stroke.key == move.stroke.key and any letter in old @wanted() {
+            any case in letter.cases() { was.move.subject == :letter(case) }
           })))
   }
 
   (keyboard, method) = (@keyboard, @method)
-  needed = Brief(keyboard, @wanted()).needed()
-  holder = pin_holding(placement.stroke.key, @placements(method), needed)
-  @pins.retain(pin => {
-    is_replaced = pin.placement.subject == placement.subject or pin.placement == holder
-    pin.keyboard != keyboard or pin.method != method or not is_replaced
+  holder = move_holding(move.stroke.key, @moves_for(method), Brief(keyboard, @wanted()).needed())
+  @moves.retain(saved => {
+    is_replaced = saved.move.subject == move.subject or saved.move == holder
+    not (saved.is_for(keyboard, method) and is_replaced)
   })
 
-  @pins.push(Pin { keyboard, method, placement })
+  @moves.push(SavedMove { keyboard, method, move })
 }
 
-// Returns the placements that were there before.
-pub fn Choices.swap_placements(
+// Returns the moves that this keyboard and method had before.
+pub fn Choices.swap_moves(
   edit self,
   keyboard: Keyboard,
   method: Method,
-  placements: [Placement],
-) -> List<Placement> {
-  replaced = @pins.filter(pin => pin.keyboard == keyboard and pin.method == method)
-  @pins.retain(pin => pin.keyboard != keyboard or pin.method != method)
-  for placement in placements { @pins.push(Pin { keyboard, method, placement }) }
-  replaced.map(pin => pin.placement)
+  moves: [Move],
+) -> List<Move> {
+  replaced = @moves.filter(saved => saved.is_for(keyboard, method))
+  @moves.retain(saved => not saved.is_for(keyboard, method))
+  for move in moves { @moves.push(SavedMove { keyboard, method, move }) }
+  replaced.map(saved => saved.move)
 }

@@ -1,4 +1,5 @@
 import ../methods/design { Design, design }
+import ../methods/draft { Placement }
 import ../rules/keys { Key, Stroke }
 
 test "any choices can be read back from their link" (chosen: Choices) {
@@ -54,15 +55,15 @@ const few_languages: List<Language> = [:french, :german, :hungarian]
 const few_pastes: List<Text> = ["", "É", "äè"]
 const few_keys: List<Key> = [:semicolon, :q, :e]
 
-fn Choices.designed(self, pins: [Placement]) -> Design {
-  design(Brief(@keyboard, @wanted()), @method, pins)
+fn Choices.designed(self, moves: [Move]) -> Design {
+  design(Brief(@keyboard, @wanted()), @method, moves)
 }
 
 // `moves` has each letter's key, oldest first. Of the letters that need keys, the newest on each
 // has it.
-fn in_force(chosen: Choices, moves: [Placement]) -> List<Placement> {
+fn in_force(chosen: Choices, moves: [Move]) -> List<Move> {
   shown = chosen.designed([]).placements.map(placed => placed.subject)
-  var holding = List<Placement>()
+  var holding = List<Move>()
   for move in reverse moves {
     if shown.has(move.subject) and holding.all(newer => newer.stroke != move.stroke) {
       holding.push(move)
@@ -78,7 +79,7 @@ test "whatever is asked for in between, a move lasts until the student sees it r
   steps: [Step; 24],
 ) {
   var chosen = Choices { keyboard, method: if is_held { :held } else { :own_keys } }
-  var moves = List<Placement>()
+  var moves = List<Move>()
   for step in steps {
     match step {
       :choose_language(index) => chosen.language = few_languages[index]
@@ -90,7 +91,7 @@ test "whatever is asked for in between, a move lasts until the student sees it r
       :move(pick, index) => {
         movable = chosen.designed([]).placements
         if movable.is_empty() { continue }
-        move = Placement {
+        move = Move {
           subject: movable[pick % movable.size].subject,
           stroke: Stroke { key: few_keys[index] },
         }
@@ -98,16 +99,16 @@ test "whatever is asked for in between, a move lasts until the student sees it r
         replaced = in_force(chosen, moves).filter(other => other.stroke == move.stroke)
         moves.retain(other => other.subject != move.subject and not replaced.has(other))
         moves.push(move)
-        chosen.pin(move)
+        chosen.add_move(move)
       }
     }
 
     holding = in_force(chosen, moves)
-    made = chosen.designed(chosen.placements(chosen.method))
+    made = chosen.designed(chosen.moves_for(chosen.method))
     expect made.placements == chosen.designed(holding).placements
     for move in holding {
       expect made.placements.has(Placement {
-        ..move,
+        subject: move.subject,
         stroke: Stroke { ..move.stroke, alt_gr: is_held },
       })
     }

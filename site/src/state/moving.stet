@@ -1,6 +1,6 @@
 // Choosing another key for a letter, a dead key or the compose key.
 import ../methods/design
-import ../methods/draft { Placement, Subject }
+import ../methods/moves { Move, Subject }
 import ../methods/outcome { Outcome }
 import ../rules/keys { Key, Stroke }
 import ./modifiers
@@ -23,10 +23,10 @@ pub live preview: Outcome? = if @pointed_at is some(key) {
 fn outcome_of(stroke: Stroke) -> Outcome? {
   moved = try @subject
   var trying = copy setup.chosen
-  trying.pin(Placement { subject: moved, stroke })
+  trying.add_move(Move { subject: moved, stroke })
   Outcome(
     setup.method,
-    design.design(setup.brief, setup.method, trying.placements(setup.method)),
+    design.design(setup.brief, setup.method, trying.moves_for(setup.method)),
     setup.sample,
   )
 }
@@ -55,6 +55,6 @@ pub fn cancel() {
 pub fn finish_at(stroke: Stroke) {
   moved = @subject else return
   if not setup.keyboard.shape.has(stroke.key) { return }
-  setup.pin(Placement { subject: moved, stroke })
+  setup.add_move(Move { subject: moved, stroke })
   cancel()
 }

@@ -3,7 +3,7 @@ import storage
 import ../catalog/keyboards { Keyboard }
 import ../catalog/languages { Language }
 import ../methods/design { Brief, Method }
-import ../methods/draft { Placement }
+import ../methods/moves { Move }
 import ../methods/outcome { Outcome }
 import ../rules/letters { Letter }
 import ./choices { Choices, Lesson }
@@ -21,8 +21,8 @@ pub live start = @brief.start
 pub live sample = @chosen.sample()
 
 // Every method is worked out, so that they can be compared.
-live pins = Method.all.map(option => @chosen.placements(option))
-live designs = Method.all.map(option => design.design(@brief, option, @pins[Int(option)]))
+live moves = Method.all.map(option => @chosen.moves_for(option))
+live designs = Method.all.map(option => design.design(@brief, option, @moves[Int(option)]))
 pub live outcomes = Method.all.map(option => Outcome(option, @designs[Int(option)], @sample))
 pub live current = @designs[Int(@method)]
 pub live tried = @outcomes[Int(@method)].tried
@@ -80,14 +80,14 @@ pub action restore_sample() {
   })
 }
 
-pub fn pin(placement: Placement) { @saved.change(it => it.pin(placement)) }
+pub fn add_move(move: Move) { @saved.change(it => it.add_move(move)) }
 
-pub action unpin_all() {
+pub action put_back_moves() {
   overlap if running
 
   before = copy @chosen
-  await replace_with_undo("The keys were put back.", List<Placement>(), placements => {
-    @saved.change(it => it.swap_placements(before.keyboard, before.method, placements))
+  await replace_with_undo("The keys were put back.", List<Move>(), own => {
+    @saved.change(it => it.swap_moves(before.keyboard, before.method, own))
   })
 }
 

@@ -1,39 +1,29 @@
 // The letters, moves and designed keyboards that tests in any folder start from.
 import ../catalog/keyboards { Keyboard }
 import ../methods/design { Brief, Design, Method, design }
-import ../methods/draft { Placement, Subject }
+import ../methods/moves { Move, Subject }
 import ../rules/chart { Chart }
 import ../rules/keys { Key, Stroke }
 import ../rules/letters { Accent, Letter, letters_in }
 import ../rules/typing { text_of }
 
-pub fn design_for(
-  keyboard: Keyboard,
-  letters: Str,
-  method: Method,
-  pins: [Placement] = [],
-) -> Design {
-  design(Brief(keyboard, letters_in(letters)), method, pins)
+pub fn design_for(keyboard: Keyboard, letters: Str, method: Method, moves: [Move] = []) -> Design {
+  design(Brief(keyboard, letters_in(letters)), method, moves)
 }
 
-pub fn chart_for(
-  keyboard: Keyboard,
-  letters: Str,
-  method: Method,
-  pins: [Placement] = [],
-) -> Chart {
-  design_for(keyboard, letters, method, pins).chart
+pub fn chart_for(keyboard: Keyboard, letters: Str, method: Method, moves: [Move] = []) -> Chart {
+  design_for(keyboard, letters, method, moves).chart
 }
 
-pub fn letter_on(letter: Char, key: Key) -> Placement {
-  Placement { subject: :letter(letter), stroke: Stroke { key } }
+pub fn letter_on(letter: Char, key: Key) -> Move {
+  Move { subject: :letter(letter), stroke: Stroke { key } }
 }
 
-pub fn accent_on(accent: Accent, stroke: Stroke) -> Placement {
-  Placement { subject: :accent(accent), stroke }
+pub fn accent_on(accent: Accent, stroke: Stroke) -> Move {
+  Move { subject: :accent(accent), stroke }
 }
 
-pub fn compose_key_on(stroke: Stroke) -> Placement { Placement { subject: :compose_key, stroke } }
+pub fn compose_key_on(stroke: Stroke) -> Move { Move { subject: :compose_key, stroke } }
 
 pub const russian = "абвгдеёжзийклмнопрстуфхцчшщъыьэюя"
 pub const greek = "αβγδεζηθικλμνξοπρσςτυφχψωάέήίόύώ"
@@ -59,10 +49,10 @@ pub fn pasted(picks: [Pick]) -> Text {
   picks.map(pick => "{awkward_letters[pick % awkward_letters.size]}").join(" ")
 }
 
-// Pins each of the first few letters, and its accent, and the compose key.
-pub fn pins_for(letters: [Letter], strokes: [Stroke]) -> List<Placement> {
+// Moves each of the first few letters, and its accent, and the compose key.
+pub fn moves_onto(letters: [Letter], strokes: [Stroke]) -> List<Move> {
   subjects = letters.flat_map(letter => [Subject.letter(letter.small), :accent(letter.accent)])
-  List.filled_by(min(subjects.size, strokes.size), i => Placement {
+  List.filled_by(min(subjects.size, strokes.size), i => Move {
     subject: subjects[i],
     stroke: strokes[i],
   }) + strokes.map(compose_key_on)

@@ -87,13 +87,13 @@ fn expect_every_key_readable(tab: BrowserTab) {
 fn crowded_choices(keyboard: Keyboard) -> Choices {
   other_letters = "áãäåāăąȧēĕėęěẽæǣǽǆ字😀{russian}αβγδεζη"
   var chosen = Choices { keyboard, method: :dead_keys, other_letters }
-  for placement in [
+  for move in [
     accent_on(:caron, Stroke { key: :e }),
     accent_on(:ring, Stroke { key: :e, shift: true }),
     accent_on(:breve, Stroke { key: :e, alt_gr: true }),
     accent_on(:dot, Stroke { key: :e, shift: true, alt_gr: true }),
   ] {
-    chosen.pin(placement)
+    chosen.add_move(move)
   }
 
   chosen

@@ -1,5 +1,5 @@
 // The strip under the keyboard, from which the student moves things to keys that they prefer.
-import ../methods/draft { Subject }
+import ../methods/moves { Subject }
 import ../state/modifiers
 import ../state/moving
 import ../state/setup
@@ -34,8 +34,8 @@ view Movables() {
       {short_name(placed.subject)}
     </button>
   }
-  if not setup.chosen.placements(setup.method).is_empty() {
-    <button class="ghost small" on.click={setup.unpin_all()}>"Put them back"</button>
+  if not setup.chosen.moves_for(setup.method).is_empty() {
+    <button class="ghost small" on.click={setup.put_back_moves()}>"Put them back"</button>
   }
 }
 
