@@ -1,7 +1,7 @@
 // What's printed on each key of a designed keyboard. It's all read from the keymap itself, so the
 // picture can't disagree with what the keys do.
-import unicode
 import ../rules/keys { Key, Stroke }
+import ../rules/letters { are_cases }
 import ./design { Design }
 
 pub type Origin = familiar | added | displaced
@@ -86,10 +86,6 @@ fn pair_at(made: Design, stroke: Stroke) -> (Legend?, Legend?) {
   }
 
   if small.origin == :familiar and not stroke.alt_gr { (none, upper) } else { (lower, none) }
-}
-
-fn are_cases(small: Char, capital: Char) -> Bool {
-  unicode.upper_char(small) == capital or (small, capital) == ('ß', 'ẞ')
 }
 
 fn endings_on(made: Design, key: Key) -> List<Char> {

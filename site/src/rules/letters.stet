@@ -25,18 +25,39 @@ pub table Accent | label: Str      | mark: Char? | glyph: Char | sign: Char | de
 // The two cases of a letter share a key. A sign such as ¿ counts as a letter with no capital.
 pub data Letter { small: Char, capital: Char?, base: Char, accent: Accent }
 
-// The letter that has this character as one of its cases. German is mostly written without ẞ, so
-// ß has that capital only where it's asked for.
+// The letters whose keys don't hold the two cases that Unicode gives. All that's special is here.
+//
+// ẞ is the true capital of ß, but German is mostly written without it. So ß has that capital only
+// where it's asked for, and then the two are shown as any letter's cases are.
+//
+// Turkish ı and İ share a key, since other keyboards lack just those. But they aren't each other's
+// cases, so they're never shown as a pair. Their true other cases, I and i, are their `mates`.
+table Oddity | small: Char | capital: Char | base: Char | accent: Accent | mates: (Char, Char)? {
+  sharp_s    | 'ß'         | 'ẞ'           | 's'        | :other         | none
+  dotless_i  | 'ı'         | 'İ'           | 'i'        | :dot           | ('I', 'i')
+}
+
+fn Oddity.has_rare_capital(self) -> Bool { self == :sharp_s }
+
+fn Letter.oddity(self) -> Oddity? { Oddity.all.first_where(it => it.small == @small) }
+
+// The letter that has this character as one of its cases.
 pub fn Letter.of(character: Char) -> Letter {
-  if character == 'ẞ' {
-    return Letter { small: 'ß', capital: 'ẞ', base: 's', accent: :other }
+  if Oddity.all.first_where(it => character == it.small or character == it.capital) is some(odd) {
+    capital = if odd.has_rare_capital() and character == odd.small { none } else { odd.capital }
+    return Letter { small: odd.small, capital, base: odd.base, accent: odd.accent }
   }
 
-  lower = if character == 'İ' { 'ı' } else { unicode.lower_char(character) }
-  small = if capital_of(lower) == character { lower } else { character }
+  lower = unicode.lower_char(character)
+  small = if unicode.upper_char(lower) == character { lower } else { character }
+  upper = unicode.upper_char(small)
   parts = unicode.nfd("{small}").char_list()
-  accent = if small == 'ı' { Accent.dot } else { accent_with(parts[parts.size - 1]) }
-  Letter { small, capital: capital_of(small), base: plain_form(parts[0]), accent }
+  Letter {
+    small,
+    capital: if upper == small { none } else { upper },
+    base: plain_form(parts[0]),
+    accent: accent_with(parts[parts.size - 1]),
+  }
 }
 
 pub fn Letter.cases(self) -> List<Char> {
@@ -45,7 +66,19 @@ pub fn Letter.cases(self) -> List<Char> {
 
 // The character that asks for this letter, with all of its cases.
 pub fn Letter.spelling(self) -> Char {
-  if @capital == 'ẞ' { 'ẞ' } else { @small }
+  if @oddity()?.has_rare_capital() == true { @capital else @small } else { @small }
+}
+
+// The letter's rows on the chart, each of which is a small letter with its true capital.
+pub fn Letter.pairs(self) -> List<(Char, Char?)> {
+  (capital, small) = @oddity()?.mates else return [(@small, @capital)]
+  [(@small, capital), (small, @capital)]
+}
+
+// Whether these are truly one letter's two cases, so that a key need show only one of them.
+pub fn are_cases(small: Char, capital: Char) -> Bool {
+  unicode.upper_char(small) == capital
+    or Oddity.all.any(it => it.small == small and it.capital == capital and it.mates is none)
 }
 
 // Whether one of these is this letter, with every case that it has.
@@ -53,20 +86,8 @@ pub fn Letter.is_among(self, letters: [Letter]) -> Bool {
   letters.any(other => other.small == @small and (@capital is none or other.capital == @capital))
 }
 
-// The small letters with their true capitals. Turkish ı and İ share a key, but each has its own
-// other case.
-pub fn Letter.pairs(self) -> List<(Char, Char?)> {
-  if @small == 'ı' { [('ı', 'I'), ('i', @capital)] } else { [(@small, @capital)] }
-}
-
 fn accent_with(mark: Char) -> Accent {
   Accent.all.first_where(accent => accent.mark == mark) else :other
-}
-
-// Turkish ı and İ aren't really each other's cases, but they're the two that other keyboards lack.
-fn capital_of(small: Char) -> Char? {
-  capital = if small == 'ı' { 'İ' } else { unicode.upper_char(small) }
-  if capital == small { none } else { capital }
 }
 
 // Unicode doesn't take these apart, so here's the plain character that each is most like.
@@ -75,11 +96,9 @@ table plain_form(character: Char) -> Char {
   'ð' or 'đ'               => 'd'
   '€' or 'ə'               => 'e'
   'ħ'                      => 'h'
-  'ı'                      => 'i'
   'ł' or '£'               => 'l'
   'ŋ'                      => 'n'
   'ø' or 'œ' or 'º' or '°' => 'o'
-  'ß'                      => 's'
   'þ'                      => 't'
   '¿'                      => '?'
   '¡'                      => '!'

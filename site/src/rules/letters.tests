@@ -6,6 +6,17 @@ expect Letter.of('ß') == Letter { small: 'ß', capital: none, base: 's', accent
 expect Letter.of('İ') == Letter { small: 'ı', capital: 'İ', base: 'i', accent: :dot }
 expect Letter.of('ǘ') == Letter { small: 'ǘ', capital: 'Ǘ', base: 'u', accent: :acute }
 
+test "ß and ẞ are each other's cases, but ı and İ only share a key" {
+  expect Letter.of('ẞ').pairs() == [('ß', some('ẞ'))] and are_cases('ß', 'ẞ')
+  expect Letter.of('ı').pairs() == [('ı', some('I')), ('i', some('İ'))]
+  expect are_cases('ı', 'I') and not are_cases('ı', 'İ')
+}
+
+test "a letter's spelling asks for that very letter" (character: Char) {
+  letter = Letter.of(each(character, 'ß', 'ẞ', 'ı', 'İ'))
+  expect Letter.of(letter.spelling()) == letter
+}
+
 test "any character is a case of its own letter" (character: Char) {
   expect Letter.of(character).cases().has(character)
 }
