@@ -127,6 +127,8 @@ pub fn character_name(character: Char) -> Text {
   if is_addable(character) { "{character}" } else { "U+{u32(character).hex(4).upper_ascii()}" }
 }
 
+pub fn character_names(characters: [Char]) -> Text { characters.map(character_name).join(" ") }
+
 // Each character once, after any separate accents have been joined to their letters.
 fn characters_in(text: Str) -> List<Char> { Set.of(unicode.nfc(text).char_list()).keys() }
 

@@ -1,26 +1,25 @@
 // The drawing of the keyboard.
 import ../methods/legends { Keycap, Legend, keycap_for }
-import ../rules/shapes { Shape }
+import ../rules/shapes { Place, Shape }
 import ../rules/typing { text_of }
 import ../state/setup
 
 // The keys that type no character of their own.
 pub type Control = backspace | enter | shift | alt_gr | space | unused
 
-// Columns and widths are in quarters of a key.
-pub data ControlKey {
-  control: Control,
-  label: Text,
-  row: Int,
-  column: Int,
-  width: Int,
-  height: Int,
+// Where a key lies on the board's grid. Columns and widths are in quarters of a key.
+pub data Area { row: Int, column: Int, width: Int, height: Int = 1 }
+
+pub fn area_of(place: Place) -> Area {
+  Area { row: place.row, column: place.column, width: place.width }
 }
+
+pub data ControlKey { control: Control, label: Text, area: Area }
 
 pub fn control_keys(shape: Shape) -> List<ControlKey> {
   enter = match shape {
     :ansi => control_key(:enter, "Enter", 2, 51, 9)
-    else => ControlKey { ..control_key(:enter, "Enter", 1, 55, 5), height: 2 }
+    else => control_key(:enter, "Enter", 1, 55, 5, height: 2)
   }
 
   right_shift_width = if shape == :abnt { 7 } else { 11 }
@@ -39,8 +38,35 @@ pub fn control_keys(shape: Shape) -> List<ControlKey> {
   ]
 }
 
-fn control_key(control: Control, label: Str, row: Int, column: Int, width: Int) -> ControlKey {
-  ControlKey { control, label, row, column, width, height: 1 }
+fn control_key(
+  control: Control,
+  label: Str,
+  row: Int,
+  column: Int,
+  width: Int,
+  height: Int = 1,
+) -> ControlKey {
+  ControlKey { control, label, area: Area { row, column, width, height } }
+}
+
+// Every key is put on the grid by one of these two. A view can't be given its tag, so there's one
+// for a key that's only drawn, and one for a key that can be pressed.
+view KeyPicture(area: Area, children: view(), ...div) {
+  <div
+    style.grid-area="{area.row + 1} / {area.column + 1} / span {area.height} / span {area.width}"
+    ...
+  >
+    children()
+  </div>
+}
+
+pub view KeyButton(area: Area, children: view(), ...button) {
+  <button
+    style.grid-area="{area.row + 1} / {area.column + 1} / span {area.height} / span {area.width}"
+    ...
+  >
+    children()
+  </button>
 }
 
 // The keyboard at rest, as the chart prints it.
@@ -48,23 +74,12 @@ pub view Board() {
   <div class="board" role="img" aria-label="Your keyboard with the new letters">
     for place in setup.keyboard.shape.places() key place.key {
       cap = keycap_for(setup.current, place.key)
-      <div
-        class="key {cap.change.name}"
-        data-key={place.key.name}
-        style.grid-row="{place.row + 1}"
-        style.grid-column="{place.column + 1} / span {place.width}"
-      >
+      <KeyPicture area={area_of(place)} class="key {cap.change.name}" data-key={place.key.name}>
         <Corners cap={cap}/>
-      </div>
+      </KeyPicture>
     }
     for i, spot in control_keys(setup.keyboard.shape) key i {
-      <div
-        class="key control {spot.control.name}"
-        style.grid-row="{spot.row + 1} / span {spot.height}"
-        style.grid-column="{spot.column + 1} / span {spot.width}"
-      >
-        {spot.label}
-      </div>
+      <KeyPicture area={spot.area} class="key control {spot.control.name}">{spot.label}</KeyPicture>
     }
   </div>
 }

@@ -2,7 +2,7 @@
 import fields
 import extra/data_table
 import ../rules/chart { Cell }
-import ../rules/letters { character_name }
+import ../rules/letters { character_names }
 import ../rules/typing { text_of }
 import ../state/setup
 import ./board { Board, ColorKey }
@@ -106,7 +106,7 @@ view Exercise() {
     } else {
       <p class="verdict harm">
         "Following this chart types all but these, which are missing: "
-        {setup.missing.map(character => character_name(character)).join(" ")}
+        {character_names(setup.missing)}
       </p>
     }
   </section>

@@ -9,7 +9,7 @@ import ../state/moving
 import ../state/panels
 import ../state/practice
 import ../state/setup
-import ./board { Control, ControlKey, Corners, Printed, control_keys }
+import ./board { Control, ControlKey, Corners, KeyButton, Printed, area_of, control_keys }
 import ./practice_box
 
 live is_moving = moving.subject is not none
@@ -43,7 +43,8 @@ view CharacterKey(place: Place) {
   live cap = keycap_for(setup.current, place.key)
   live next = legend_for(setup.current, @waiting, modifiers.stroke_on(place.key))
 
-  <button
+  <KeyButton
+    area={area_of(place)}
     class="plain key {@cap.change.name}"
     class.due={@due?.key == place.key or moving.present_key == place.key}
     class.down={modifiers.down == place.key}
@@ -52,8 +53,6 @@ view CharacterKey(place: Place) {
     tabindex={if is_extra(place.key) { 0 } else { -1 }}
     aria-label="{key_name(setup.start, place.key)} key"
     data-key={place.key.name}
-    style.grid-row="{place.row + 1}"
-    style.grid-column="{place.column + 1} / span {place.width}"
     on.click={tap(place.key)}
     on.pointerenter={moving.point_at(place.key)}
     on.pointerleave={moving.point_at(none)}
@@ -68,22 +67,21 @@ view CharacterKey(place: Place) {
         }
       </span>
     }
-  </button>
+  </KeyButton>
 }
 
 view ControlButton(spot: ControlKey) {
-  <button
+  <KeyButton
+    area={spot.area}
     class="plain key control {spot.control.name}"
     class.due={is_due(spot.control)}
     tabindex={if @has_extra_keys and spot.control is :shift | :alt_gr { 0 } else { -1 }}
     disabled={spot.control == :unused or (@is_moving and is_latched(spot.control) is none)}
     aria-pressed={is_latched(spot.control)}
-    style.grid-row="{spot.row + 1} / span {spot.height}"
-    style.grid-column="{spot.column + 1} / span {spot.width}"
     on.click={tap_control(spot.control)}
   >
     {spot.label}
-  </button>
+  </KeyButton>
 }
 
 fn is_latched(control: Control) -> Bool? {

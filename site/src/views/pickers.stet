@@ -1,7 +1,7 @@
 // The first two steps: the keyboard that the student has, and the letters that they need.
 import ../catalog/keyboards { Keyboard }
 import ../catalog/languages { Language }
-import ../rules/letters { Letter, character_name, letters_in, refused_in }
+import ../rules/letters { Letter, character_names, letters_in, refused_in }
 import ../state/choices { max_other_letters }
 import ../state/setup
 
@@ -41,7 +41,7 @@ pub view LetterPicker() {
     if not refused.is_empty() {
       <p class="footnote harm refused" role="status">
         "A separate mark or an invisible character can't have a key: "
-        {refused.map(character => character_name(character)).join(" ")}
+        {character_names(refused)}
       </p>
     }
     if setup.first_over_limit is some(letter) {
@@ -51,7 +51,7 @@ pub view LetterPicker() {
     }
     if not setup.unplaced.is_empty() {
       <p class="footnote harm unplaced" role="status">
-        "This method has no room for {setup.unplaced.map(character => "{character}").join(" ")}"
+        "This method has no room for {character_names(setup.unplaced)}"
       </p>
     }
   </section>

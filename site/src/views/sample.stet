@@ -1,5 +1,5 @@
 // The sample text, marked with what each character costs and where habit goes wrong.
-import ../rules/letters { character_name }
+import ../rules/letters { character_names }
 import ../rules/starting { describe }
 import ../rules/trial { Cost, Word, trim_end }
 import ../rules/typing { text_of }
@@ -64,6 +64,8 @@ view MarkedText(words: [Word]) {
   </div>
 }
 
+// A browser with no anchor positioning can't place the "+1"s, so there sample.css hides them, and
+// draws each character's `data-extra` in their place.
 view MarkedWord(word: Word, index: Int) {
   <span class="word" class.accident={word.is_accident()}>
     for i, cost in word.costs key i {
@@ -120,12 +122,12 @@ view Accidents(words: [Word]) {
   </section>
 }
 
-pub view MissingLetters() {
+view MissingLetters() {
   if setup.missing.is_empty() { return }
   <div class="missing-letters" role="status">
     <p>
       "This keyboard can't type: "
-      <b>{setup.missing.map(character => character_name(character)).join(" ")}</b>
+      <b>{character_names(setup.missing)}</b>
     </p>
     if setup.can_add_missing {
       <button class="small" on.click={setup.add_missing_letters()}>"Add them"</button>
