@@ -16,6 +16,7 @@ import ./views/mover { Mover }
 import ./views/pickers { KeyboardPicker, LetterPicker }
 import ./views/practice_box { Practice }
 import ./views/sample { Sample }
+import ./views/steady_keys { Workbench, pick_panel }
 
 with Printer = BrowserPrinter {}
 
@@ -37,7 +38,7 @@ view Page() {
       <LetterPicker/>
       <MethodPicker/>
     </aside>
-    <main class="workbench" style.min-height="{panels.held_height}px">
+    <Workbench>
       <LiveBoard/>
       <ColorKey/>
       <Mover/>
@@ -45,7 +46,7 @@ view Page() {
       <p class="footnote">
         "The new keys work in the practice box, and in every program once you install them. Nothing leaves your browser."
       </p>
-    </main>
+    </Workbench>
     <div class="print-only"><KeyChart/></div>
     if links.offered is not none { <LinkQuestion/> }
     <tooltips.Tooltips/>
@@ -81,7 +82,7 @@ view Panels() {
     aria-label="Try the keyboard"
     items={Panel.all}
     selected={panels.open}
-    on.select={panels.show(value)}
+    on.select={pick_panel(value)}
   >
     view label(panel) { {panel.label} }
   </tabs.Tabs>

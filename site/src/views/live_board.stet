@@ -10,7 +10,7 @@ import ../state/panels
 import ../state/practice
 import ../state/setup
 import ./board { Control, ControlKey, Corners, KeyButton, Printed, area_of, control_keys }
-import ./practice_box
+import ./steady_keys
 
 live is_moving = moving.subject is not none
 live is_practicing = panels.open == :practice and not @is_moving
@@ -108,7 +108,7 @@ fn tap(key: Key) {
   if @is_moving {
     moving.finish_at(stroke)
   } else {
-    open_practice()
+    steady_keys.open_practice()
     practice.press(stroke)
   }
 }
@@ -120,15 +120,9 @@ fn tap_control(control: Control) {
     :space => tap(:space)
     :enter => tap(:enter)
     :backspace => {
-      open_practice()
+      steady_keys.open_practice()
       practice.backspace()
     }
     :unused => {}
   }
-}
-
-// The drawn keys stay under the finger, even if the box is then out of sight.
-fn open_practice() {
-  panels.show_in_place(:practice)
-  practice_box.focus_in_place()
 }

@@ -1,5 +1,4 @@
 // The practice box, where the real keys behave as the new layout says.
-import browser
 import widgets/toasts
 import ../rules/coach { Hint, count_correct }
 import ../rules/letters { character_name }
@@ -8,9 +7,6 @@ import ../state/modifiers
 import ../state/practice { Exercise }
 import ../state/setup
 import ./strokes { Strokes }
-
-// In pixels.
-const caret_margin = 16.0
 
 pub view Practice() {
   <header class="panel-bar">
@@ -111,21 +107,6 @@ fn key_down(event: KeyEvent) {
   }
 
   Window.scroll_into_view("caret")
-}
-
-// Gives the box the focus, and scrolls the box to its caret, but never the page.
-pub action focus_in_place() {
-  restart if running
-
-  await next_draw()
-  box = document.element("div#practice-box")
-  box.focus(prevent_scroll: true)
-
-  frame = box.get_bounding_client_rect()
-  caret = document.element("span#caret").get_bounding_client_rect()
-  above = frame.top + caret_margin - caret.top
-  below = caret.bottom + caret_margin - frame.bottom
-  box.scroll_top += max(below, 0.0) - max(above, 0.0)
 }
 
 fn begin(choice: Exercise) {
