@@ -33,25 +33,32 @@ live has_extra_keys = setup.keyboard.shape.keys().any(key => is_extra(key))
 
 // A click on a key leaves the focus where it was, so that the modifiers aren't let go.
 pub view LiveBoard() {
-  <div class="board live" role="group" aria-label="Keyboard" on.mousedown={event.prevent_default()}>
+  <div
+    class="board live"
+    class.shows-next={@shows_next}
+    role="group"
+    aria-label="Keyboard"
+    on.mousedown={event.prevent_default()}
+  >
     for place in setup.keyboard.shape.places() key place.key { <CharacterKey place={place}/> }
     for i, spot in control_keys(setup.keyboard.shape) key i { <ControlButton spot={spot}/> }
   </div>
 }
 
 view CharacterKey(place: Place) {
+  live name = key_name(setup.start, place.key)
   live cap = keycap_for(setup.current, place.key)
   live next = legend_for(setup.current, @waiting, modifiers.stroke_on(place.key))
+  live is_idle = @shows_next and @next is none and not @is_moving
 
   <KeyButton
     area={area_of(place)}
     class="plain key {@cap.change.name}"
     class.due={@due?.key == place.key or moving.present_key == place.key}
     class.down={modifiers.down == place.key}
-    class.shows-next={@shows_next}
-    class.idle={@shows_next and @next is none and not @is_moving}
+    class.idle={@is_idle}
     tabindex={if is_extra(place.key) { 0 } else { -1 }}
-    aria-label="{key_name(setup.start, place.key)} key"
+    aria-label="{@name} key"
     data-key={place.key.name}
     on.click={tap(place.key)}
     on.pointerenter={moving.point_at(place.key)}
@@ -61,7 +68,7 @@ view CharacterKey(place: Place) {
     if @shows_next {
       <span class="next">
         if @next is none {
-          <span class="vacant">{key_name(setup.start, place.key)}</span>
+          <span class="vacant">{@name}</span>
         } else {
           <Printed legend={@next}/>
         }
