@@ -4,7 +4,7 @@ import unicode
 import ./catalog/languages { Language }
 import ./methods/design { Method }
 import ./state/choices { Choices }
-import ./testing/student { charted, copied_address }
+import ./testing/student { charted, copied_address, type_freely }
 
 with test_tabs
 
@@ -355,6 +355,31 @@ test "Print the chart opens the print dialog once, from any panel" with Printer 
   expect Printer.print_page.calls.size == 0
   tab.click("Print the chart")
   expect Printer.print_page.calls.size == 1
+}
+
+test "README.md's example runs as it's shown" with Printer = FakePrinter {} {
+  tab = open_tab("/")
+  expect tab.is_checked("Dead keys")
+    and tab.texts(css(".method .about")) == [
+      "Held modifier AltGr + E → é Disturbs nothing 22 extra presses · 0 accidents",
+      "Dead keys ' then E → é Disturbs ` ' / ^ \" 39 extra presses · 3 accidents",
+      "Compose key ` then ' then E → é Disturbs ` 50 extra presses · 0 accidents",
+      "Keys of their own ` → é Disturbs ` 2 3 4 5 6 7 8 and 20 more 3 extra presses · 2 accidents",
+    ]
+  expect tab.texts(css(".accidents li")).first() == "C'est → Cést"
+
+  tab.click("Held modifier")
+  expect tab.texts(css(".totals")) == ["22 extra presses for 183 characters"]
+  expect tab.is_visible("No accidents")
+  expect type_freely(tab, "AltGr + E then T then AltGr + E") == "été"
+
+  tab.click("Print the chart")
+  expect Printer.print_page.calls.size == 1
+  tab.set_printing(true)
+  expect tab.texts(css("h2")) == ["French letters on your keyboard"]
+  expect tab.texts(css(".letter-table td"))[..2] == ["é AltGr + E", "É AltGr + Shift + E"]
+  expect tab.is_visible("Nothing has moved.")
+  expect tab.texts(css(".verdict")) == ["Following this chart types the text exactly."]
 }
 
 test "every panel fits a phone" {
